@@ -1,0 +1,19 @@
+// These tests run the real main on a simulated machine.
+import server/scenarios { run_command }
+
+test "she trots about until she's told to quit" with scenarios {
+  scenarios.run(main, autostart: false, () => {
+    played = run_command("", input: "north\ngo mill\nwest\nquit\ngo green\n")
+    expect played.exit_code == 0
+    expect played.stdout.lines().filter(line => line.starts_with("THE "))
+      == ["THE STATION", "THE COTTAGES", "THE MILL"]
+    expect played.stdout.contains("I need a trail.")
+  })
+}
+
+test "the end of the input ends the game quietly" with scenarios {
+  scenarios.run(main, autostart: false, () => {
+    played = run_command("", input: "")
+    expect played.exit_code == 0 and played.stderr == ""
+  })
+}
