@@ -1,0 +1,42 @@
+test "everybody moves along the paths, and walks off the way that they go" (tale: Tale, seed: Int) {
+  day = Day(tale, seed)
+  for who in Person.all {
+    for minute in 0..dusk {
+      now = day.stance(who, minute)
+      next = day.stance(who, minute + 1)
+      if now.walks_off is some(direction) {
+        expect now.place.neighbor(direction) == next.place
+      } else if next.footing == :riding {
+        expect now.place.distance_to(next.place) <= 1
+      } else {
+        expect now.place == next.place
+      }
+    }
+  }
+}
+
+test "nobody reaches for what isn't there" (tale: Tale, seed: Int) {
+  day = Day(tale, seed)
+  for who in Person.all {
+    for minute in 0..=dusk {
+      stance = day.stance(who, minute)
+      touch = stance.touching else continue
+      expect stance.place == match touch {
+        :thing(thing) => day.place_of(thing, minute)
+        :person(other) => day.stance(other, minute).place
+      }
+    }
+  }
+}
+
+test "the guard is alone in his hollow all through the game" (tale: Tale, seed: Int) {
+  day = Day(tale, seed)
+  for minute in morning_train..=dusk {
+    expect day.stance(:guard, minute).place == tale.errand.hollow
+    expect Person.all.count(who => day.stance(who, minute).place.zone == :hollow) == 1
+  }
+}
+
+test "the porter meets the morning train" (tale: Tale, seed: Int) {
+  expect Day(tale, seed).stance(:porter, morning_train).place == :station
+}
