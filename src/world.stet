@@ -1,0 +1,165 @@
+// Plays the day out a minute at a time, turning what people and the wind do into scent.
+import ./clock { Minute, dusk }
+import ./day { Day }
+import ./people { Person }
+import ./routine { Stance }
+import ./scent { Scents, Source, Spot }
+import ./village { Place }
+
+pub type World { pub readonly day: Day, pub readonly now: Minute, pub readonly scents: Scents }
+  // Every scent comes from a visit, a contact or a breeze that has really happened.
+  claim every (spot, _), trace in @scents.traces {
+    trace.laid <= @now and happens(@day, trace.laid, Source { onto: spot, cause: trace.cause })
+  }
+  // A visit leaves nobody's scent but the visitor's.
+  claim every (_, who), trace in @scents.traces {
+    if trace.cause is :visit(visitor) { visitor == who }
+  }
+
+// The dew has washed yesterday away.
+pub fn World.at_dawn(take day: Day) -> World { World { day, now: 0, scents: Scents() } }
+
+pub fn World.tick(edit self) {
+  require @now < dusk
+  claim @now == old @now + 1
+
+  // A smell only grows stronger if something really brings it: its owner, or a contact or a breeze
+  // from a spot that smelled of them more strongly still.
+  claim every (spot, who), trace in @scents.traces {
+    if trace.strength >= (old @scents).strength(spot, who) {
+      happens(@day, @now, Source { onto: spot, cause: trace.cause })
+        and (old @scents).accounts_for(trace.cause, who, trace.strength)
+    }
+  }
+
+  now = @now + 1
+  @scents = @scents.after(sources(@day, now), now)
+  @now = now
+}
+
+pub fn World.run_until(edit self, minute: Minute) {
+  while @now < minute { @tick() }
+}
+
+pub fn World.people_at(self, place: Place) -> List<Person> {
+  claim every who in result { @day.stance(who, @now).place == place }
+
+  Person.all.filter(who => @day.stance(who, @now).place == place)
+}
+
+// What "really happens" means, in terms of where people are, what they touch and how the wind
+// blows.
+pub spec fn happens(day: Day, minute: Minute, source: Source) -> Bool {
+  match source.cause {
+    :visit(who) => {
+      stance = day.stance(who, minute)
+      source.onto == :coat(who)
+        or source.onto == :air(stance.place)
+        or (stance.footing == :on_foot and is_underfoot(source.onto, stance, minute))
+    }
+    :contact(from) => {
+      guard = day.stance(:guard, minute)
+      is_touching(day, minute, from, source.onto)
+        or is_touching(day, minute, source.onto, from)
+        or (from == :thing(:gumboots)
+          and guard.footing == :in_gumboots
+          and is_underfoot(source.onto, guard, minute))
+    }
+    :breeze(from) => {
+      wind = day.wind_toward(minute)
+      from is :air(upwind)
+        and source.onto is :air(downwind)
+        and downwind.x == upwind.x + wind.east_by
+        and downwind.y == upwind.y + wind.north_by
+    }
+  }
+}
+
+spec fn is_underfoot(spot: Spot, stance: Stance, minute: Minute) -> Bool {
+  match spot {
+    :ground(place) => place == stance.place
+    :prints(place, way, made) =>
+      place == stance.place and stance.walks_off == way and made == minute
+    :air(_) | :thing(_) | :coat(_) => false
+  }
+}
+
+spec fn is_touching(day: Day, minute: Minute, toucher: Spot, touched: Spot) -> Bool {
+  :coat(who) = toucher else return false
+  stance = day.stance(who, minute)
+  match touched {
+    :thing(thing) =>
+      stance.touching == :thing(thing) and day.place_of(thing, minute) == stance.place
+    :coat(other) =>
+      stance.touching == :person(other) and day.stance(other, minute).place == stance.place
+    :ground(_) | :prints(_, _, _) | :air(_) => false
+  }
+}
+
+fn sources(day: Day, minute: Minute) -> List<Source> {
+  claim every source in result { happens(day, minute, source) }
+
+  var all = breezes(day, minute)
+  for who in Person.all {
+    all.append(visits(day, minute, who))
+    all.append(touches(day, minute, who))
+  }
+
+  all + boot_marks(day, minute)
+}
+
+fn visits(day: Day, minute: Minute, who: Person) -> List<Source> {
+  claim every source in result { happens(day, minute, source) }
+
+  stance = day.stance(who, minute)
+  var spots: List<Spot> = [:coat(who), :air(stance.place)]
+  if stance.footing == :on_foot { spots.append(underfoot(stance, minute)) }
+  spots.map(onto => Source { onto, cause: :visit(who) })
+}
+
+// A touch passes scent both ways.
+fn touches(day: Day, minute: Minute, who: Person) -> List<Source> {
+  claim every source in result { happens(day, minute, source) }
+
+  stance = day.stance(who, minute)
+  touch = stance.touching else return []
+  (touched, place) = match touch {
+    :thing(thing) => (Spot.thing(thing), day.place_of(thing, minute))
+    :person(other) => (Spot.coat(other), day.stance(other, minute).place)
+  }
+
+  if place != stance.place { panic("no routine reaches for what isn't there") }
+  [
+    Source { onto: touched, cause: :contact(:coat(who)) },
+    Source { onto: :coat(who), cause: :contact(touched) },
+  ]
+}
+
+// Rubber keeps the guard's own scent in, so his prints smell only of what was on the boots.
+fn boot_marks(day: Day, minute: Minute) -> List<Source> {
+  claim every source in result { happens(day, minute, source) }
+
+  stance = day.stance(:guard, minute)
+  if stance.footing != :in_gumboots { return [] }
+  underfoot(stance, minute).map(onto => Source { onto, cause: :contact(:thing(:gumboots)) })
+}
+
+fn underfoot(stance: Stance, minute: Minute) -> List<Spot> {
+  var spots: List<Spot> = [:ground(stance.place)]
+  if stance.walks_off is some(way) { spots.push(:prints(stance.place, way, minute)) }
+  spots
+}
+
+fn breezes(day: Day, minute: Minute) -> List<Source> {
+  claim every source in result { happens(day, minute, source) }
+
+  var all = List<Source>()
+  for upwind in Place.all {
+    downwind = upwind.neighbor(day.wind_toward(minute)) else continue
+    if upwind.zone != :hollow and downwind.zone != :hollow {
+      all.push(Source { onto: :air(downwind), cause: :breeze(:air(upwind)) })
+    }
+  }
+
+  all
+}
