@@ -1,7 +1,20 @@
 // Reads what the player types.
+import ./people { Note }
 import ./village { Direction, Place }
 
-pub type Command = go(Direction) | run_to(Place) | look | help | quit | blank | puzzling
+pub type Command =
+  | go(Direction)
+  | run_to(Place)
+  | look
+  | greet(Subject)
+  | wait
+  | help
+  | quit
+  | blank
+  | puzzling
+
+// Who or what the player means. Only the game can tell whether a word is a name that she knows.
+pub type Subject = unsaid | stranger | notes(List<Note>) | called(Text)
 
 const filler: List<Text> = ["the", "a", "an", "to", "at", "of", "and", "my"]
 
@@ -13,6 +26,8 @@ pub fn parse(line: Str) -> Command {
   match verb {
     "go" | "run" | "walk" => parse_destination(rest)
     "look" | "l" | "where" => :look
+    "greet" | "g" | "meet" | "learn" | "lick" => :greet(parse_subject(rest))
+    "wait" | "z" | "sit" => :wait
     "help" | "h" | "?" => :help
     "quit" | "q" | "exit" => :quit
     else => parse_destination(words)
@@ -39,15 +54,28 @@ fn parse_destination(words: [Text]) -> Command {
   :puzzling
 }
 
+fn parse_subject(words: [Text]) -> Subject {
+  notes = words.filter_map(word => Note.from_name(word))
+  if not notes.is_empty() { return :notes(notes) }
+  word = words.first() else return :unsaid
+  match word {
+    "somebody" | "someone" | "stranger" | "them" | "rumor" => :stranger
+    else => :called(word)
+  }
+}
+
 test parse {
-  "n"                    => :go(:north)
-  "  Go WEST! "          => :go(:west)
-  "run to the coal yard" => :run_to(:coal_yard)
-  "high pasture"         => :run_to(:pasture)
-  "look"                 => :look
-  "q"                    => :quit
-  " "                    => :blank
-  "go"                   => :puzzling
-  "the"                  => :puzzling
-  "chase squirrel"       => :puzzling
+  "greet"                        => :greet(:unsaid)
+  "greet Maud"                   => :greet(:called("maud"))
+  "g somebody of soap and horse" => :greet(:notes([:soap, :horse]))
+  "n"                            => :go(:north)
+  "  Go WEST! "                  => :go(:west)
+  "run to the coal yard"         => :run_to(:coal_yard)
+  "high pasture"                 => :run_to(:pasture)
+  "look"                         => :look
+  "q"                            => :quit
+  " "                            => :blank
+  "go"                           => :puzzling
+  "the"                          => :puzzling
+  "chase squirrel"               => :puzzling
 }

@@ -1,35 +1,73 @@
 // The dog, and what each command does. Nothing here reads or prints.
-import ./command { Command }
+import random
+import ./acquaintance { Acquaintances }
+import ./clock { dusk, morning_train }
+import ./command { Command, Subject }
+import ./company
+import ./day { Day }
+import ./nose
+import ./people { Person }
 import ./scenery
+import ./scent { Strength }
+import ./tale { Tale }
 import ./village { Direction, Place }
+import ./world { World }
 
 // What she says in answer to a command, as paragraphs.
 pub type Reply = List<Text>
 
 pub type Game {
+  world: World,
+  known: Acquaintances,
   pub readonly place: Place = :station,
   familiar: Set<Place>,
   pub readonly is_over: Bool = false,
 }
 
+const minutes_to_trot = 3
+const minutes_to_sniff = 2
+const minutes_to_wait = 10
+
 const help_lines: List<Text> = [
   "north, east, south, west (n, e, s, w): trot that way.",
   "go PLACE: run to a place I know, as in \"go bakery\".",
   "look: take in this place again.",
+  "greet: learn the scent of somebody who is here. To pick one, \"greet violets\".",
+  "wait: sit for a while.",
   "quit: go home to my basket.",
 ]
 
-pub fn Game.new() -> Game {
-  Game { familiar: Set.of(Place.all.filter(place => place.zone == :village)) }
+pub fn Game.new(seed: Int) -> Game {
+  var rng = random.new(seed)
+  Game.telling(Tale.draw(edit rng), rng.below(1 << 32))
+}
+
+fn Game.telling(tale: Tale, seed: Int) -> Game {
+  var world = World.at_dawn(Day(tale, seed))
+  world.run_until(morning_train)
+  familiar = Set.of(Place.all.filter(place => place.zone == :village))
+  Game { world, known: Acquaintances(), familiar }
 }
 
 pub fn Game.opening(self) -> Reply { @describe_place() }
 
 pub fn Game.act(edit self, command: Command) -> Reply {
+  // She learns a scent only from its owner, where they both are.
+  claim every who: Person {
+    if @known.knows(who) and not (old @known).knows(who) {
+      (old @world).day.stance(who, old @world.now).place == old @place
+    }
+  }
+
   match command {
     :go(direction) => @go(direction)
     :run_to(place) => @run_to(place)
     :look => @describe_place()
+    :greet(subject) => @greet(subject)
+    :wait => {
+      @spend(minutes_to_wait)
+      ["I sit, and scratch, and let the wind do the walking."] + @describe_place()
+    }
     :help => help_lines
     :quit => {
       @is_over = true
@@ -46,17 +84,48 @@ fn Game.go(edit self, direction: Direction) -> Reply {
     return ["Out there the world is enormous, and all of it smells. I need a trail."]
   }
 
-  @place = next
+  @step_to(next)
   @describe_place()
 }
 
 fn Game.run_to(edit self, goal: Place) -> Reply {
   if goal == @place { return ["I am there already. Good dog."] }
   if not @familiar.has(goal) { return ["I have never been there. I need a trail."] }
-  @place = goal
+  for next in @place.route_to(goal) { @step_to(next) }
   @describe_place()
 }
 
+fn Game.step_to(edit self, next: Place) {
+  @spend(minutes_to_trot)
+  @place = next
+}
+
+// The day stops at dusk, whatever she's in the middle of.
+fn Game.spend(edit self, minutes: Size) { @world.run_until(min(@world.now + minutes, dusk)) }
+
+// Whether the player could mean this person, given how much of their scent she can smell.
+fn Game.could_mean(self, subject: Subject, who: Person, strength: Strength) -> Bool {
+  match subject {
+    :unsaid => true
+    :stranger => not @known.knows(who)
+    :notes(notes) => notes.all(note => nose.notes(who, strength).has(note))
+    :called(word) => @known.answers_to(who, word)
+  }
+}
+
+fn Game.greet(edit self, subject: Subject) -> Reply {
+  meant = @world.people_at(@place).filter(who => @could_mean(subject, who, scent.full_strength))
+  anybody = meant.first() else return ["Nobody like that is here to be greeted."]
+  who = meant.first_where(who => not @known.knows(who)) else anybody
+  is_new = not @known.knows(who)
+  @known.learn(who)
+  @spend(minutes_to_sniff)
+  [if is_new { company.introduction(@known, who) } else { company.reunion(@known, who) }]
+}
+
 fn Game.describe_place(self) -> Reply {
-  [@place.title.upper_ascii(), scenery.backdrop(@place), scenery.ways_out(@place, @familiar)]
+  var reply: Reply = [@place.title.upper_ascii(), scenery.backdrop(@place)]
+  for who in @world.people_at(@place) { reply.push(company.presence(@known, who)) }
+  reply.push(scenery.ways_out(@place, @familiar))
+  reply
 }

@@ -8,9 +8,11 @@ import ./game { Game, Reply }
 const line_width = 76.0
 
 // An adventure told by a dog. Type "help" once it has begun.
-data Options {}
+data Options {
+  seed: Int?,  // play the same morning again
+}
 
-Options is cli.Cli
+Options is cli.Cli { seed as "--seed N" }
 
 fn print_reply(reply: Reply) {
   for paragraph in reply {
@@ -33,8 +35,8 @@ fn play(edit game: Game) {
 }
 
 fn main() -> u8 {
-  _ = cli.read<Options>("branch-line") catch e { return cli.report(e) }
-  var game = Game.new()
+  options = cli.read<Options>("branch-line") catch e { return cli.report(e) }
+  var game = Game(options.seed else Random.below(100_000))
   play(edit game) catch e { return io.report(1, "branch-line: {e}") }
 
   0

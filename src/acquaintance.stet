@@ -1,0 +1,73 @@
+// Whose scents the dog has learned. People's names are written here and nowhere else, so all of the
+// narration has to come through this module to name anybody.
+import ./nose
+import ./people { Person }
+import ./scent { Strength }
+import ./wording
+
+pub type Acquaintances { pub readonly learned: Set<Person> }
+
+// She has had her guard by heart since she was a pup.
+pub fn Acquaintances.new() -> Acquaintances {
+  claim every who: Person { result.learned.has(who) == (who == :guard) }
+
+  Acquaintances { learned: Set.of([Person.guard]) }
+}
+
+pub fn Acquaintances.learn(edit self, who: Person) {
+  claim every other: Person {
+    @learned.has(other) == (other == who or (old @learned).has(other))
+  }
+
+  @learned.add(who)
+}
+
+pub fn Acquaintances.knows(self, who: Person) -> Bool { @learned.has(who) }
+
+fn Acquaintances.name(self, who: Person) -> Text {
+  // Nobody's name is looked up until she has learned their scent.
+  proved require @learned.has(who)
+
+  match who {
+    :guard => "Albert"
+    :porter => "Wilf"
+    :teacher => "Edith"
+    :milkwoman => "Maud"
+    :coalman => "Ned"
+    :miller => "Jonas"
+    :baker => "Hetty"
+    :smith => "Bram"
+    :sexton => "Silas"
+  }
+}
+
+// What she calls the owner of a scent of that strength.
+pub fn Acquaintances.call(self, who: Person, strength: Strength = scent.full_strength) -> Text {
+  claim if @learned.has(who) { result == @name(who) } else { result == stranger(who, strength) }
+
+  if @learned.has(who) { @name(who) } else { stranger(who, strength) }
+}
+
+fn stranger(who: Person, strength: Strength) -> Text {
+  notes = nose.notes(who, strength).map(note => "{note.name}")
+  if notes.size > 1 { "somebody of {wording.joined(notes)}" } else { "a rumor of {who.base.name}" }
+}
+
+// Whether the player's word is this person's name or job. A stranger answers to neither, so
+// guessing a name gives nothing away.
+pub fn Acquaintances.answers_to(self, who: Person, word: Str) -> Bool {
+  claim if result { @learned.has(who) }
+
+  @learned.has(who) and (word == who.name or word == @name(who).lower_ascii())
+}
+
+test "a stranger is only a blend until she learns it" {
+  var known = Acquaintances()
+  expect known.call(:milkwoman) == "somebody of cream, soap and horse"
+  expect known.call(:milkwoman, 50_000) == "a rumor of horse"
+  expect not known.answers_to(:milkwoman, "maud")
+
+  known.learn(:milkwoman)
+  expect known.call(:milkwoman, 50_000) == "Maud"
+  expect known.answers_to(:milkwoman, "maud") and known.answers_to(:milkwoman, "milkwoman")
+}
