@@ -5,3 +5,34 @@ pub const afternoon_train = 480
 pub const dusk = 780
 
 pub type Minute = Int where 0 <= it <= dusk
+
+// She counts time in naps, of half an hour each. This is the nearest whole number of them.
+pub fn naps(minutes: Minute) -> Int { (minutes + 15) / 30 }
+
+const number_words: List<Text> = [
+  "no", "one", "two", "three", "four", "five", "six", "seven", "eight", "nine", "ten", "eleven",
+  "twelve", "thirteen", "fourteen", "fifteen", "sixteen", "seventeen", "eighteen", "nineteen",
+  "twenty",
+]
+
+fn in_words(number: Int) -> Text {
+  require 0 <= number < 30
+
+  if number > 20 { "twenty-{number_words[number - 20]}" } else { number_words[number] }
+}
+
+pub fn in_naps(minutes: Minute) -> Text {
+  count = naps(minutes)
+  "{in_words(count)} {if count == 1 { "nap" } else { "naps" }}"
+}
+
+pub fn staleness(minutes: Minute) -> Text {
+  if naps(minutes) == 0 { "still warm" } else { "{in_naps(minutes)} old" }
+}
+
+test staleness {
+  14  => "still warm"
+  15  => "one nap old"
+  180 => "six naps old"
+  780 => "twenty-six naps old"
+}

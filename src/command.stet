@@ -6,6 +6,7 @@ pub type Command =
   | go(Direction)
   | run_to(Place)
   | look
+  | sniff
   | greet(Subject)
   | wait
   | help
@@ -26,6 +27,7 @@ pub fn parse(line: Str) -> Command {
   match verb {
     "go" | "run" | "walk" => parse_destination(rest)
     "look" | "l" | "where" => :look
+    "sniff" | "smell" | "x" => :sniff
     "greet" | "g" | "meet" | "learn" | "lick" => :greet(parse_subject(rest))
     "wait" | "z" | "sit" => :wait
     "help" | "h" | "?" => :help

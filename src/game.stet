@@ -5,6 +5,7 @@ import ./clock { dusk, morning_train }
 import ./command { Command, Subject }
 import ./company
 import ./day { Day }
+import ./layers
 import ./nose
 import ./people { Person }
 import ./scenery
@@ -32,6 +33,7 @@ const help_lines: List<Text> = [
   "north, east, south, west (n, e, s, w): trot that way.",
   "go PLACE: run to a place I know, as in \"go bakery\".",
   "look: take in this place again.",
+  "sniff: put my nose down and read every layer here.",
   "greet: learn the scent of somebody who is here. To pick one, \"greet violets\".",
   "wait: sit for a while.",
   "quit: go home to my basket.",
@@ -63,6 +65,7 @@ pub fn Game.act(edit self, command: Command) -> Reply {
     :go(direction) => @go(direction)
     :run_to(place) => @run_to(place)
     :look => @describe_place()
+    :sniff => @sniff_ground()
     :greet(subject) => @greet(subject)
     :wait => {
       @spend(minutes_to_wait)
@@ -113,6 +116,16 @@ fn Game.could_mean(self, subject: Subject, who: Person, strength: Strength) -> B
   }
 }
 
+fn Game.sniff_ground(edit self) -> Reply {
+  @spend(minutes_to_sniff)
+  found = layers.study(@world, @known, @place)
+  if found.is_empty() {
+    return ["I go over every inch. Nobody has been through here."]
+  }
+
+  ["I put my nose down and read."] + found
+}
+
 fn Game.greet(edit self, subject: Subject) -> Reply {
   meant = @world.people_at(@place).filter(who => @could_mean(subject, who, scent.full_strength))
   anybody = meant.first() else return ["Nobody like that is here to be greeted."]
@@ -124,7 +137,10 @@ fn Game.greet(edit self, subject: Subject) -> Reply {
 }
 
 fn Game.describe_place(self) -> Reply {
+  ground = layers.glance(@world, @known, @place)
   var reply: Reply = [@place.title.upper_ascii(), scenery.backdrop(@place)]
+  if not ground.is_empty() { reply.push(ground.join(" ")) }
+  reply.push(layers.wind(@world, @known, @place))
   for who in @world.people_at(@place) { reply.push(company.presence(@known, who)) }
   reply.push(scenery.ways_out(@place, @familiar))
   reply

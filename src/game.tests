@@ -13,3 +13,12 @@ test "guessing a stranger's name or job gets the same answer as nonsense" {
   expect game.say(each("greet wilf", "greet porter")) == game.say("greet teapot")
   expect not game.known.knows(:porter)
 }
+
+test "the guard left his cottage six naps ago, and never came to the station" (seed: Int) {
+  var game = Game(seed)
+  expect not game.say("sniff").contains("Albert")
+  expect game.say("north").contains("Albert going")
+  expect game.say("sniff")
+    .lines()
+    .any(line => line.contains("six naps") and line.contains("Albert"))
+}

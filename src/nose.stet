@@ -1,6 +1,8 @@
 // What the dog can make out of the scents that are there.
 import ./people { Note, Person }
-import ./scent { Strength }
+import ./scent { Spot, Strength, Trace }
+import ./village { Direction, Place }
+import ./world { World }
 
 // Anything weaker is still there, but she can't smell it.
 pub const faintest = 20_000
@@ -23,4 +25,60 @@ test notes {
   :baker, 300_000   => [:flour, :smoke]
   :baker, 20_000    => [:smoke]
   :baker, 19_999    => []
+}
+
+// Somebody's passing through a place. With no `way`, they stood there and no prints of theirs
+// leave.
+pub data Passing { who: Person, trace: Trace, way: Direction? }
+
+pub fn smell(world: World, spot: Spot, who: Person) -> Trace? {
+  // She smells only what's really there, and all of it that's strong enough.
+  claim (result is not none) == (world.scents.strength(spot, who) >= faintest)
+  claim if result is some(trace) { world.scents.trace(spot, who) == trace }
+
+  trace = try world.scents.trace(spot, who)
+  if trace.strength >= faintest { trace } else { none }
+}
+
+// Everybody that she can smell on a spot, strongest first.
+pub fn scents_on(world: World, spot: Spot) -> List<(Person, Trace)> {
+  found = Person.all.filter_map(who => (who, try smell(world, spot, who)))
+  found.sorted_by(((_, trace)) => -trace.strength)
+}
+
+// Everything that the ground here has to tell, latest first. What's laid this very minute is from
+// somebody who hasn't gone yet, so it's left out.
+pub fn passings(world: World, place: Place) -> List<Passing> {
+  var found = List<Passing>()
+  for (spot, who), trace in world.scents.traces {
+    if spot is :prints(from, way, _) and from == place and trace.strength >= faintest {
+      found.push(Passing { who, trace, way })
+    }
+  }
+
+  for (who, trace) in scents_on(world, :ground(place)) {
+    has_left = found.any(passing => passing.who == who and passing.trace.laid == trace.laid)
+    if not has_left { found.push(Passing { who, trace, way: none }) }
+  }
+
+  found.retain(passing => passing.trace.laid < world.now)
+  found.sorted_by(passing => -passing.trace.laid)
+}
+
+// Who the wind is bringing to this place, strongest first.
+pub fn on_the_wind(world: World, place: Place) -> List<(Person, Trace)> {
+  upwind = place.neighbor(world.day.wind_toward(world.now).opposite()) else return []
+  scents_on(world, :air(place)).filter(((_, trace)) => trace.cause == :breeze(:air(upwind)))
+}
+
+// The notes of several scents run together, loudest first.
+pub fn mixture(passings: [Passing]) -> List<Note> {
+  var loudness = Map<Note, Int>()
+  for passing in passings {
+    for note in notes(passing.who, passing.trace.strength) {
+      loudness.get_or_insert(note, 0) += passing.trace.strength
+    }
+  }
+
+  loudness.keys().sorted_by(note => -loudness[note])
 }

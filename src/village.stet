@@ -14,6 +14,8 @@ pub table Direction | east_by: Int | north_by: Int {
   west              | -1           | 0
 }
 
+pub fn Direction.opposite(self) -> Direction { Direction.all[(Int(self) + 2) % 4] }
+
 // A hollow is the far end of a way out into the country. No wind gets into it or out of it.
 pub type Zone = village | country | hollow
 

@@ -1,0 +1,101 @@
+// Composes the description of a place from the scents that lie there, from the top layer down.
+import ./acquaintance { Acquaintances }
+import ./clock { Minute }
+import ./nose { Passing }
+import ./village { Place }
+import ./wording
+import ./world { World }
+
+const people_at_a_glance = 2
+
+// What she notices on arriving: the latest people and her guard, with the rest as one mixture.
+pub fn glance(world: World, known: Acquaintances, place: Place) -> List<Text> {
+  var clear = List<Passing>(), blurred = List<Passing>()
+  for depth, passing in latest_of_each(nose.passings(world, place)) {
+    if depth < people_at_a_glance or passing.who == :guard {
+      clear.push(passing)
+    } else {
+      blurred.push(passing)
+    }
+  }
+
+  var sentences = describe(clear, known, world.now)
+  if not blurred.is_empty() { sentences.push(describe_mixture(blurred)) }
+  sentences
+}
+
+// What she finds with her nose down: everybody's latest passing, and any older one that stands out,
+// by leading into the country or by being exactly as old as the guard's.
+pub fn study(world: World, known: Acquaintances, place: Place) -> List<Text> {
+  all = nose.passings(world, place)
+  latest = latest_of_each(all)
+  guards_time = all.first_where(passing => passing.who == :guard)?.trace.laid
+  telling = all.filter(passing => {
+    leaves_village = passing.way is some(way) and place.neighbor(way)?.zone != :village
+    latest.has(passing) or leaves_village or guards_time == passing.trace.laid
+  })
+
+  describe(telling, known, world.now)
+}
+
+// One sentence for each layer of these passings, which have to come latest first.
+pub fn describe(passings: [Passing], known: Acquaintances, now: Minute) -> List<Text> {
+  layers = in_layers(passings, now)
+  var sentences = List<Text>()
+  for depth, layer in layers {
+    position = if depth == 0 {
+      "On top"
+    } else if depth > 1 and depth == layers.size - 1 {
+      "Deep down"
+    } else {
+      ["Below that", "Under that"][depth % 2]
+    }
+
+    joint = if layer.size == 2 { ", tangled with " } else { "; " }
+    people = layer.map(passing => describe_passing(passing, known)).join(joint)
+    sentences.push("{position}, {clock.staleness(now - layer[0].trace.laid)}: {people}.")
+  }
+
+  sentences
+}
+
+fn describe_passing(passing: Passing, known: Acquaintances) -> Text {
+  name = known.call(passing.who, passing.trace.strength)
+  way = passing.way else return "{name} standing about"
+  is_rubbed_off = passing.trace.cause is :contact(_)
+  "{name}{if is_rubbed_off { " (but all rubbery)" } else { "" }} going {way.name}"
+}
+
+fn describe_mixture(passings: [Passing]) -> Text {
+  amounts = ["mostly", "some", "a little"]
+  var parts = List<Text>()
+  for rank, note in nose.mixture(passings).first_items(amounts.size) {
+    parts.push("{amounts[rank]} {note.name}")
+  }
+
+  "The rest has run together: {parts.join(", ")}."
+}
+
+pub fn wind(world: World, known: Acquaintances, place: Place) -> Text {
+  from = world.day.wind_toward(world.now).opposite().name
+  carried = nose.on_the_wind(world, place)
+    .first_items(2)
+    .map(((who, trace)) => { known.call(who, trace.strength) })
+
+  if carried.is_empty() { return "The wind is from the {from}, with nobody on it." }
+  "The wind is from the {from}, and brings me {wording.joined(carried, ", and ")}."
+}
+
+fn latest_of_each(passings: [Passing]) -> List<Passing> {
+  var latest = List<Passing>()
+  for passing in passings {
+    if not latest.any(later => later.who == passing.who) { latest.push(passing) }
+  }
+
+  latest
+}
+
+// She can't tell ages apart by less than a nap, so what's that close makes one layer.
+fn in_layers(passings: [Passing], now: Minute) -> List<List<Passing>> {
+  passings.group_by(passing => clock.naps(now - passing.trace.laid)).values()
+}

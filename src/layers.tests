@@ -1,0 +1,27 @@
+import ./people { Person }
+import ./scent { Strength, Trace }
+import ./village { Direction }
+
+fn walked(who: Person, way: Direction, laid: Minute, strength: Strength) -> Passing {
+  Passing { who, way, trace: Trace { strength, laid, cause: :visit(who) } }
+}
+
+test "passings of one age share a layer, and older ones have fewer notes" {
+  passings = [
+    walked(:baker, :north, 295, 900_000),
+    walked(:guard, :east, 200, 500_000),
+    walked(:miller, :west, 198, 500_000),
+    walked(:smith, :south, 10, 50_000),
+  ]
+  expect describe(passings, Acquaintances(), 300) == [
+    "On top, still warm: somebody of cinnamon, flour and smoke going north.",
+    "Under that, three naps old: Albert going east, tangled with somebody of flour and horse going west.",
+    "Deep down, ten naps old: a rumor of smoke going south.",
+  ]
+}
+
+test "a note that several people share is the loudest in their mixture" {
+  passings = [walked(:baker, :north, 0, 400_000), walked(:miller, :west, 0, 300_000)]
+  expect describe_mixture(passings)
+    == "The rest has run together: mostly flour, some smoke, a little horse."
+}
