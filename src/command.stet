@@ -1,12 +1,14 @@
 // Reads what the player types.
-import ./people { Note }
+import ./people { Note, Thing }
 import ./village { Direction, Place }
 
 pub type Command =
   | go(Direction)
   | run_to(Place)
   | look
-  | sniff
+  | sniff(Subject)
+  | sniff_thing(Thing)
+  | sniff_wind
   | greet(Subject)
   | wait
   | help
@@ -27,7 +29,7 @@ pub fn parse(line: Str) -> Command {
   match verb {
     "go" | "run" | "walk" => parse_destination(rest)
     "look" | "l" | "where" => :look
-    "sniff" | "smell" | "x" => :sniff
+    "sniff" | "smell" | "x" => parse_sniff(rest)
     "greet" | "g" | "meet" | "learn" | "lick" => :greet(parse_subject(rest))
     "wait" | "z" | "sit" => :wait
     "help" | "h" | "?" => :help
@@ -56,6 +58,16 @@ fn parse_destination(words: [Text]) -> Command {
   :puzzling
 }
 
+fn parse_sniff(words: [Text]) -> Command {
+  if words.filter_map(word => Thing.from_name(word)).first() is some(thing) {
+    return :sniff_thing(thing)
+  }
+
+  if words.any(word => word is "wind" | "air" | "breeze") { return :sniff_wind }
+  if words.any(word => word is "ground" | "here" | "around") { return :sniff(:unsaid) }
+  :sniff(parse_subject(words))
+}
+
 fn parse_subject(words: [Text]) -> Subject {
   notes = words.filter_map(word => Note.from_name(word))
   if not notes.is_empty() { return :notes(notes) }
@@ -67,6 +79,11 @@ fn parse_subject(words: [Text]) -> Subject {
 }
 
 test parse {
+  "sniff"                        => :sniff(:unsaid)
+  "smell the ground"             => :sniff(:unsaid)
+  "sniff flour"                  => :sniff(:notes([:flour]))
+  "sniff the flour cart"         => :sniff_thing(:cart)
+  "x wind"                       => :sniff_wind
   "greet"                        => :greet(:unsaid)
   "greet Maud"                   => :greet(:called("maud"))
   "g somebody of soap and horse" => :greet(:notes([:soap, :horse]))

@@ -63,10 +63,9 @@ fn guard_routine(tale: Tale) -> Routine {
   }
 
   carter = tale.lift.person
-  vehicle = people.vehicle_of(carter) else panic("every carter has a vehicle")
   plan.stay_until(lift_leaves - 1)
   plan.stay(1, :person(carter))
-  plan.ride(carter_plan(tale, tale.lift).finish(), vehicle, tale.errand.country)
+  plan.ride(carter_plan(tale, tale.lift).finish(), tale.lift.vehicle, tale.errand.country)
   plan.handle_fixture()
   plan.stay(5, :thing(:shoes))
   plan.put_on_gumboots()
@@ -81,11 +80,12 @@ fn carter_plan(tale: Tale, carter: Carter) -> Planner {
   leaves = lift_leaves + [0, -60, 60][turn]
   var plan = Planner(carter.person.home)
   plan.handle_fixture()
+  plan.stay(1, :thing(carter.vehicle))
   plan.walk_to_by(tale.carters_stop(), leaves - 10)
   plan.handle_fixture()
   plan.stay_until(leaves)
   plan.walk_to(Errand.all[(Int(tale.errand) + turn) % 3].country)
-  plan.stay(10)
+  plan.stay(10, :thing(carter.vehicle))
   plan.walk_to(carter.person.home)
   plan
 }

@@ -7,11 +7,13 @@ import ./company
 import ./day { Day }
 import ./layers
 import ./nose
-import ./people { Person }
+import ./people { Person, Thing }
+import ./rubbings
 import ./scenery
 import ./scent { Strength }
 import ./tale { Tale }
 import ./village { Direction, Place }
+import ./wording
 import ./world { World }
 
 // What she says in answer to a command, as paragraphs.
@@ -29,11 +31,16 @@ const minutes_to_trot = 3
 const minutes_to_sniff = 2
 const minutes_to_wait = 10
 
+// This is also the answer to a stranger's name, so it mustn't say whether the word meant anything.
+const no_such_scent = "I cast about, but nothing here smells like that to me."
+
 const help_lines: List<Text> = [
   "north, east, south, west (n, e, s, w): trot that way.",
   "go PLACE: run to a place I know, as in \"go bakery\".",
   "look: take in this place again.",
   "sniff: put my nose down and read every layer here.",
+  "sniff THING: find out who has touched it, as in \"sniff bench\".",
+  "sniff NAME: pick out every time that somebody I know came through here.",
   "greet: learn the scent of somebody who is here. To pick one, \"greet violets\".",
   "wait: sit for a while.",
   "quit: go home to my basket.",
@@ -65,7 +72,10 @@ pub fn Game.act(edit self, command: Command) -> Reply {
     :go(direction) => @go(direction)
     :run_to(place) => @run_to(place)
     :look => @describe_place()
-    :sniff => @sniff_ground()
+    :sniff(:unsaid) => @sniff_ground()
+    :sniff(subject) => @sniff_for(subject)
+    :sniff_thing(thing) => @sniff_thing(thing)
+    :sniff_wind => [layers.wind(@world, @known, @place)]
     :greet(subject) => @greet(subject)
     :wait => {
       @spend(minutes_to_wait)
@@ -126,14 +136,39 @@ fn Game.sniff_ground(edit self) -> Reply {
   ["I put my nose down and read."] + found
 }
 
+fn Game.sniff_thing(edit self, thing: Thing) -> Reply {
+  if not @world.things_at(@place).has(thing) { return ["I can't smell one of those here."] }
+  reply = rubbings.on_thing(@world, @known, thing)
+  @spend(minutes_to_sniff)
+  reply
+}
+
+// Sniffing somebody who is here is how a dog greets them. Otherwise she looks for them underfoot.
+fn Game.sniff_for(edit self, subject: Subject) -> Reply {
+  if not @present(subject).is_empty() { return @greet(subject) }
+  found = nose.passings(@world, @place)
+    .filter(passing => { @could_mean(subject, passing.who, passing.trace.strength) })
+
+  if found.is_empty() { return [no_such_scent] }
+  reply = layers.describe(found, @known, @world.now)
+  @spend(minutes_to_sniff)
+  reply
+}
+
+fn Game.present(self, subject: Subject) -> List<Person> {
+  @world.people_at(@place).filter(who => @could_mean(subject, who, scent.full_strength))
+}
+
 fn Game.greet(edit self, subject: Subject) -> Reply {
-  meant = @world.people_at(@place).filter(who => @could_mean(subject, who, scent.full_strength))
+  meant = @present(subject)
   anybody = meant.first() else return ["Nobody like that is here to be greeted."]
   who = meant.first_where(who => not @known.knows(who)) else anybody
   is_new = not @known.knows(who)
   @known.learn(who)
+  hello = if is_new { company.introduction(@known, who) } else { company.reunion(@known, who) }
+  coat = rubbings.on_coat(@world, @known, who).join(" ")
   @spend(minutes_to_sniff)
-  [if is_new { company.introduction(@known, who) } else { company.reunion(@known, who) }]
+  [hello, coat]
 }
 
 fn Game.describe_place(self) -> Reply {
@@ -142,6 +177,8 @@ fn Game.describe_place(self) -> Reply {
   if not ground.is_empty() { reply.push(ground.join(" ")) }
   reply.push(layers.wind(@world, @known, @place))
   for who in @world.people_at(@place) { reply.push(company.presence(@known, who)) }
+  things = @world.things_at(@place).map(thing => "{thing.title}")
+  if not things.is_empty() { reply.push("Worth a sniff: {wording.joined(things)}.") }
   reply.push(scenery.ways_out(@place, @familiar))
   reply
 }

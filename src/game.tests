@@ -22,3 +22,28 @@ test "the guard left his cottage six naps ago, and never came to the station" (s
     .lines()
     .any(line => line.contains("six naps") and line.contains("Albert"))
 }
+
+const pears_by_dray = Tale { walk: :west_side, borrowed_on: :first, lift: :coalman, errand: :pears }
+
+test "things and coats say who has touched them" {
+  var game = Game.telling(pears_by_dray, 1)
+  expect game.say("sniff gate") == "I can't smell one of those here."
+  expect game.say("north").contains("Worth a sniff: the gate")
+  expect game.say("sniff gate").contains("Albert, six naps old")
+
+  while not game.world.things_at(game.place).has(:dray) { _ = game.say(command_toward_dray(game)) }
+  expect game.say("sniff dray").contains("Albert is all over the tailboard")
+  expect game.say("sniff beer").contains("Rubbed straight on: Albert")
+}
+
+fn command_toward_dray(game: Game) -> Text {
+  place = game.world.day.place_of(:dray, game.world.now)
+  if place.zone == :village { "go {place.word}" } else { "wait" }
+}
+
+test "she can pick one person out of the layers" {
+  var game = Game.telling(pears_by_dray, 1)
+  _ = game.say("north")
+  expect game.say("sniff albert") == "On top, six naps old: Albert going west."
+  expect game.say("sniff ned") == game.say("sniff teapot")
+}

@@ -67,7 +67,3 @@ pub table Thing | keeping: Keeping       | title: Str {
 pub fn fixture_at(place: Place) -> Thing? {
   Thing.all.first_where(thing => thing.keeping == :fixed_at(place))
 }
-
-pub fn vehicle_of(who: Person) -> Thing? {
-  Thing.all.first_where(thing => thing.keeping == :led_by(who))
-}

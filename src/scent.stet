@@ -110,8 +110,7 @@ fn kept_each_minute(spot: Spot) -> Thousandths {
   match spot {
     :ground(place) | :prints(place, _, _) => if place.zone == :village { 995 } else { 997 }
     :air(_) => 800
-    :thing(_) => 998
-    :coat(_) => 996
+    :thing(_) | :coat(_) => 998
   }
 }
 

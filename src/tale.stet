@@ -1,7 +1,7 @@
 // What happened to the guard. He ran two errands, and borrowed gumboots on one of them. Then he got
 // a lift out into the country, changed into the boots, and came to grief in a hollow.
 import random
-import ./people { Person }
+import ./people { Person, Thing }
 import ./village { Place }
 
 // His walk from the cottages. It ends where all three carters stop, each at a different time.
@@ -20,10 +20,10 @@ pub table Errand | country: Place | hollow: Place {
   pears          | :wood          | :orchard
 }
 
-pub table Carter | person: Person {
-  milkwoman      | :milkwoman
-  coalman        | :coalman
-  miller         | :miller
+pub table Carter | person: Person | vehicle: Thing {
+  milkwoman      | :milkwoman     | :float
+  coalman        | :coalman       | :dray
+  miller         | :miller        | :cart
 }
 
 pub type Call = first | second

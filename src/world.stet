@@ -1,7 +1,7 @@
 // Plays the day out a minute at a time, turning what people and the wind do into scent.
 import ./clock { Minute, dusk }
 import ./day { Day }
-import ./people { Person }
+import ./people { Person, Thing }
 import ./routine { Stance }
 import ./scent { Scents, Source, Spot }
 import ./village { Place }
@@ -45,6 +45,14 @@ pub fn World.people_at(self, place: Place) -> List<Person> {
   claim every who in result { @day.stance(who, @now).place == place }
 
   Person.all.filter(who => @day.stance(who, @now).place == place)
+}
+
+// The things here that she can get her nose to, which leaves out what the guard has with him.
+pub fn World.things_at(self, place: Place) -> List<Thing> {
+  has_guard = @day.stance(:guard, @now).place == place
+  Thing.all.filter(thing => {
+    @day.place_of(thing, @now) == place and not (has_guard and thing.keeping == :footwear)
+  })
 }
 
 // What "really happens" means, in terms of where people are, what they touch and how the wind

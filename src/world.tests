@@ -31,8 +31,7 @@ test "the guard's own prints run from his gate to the carters' stop, and no furt
 
 test "his lift and his friends carry him on them" (tale: Tale, seed: Int) {
   world = at_train_time(tale, seed)
-  vehicle = people.vehicle_of(tale.lift.person) else panic("a carter has a vehicle")
-  expect world.scents.trace(:thing(vehicle), :guard)?.cause == :contact(:coat(:guard))
+  expect world.scents.trace(:thing(tale.lift.vehicle), :guard)?.cause == :contact(:coat(:guard))
   expect world.scents.trace(:coat(tale.lender()), :guard)?.cause == :contact(:coat(:guard))
 }
 

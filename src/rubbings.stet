@@ -1,0 +1,77 @@
+// Describes what has rubbed off on a thing or a coat.
+import ./acquaintance { Acquaintances }
+import ./nose
+import ./people { Person, Thing }
+import ./scent { Spot, Trace }
+import ./wording
+import ./world { World }
+import ./clock
+
+const most_at_second_hand = 3
+
+// Whether a scent came straight from its owner, and not by way of something else.
+pub fn is_first_hand(who: Person, trace: Trace) -> Bool { trace.cause == :contact(:coat(who)) }
+
+table own_smell(thing: Thing) -> Str {
+  :bench    => "Green paint and the backs of knees."
+  :sacks    => "Hemp and husk. Something small holds very still behind them."
+  :gate     => "Tar, rust and sweet peas."
+  :scales   => "Cold brass under black dust."
+  :counter  => "I am not allowed to put my paws up. I put my paws up. Butter."
+  :pump     => "Wet metal and moss."
+  :bellows  => "Old leather, which would be good to chew."
+  :rope     => "Hemp, bat, and the sweat of many Sundays."
+  :churn    => "Scalded tin, with one drip that the scalding missed. Not any more."
+  :railings => "Jam, all along, at the height of my nose."
+  :stile    => "Damp oak and lichen."
+  :trough   => "Green water and sheep's chins."
+  :stump    => "Toadstools and beetle."
+  :float    => "Sour milk in the cracks of the boards."
+  :dray     => "Axle grease and wet sacking."
+  :cart     => "Chaff, harness and sparrow."
+  :shoes    => "Railway shoes, side by side on a stone, with nobody in them. Who takes off his paws?"
+  :gumboots => "Rubber."
+}
+
+pub fn on_thing(world: World, known: Acquaintances, thing: Thing) -> List<Text> {
+  found = describe(world, known, :thing(thing))
+  var reply: List<Text> = ["{wording.capitalized(thing.title)}. {own_smell(thing)}"]
+  reply.append(if found.is_empty() { ["Nobody has touched it today."] } else { found })
+  if thing.keeping is :led_by(_) and has_guards_touch(world, :thing(thing)) {
+    reply.push("{known.call(:guard)} is all over the tailboard. He has been sitting on this!")
+  }
+
+  reply
+}
+
+pub fn on_coat(world: World, known: Acquaintances, who: Person) -> List<Text> {
+  found = describe(world, known, :coat(who))
+  if found.is_empty() { return ["There is nobody else on the coat."] }
+  ["There is more on the coat."] + found
+}
+
+pub fn has_guards_touch(world: World, spot: Spot) -> Bool {
+  nose.smell(world, spot, :guard) is some(trace) and is_first_hand(:guard, trace)
+}
+
+fn describe(world: World, known: Acquaintances, spot: Spot) -> List<Text> {
+  var direct = List<Text>(), carried = List<Text>()
+  for (who, trace) in nose.scents_on(world, spot) {
+    if spot == :coat(who) { continue }
+    name = known.call(who, trace.strength)
+    if is_first_hand(who, trace) {
+      direct.push("{name}, {clock.staleness(world.now - trace.laid)}")
+    } else {
+      carried.push_unique(name)
+    }
+  }
+
+  var sentences = List<Text>()
+  if not direct.is_empty() { sentences.push("Rubbed straight on: {direct.join("; ")}.") }
+  if not carried.is_empty() {
+    strongest = carried.first_items(most_at_second_hand)
+    sentences.push("Only at second hand, off something else: {strongest.join("; ")}.")
+  }
+
+  sentences
+}
