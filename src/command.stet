@@ -9,6 +9,7 @@ pub type Command =
   | sniff(Subject)
   | sniff_thing(Thing)
   | sniff_wind
+  | follow(Subject)
   | greet(Subject)
   | wait
   | help
@@ -19,7 +20,7 @@ pub type Command =
 // Who or what the player means. Only the game can tell whether a word is a name that she knows.
 pub type Subject = unsaid | stranger | notes(List<Note>) | called(Text)
 
-const filler: List<Text> = ["the", "a", "an", "to", "at", "of", "and", "my"]
+const filler: List<Text> = ["the", "a", "an", "to", "at", "of", "and", "my", "s", "trail", "scent"]
 
 pub fn parse(line: Str) -> Command {
   if line.is_blank() { return :blank }
@@ -30,6 +31,7 @@ pub fn parse(line: Str) -> Command {
     "go" | "run" | "walk" => parse_destination(rest)
     "look" | "l" | "where" => :look
     "sniff" | "smell" | "x" => parse_sniff(rest)
+    "follow" | "f" | "track" | "find" => :follow(parse_subject(rest))
     "greet" | "g" | "meet" | "learn" | "lick" => :greet(parse_subject(rest))
     "wait" | "z" | "sit" => :wait
     "help" | "h" | "?" => :help
@@ -79,6 +81,8 @@ fn parse_subject(words: [Text]) -> Subject {
 }
 
 test parse {
+  "f"                            => :follow(:unsaid)
+  "follow Albert's trail"        => :follow(:called("albert"))
   "sniff"                        => :sniff(:unsaid)
   "smell the ground"             => :sniff(:unsaid)
   "sniff flour"                  => :sniff(:notes([:flour]))

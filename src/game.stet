@@ -6,12 +6,13 @@ import ./command { Command, Subject }
 import ./company
 import ./day { Day }
 import ./layers
-import ./nose
+import ./nose { Passing }
 import ./people { Person, Thing }
 import ./rubbings
 import ./scenery
 import ./scent { Strength }
 import ./tale { Tale }
+import ./trail
 import ./village { Direction, Place }
 import ./wording
 import ./world { World }
@@ -24,6 +25,8 @@ pub type Game {
   known: Acquaintances,
   pub readonly place: Place = :station,
   familiar: Set<Place>,
+  quarry: Person = :guard,  // Whose trail a bare "follow" means.
+  lift: Passing? = none,  // The prints that leave where the guard's stop, once she has found them.
   pub readonly is_over: Bool = false,
 }
 
@@ -34,6 +37,8 @@ const minutes_to_wait = 10
 // This is also the answer to a stranger's name, so it mustn't say whether the word meant anything.
 const no_such_scent = "I cast about, but nothing here smells like that to me."
 
+const needs_a_trail = "Out there the world is enormous, and all of it smells. I need a trail."
+
 const help_lines: List<Text> = [
   "north, east, south, west (n, e, s, w): trot that way.",
   "go PLACE: run to a place I know, as in \"go bakery\".",
@@ -42,6 +47,8 @@ const help_lines: List<Text> = [
   "sniff THING: find out who has touched it, as in \"sniff bench\".",
   "sniff NAME: pick out every time that somebody I know came through here.",
   "greet: learn the scent of somebody who is here. To pick one, \"greet violets\".",
+  "follow NAME, or follow SMELL: take a trail one place on, as in \"follow soap horse\".",
+  "follow (f): keep to the same trail.",
   "wait: sit for a while.",
   "quit: go home to my basket.",
 ]
@@ -76,6 +83,7 @@ pub fn Game.act(edit self, command: Command) -> Reply {
     :sniff(subject) => @sniff_for(subject)
     :sniff_thing(thing) => @sniff_thing(thing)
     :sniff_wind => [layers.wind(@world, @known, @place)]
+    :follow(subject) => @follow(subject)
     :greet(subject) => @greet(subject)
     :wait => {
       @spend(minutes_to_wait)
@@ -93,9 +101,7 @@ pub fn Game.act(edit self, command: Command) -> Reply {
 
 fn Game.go(edit self, direction: Direction) -> Reply {
   next = @place.neighbor(direction) else return ["Nothing that way but hedge."]
-  if not @familiar.has(next) {
-    return ["Out there the world is enormous, and all of it smells. I need a trail."]
-  }
+  if not @familiar.has(next) { return [needs_a_trail] }
 
   @step_to(next)
   @describe_place()
@@ -111,6 +117,7 @@ fn Game.run_to(edit self, goal: Place) -> Reply {
 fn Game.step_to(edit self, next: Place) {
   @spend(minutes_to_trot)
   @place = next
+  @quarry = :guard
 }
 
 // The day stops at dusk, whatever she's in the middle of.
@@ -127,13 +134,59 @@ fn Game.could_mean(self, subject: Subject, who: Person, strength: Strength) -> B
 }
 
 fn Game.sniff_ground(edit self) -> Reply {
-  @spend(minutes_to_sniff)
   found = layers.study(@world, @known, @place)
-  if found.is_empty() {
-    return ["I go over every inch. Nobody has been through here."]
+  var reply: Reply = ["I put my nose down and read."]
+  reply.append(if found.is_empty() { ["Nobody has been through here."] } else { found })
+  if @puzzle_over_break() is some(thought) { reply.push(thought) }
+  @spend(minutes_to_sniff)
+  reply
+}
+
+// If the guard's trail stops here, she works out what carries on.
+fn Game.puzzle_over_break(edit self) -> Text? {
+  found = try trail.break_in(nose.passings(@world, @place))
+  if found is :lift(passing) { @lift = passing }
+  trail.describe_break(found, @known)
+}
+
+fn Game.follow(edit self, subject: Subject) -> Reply {
+  thought = @puzzle_over_break()
+  who = @whose_trail(subject) else return [no_such_scent]
+  passing = @prints_to_follow(who) else {
+    if @world.people_at(@place).has(who) { return ["No need. {@title_for(who)} is right here."] }
+    return [no_such_scent]
   }
 
-  ["I put my nose down and read."] + found
+  way = passing.way else return [thought else panic("only the guard's trail ever stops")]
+  next = @place.neighbor(way) else panic("prints only lead along a path")
+  if not @familiar.has(next) { return [needs_a_trail] }
+  name = @known.call(who, passing.trace.strength)
+  age = clock.staleness(@world.now - passing.trace.laid)
+  @step_to(next)
+  @quarry = who
+  ["Nose down, tail up, {way.name} after {name}, {age}.", ""] + @describe_place()
+}
+
+fn Game.title_for(self, who: Person) -> Text { wording.capitalized(@known.call(who)) }
+
+// If several people fit the player's words, she goes after the freshest.
+fn Game.whose_trail(self, subject: Subject) -> Person? {
+  if subject == :unsaid { return @quarry }
+  @present(subject).first()
+    else nose.passings(@world, @place)
+      .first_where(passing => { @could_mean(subject, passing.who, passing.trace.strength) })?.who
+}
+
+// She takes the freshest prints, which lead to their owner. But once she has the guard's carter by
+// heart, she can keep to the older ones that were made with him on board.
+fn Game.prints_to_follow(self, who: Person) -> Passing? {
+  passings = nose.passings(@world, @place)
+  if @lift is some(lift) and lift.who == who and @known.knows(who) {
+    if trail.part_of_ride(passings, lift) is some(passing) { return passing }
+  }
+
+  if @world.people_at(@place).has(who) { return none }
+  passings.first_where(passing => passing.who == who)
 }
 
 fn Game.sniff_thing(edit self, thing: Thing) -> Reply {

@@ -47,3 +47,40 @@ test "she can pick one person out of the layers" {
   expect game.say("sniff albert") == "On top, six naps old: Albert going west."
   expect game.say("sniff ned") == game.say("sniff teapot")
 }
+
+// Follows the guard from his gate until his prints stop, and returns what she says there.
+fn Game.follow_to_break(edit self) -> Text {
+  _ = @say("north")
+  for _ in 0..5 { _ = @say("follow") }
+  @say("follow")
+}
+
+test "the guard's trail leads to the carters' stop, where only his lift leaves with him" (
+  tale: Tale,
+  seed: Int,
+) {
+  var game = Game.telling(tale, seed)
+  carter = tale.lift.person
+  expect game.follow_to_break().contains("of {carter.heart.name} and {carter.base.name} sets off")
+  expect game.place == tale.carters_stop() and game.lift?.who == carter
+}
+
+test "a stranger's freshest trail leads to the stranger" (tale: Tale, seed: Int) {
+  var game = Game.telling(tale, seed)
+  carter = tale.lift.person
+  _ = game.follow_to_break()
+  _ = game.say("follow {carter.heart.name} {carter.base.name}")
+  for _ in 0..12 {
+    if game.world.people_at(game.place).has(carter) { break }
+    _ = game.say("follow")
+  }
+
+  expect game.world.people_at(game.place).has(carter)
+}
+
+test "once she knows the carter, she follows the ride and not a later journey" {
+  var game = Game.telling(pears_by_dray, 1)
+  _ = game.follow_to_break()
+  game.known.learn(:coalman)
+  expect game.say("follow ned").starts_with("Nose down, tail up, east after Ned, four naps old.")
+}

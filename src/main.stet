@@ -16,6 +16,7 @@ Options is cli.Cli { seed as "--seed N" }
 
 fn print_reply(reply: Reply) {
   for paragraph in reply {
+    if paragraph.is_empty() { Console.print("") }
     for line in wrapping.at_spaces(paragraph, line_width, word => F64(word.char_count())) {
       Console.print(line)
     }

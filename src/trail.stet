@@ -1,0 +1,50 @@
+// Which prints to follow, and what to make of a place where the guard's own stop.
+import ./acquaintance { Acquaintances }
+import ./nose { Passing }
+
+// No carter takes longer than this to get from the stop to the country.
+const longest_ride = 30
+
+// The guard stood here, and none of his prints leave. These are the prints that may be his way out.
+pub type Break =
+  | lift(Passing)   // They leave in the very minute that he stops.
+  | boots(Passing)  // They were made with something that the scent had only rubbed off on.
+  | cold
+
+pub fn break_in(passings: [Passing]) -> Break? {
+  guard = try passings.first_where(passing => passing.who == :guard)
+  if guard.way is not none { return none }
+  for passing in passings {
+    if passing.way is none { continue }
+    if passing.trace.cause is :contact(_) { return :boots(passing) }
+    if passing.trace.laid == guard.trace.laid { return :lift(passing) }
+  }
+
+  :cold
+}
+
+pub fn describe_break(found: Break, known: Acquaintances) -> Text {
+  guard = known.call(:guard)
+  match found {
+    :lift(passing) =>
+      "{guard} stands here, and stands, and then stops, like a sausage. Not one print of his "
+        + "leaves. But in the very same breath {sets_off(passing, known)}."
+    :boots(passing) =>
+      "{guard} comes down out of nowhere, stands about, and stops again! And where he stops, "
+        + "{sets_off(passing, known)}. But it's all rubber, with no warm foot behind it. "
+        + "These are somebody's boots, without the somebody."
+    :cold => "{guard} stands here, and then stops. Whatever took him has faded."
+  }
+}
+
+fn sets_off(passing: Passing, known: Acquaintances) -> Text {
+  way = passing.way else panic("a break only holds prints that leave")
+  "{known.call(passing.who, passing.trace.strength)} sets off {way.name}"
+}
+
+// The prints here that belong to the same journey as the guard's lift, under any later ones.
+pub fn part_of_ride(passings: [Passing], lift: Passing) -> Passing? {
+  passings.last_where(passing => {
+    passing.who == lift.who and 0 <= passing.trace.laid - lift.trace.laid <= longest_ride
+  })
+}
