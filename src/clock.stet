@@ -21,6 +21,8 @@ fn in_words(number: Int) -> Text {
   if number > 20 { "twenty-{number_words[number - 20]}" } else { number_words[number] }
 }
 
+pub fn hour_in_words(minute: Minute) -> Text { in_words((4 + minute / 60) % 12 + 1) }
+
 pub fn in_naps(minutes: Minute) -> Text {
   count = naps(minutes)
   "{in_words(count)} {if count == 1 { "nap" } else { "naps" }}"
@@ -28,6 +30,12 @@ pub fn in_naps(minutes: Minute) -> Text {
 
 pub fn staleness(minutes: Minute) -> Text {
   if naps(minutes) == 0 { "still warm" } else { "{in_naps(minutes)} old" }
+}
+
+test hour_in_words {
+  morning_train   => "nine"
+  420             => "twelve"
+  afternoon_train => "one"
 }
 
 test staleness {

@@ -87,6 +87,9 @@ fn carter_plan(tale: Tale, carter: Carter) -> Planner {
   plan.walk_to(Errand.all[(Int(tale.errand) + turn) % 3].country)
   plan.stay(10, :thing(carter.vehicle))
   plan.walk_to(carter.person.home)
+
+  // An early round could leave the stop in the same minute as the lift, and be mistaken for it.
+  if plan.now() < lift_leaves { plan.stay_until(lift_leaves) }
   plan
 }
 

@@ -40,3 +40,22 @@ test "the guard is alone in his hollow all through the game" (tale: Tale, seed: 
 test "the porter meets the morning train" (tale: Tale, seed: Int) {
   expect Day(tale, seed).stance(:porter, morning_train).place == :station
 }
+
+fn expect_one_leaves_with_guard(tale: Tale, seed: Int) {
+  day = Day(tale, seed)
+  leavers = Person.all.filter(who => {
+    stance = day.stance(who, lift_leaves - 1)
+    stance.place == tale.carters_stop() and stance.walks_off is not none
+  })
+
+  expect leavers == [tale.lift.person]
+}
+
+test "nobody but his carter leaves the stop with the guard" (tale: Tale, seed: Int) {
+  expect_one_leaves_with_guard(tale, seed)
+}
+
+test "not even a carter who is home early" {
+  tale = Tale { walk: :west_loop, borrowed_on: :second, lift: :miller, errand: :watercress }
+  expect_one_leaves_with_guard(tale, 17)
+}

@@ -11,6 +11,7 @@ import ./people { Person, Thing }
 import ./rubbings
 import ./scenery
 import ./scent { Strength }
+import ./story
 import ./tale { Tale }
 import ./trail
 import ./village { Direction, Place }
@@ -31,6 +32,7 @@ pub type Game {
 }
 
 const minutes_to_trot = 3
+const minutes_to_cross_country = 10
 const minutes_to_sniff = 2
 const minutes_to_wait = 10
 
@@ -38,6 +40,8 @@ const minutes_to_wait = 10
 const no_such_scent = "I cast about, but nothing here smells like that to me."
 
 const needs_a_trail = "Out there the world is enormous, and all of it smells. I need a trail."
+
+const needs_a_known_trail = "A stranger has gone that way, but in open country a trail comes to pieces. I can only put it together again if I have the scent by heart. I must find them and greet them."
 
 const help_lines: List<Text> = [
   "north, east, south, west (n, e, s, w): trot that way.",
@@ -65,7 +69,7 @@ fn Game.telling(tale: Tale, seed: Int) -> Game {
   Game { world, known: Acquaintances(), familiar }
 }
 
-pub fn Game.opening(self) -> Reply { @describe_place() }
+pub fn Game.opening(self) -> Reply { story.opening(@known) + @describe_place() }
 
 pub fn Game.act(edit self, command: Command) -> Reply {
   // She learns a scent only from its owner, where they both are.
@@ -75,6 +79,33 @@ pub fn Game.act(edit self, command: Command) -> Reply {
     }
   }
 
+  // She only reaches somewhere new along the prints of somebody whose scent she has learned.
+  claim if not (old @familiar).has(@place) and @place != old @place {
+    any way in Direction.all {
+      (old self).leads_on(way) and (old @place).neighbor(way) == @place
+    }
+  }
+
+  if @is_over { return [] }
+  started = @world.now
+  var reply = @obey(command)
+  reply.append(story.sounds_between(started, @world.now))
+  if @ending() is some(ending) {
+    @is_over = true
+    reply.append([""] + ending)
+  }
+
+  reply
+}
+
+fn Game.has_found_him(self) -> Bool { @world.people_at(@place).has(:guard) }
+
+fn Game.ending(self) -> Reply? {
+  if @has_found_him() { return story.found(@world.day.tale, @known, @world.now) }
+  if @world.now == dusk { story.dusk(@known) } else { none }
+}
+
+fn Game.obey(edit self, command: Command) -> Reply {
   match command {
     :go(direction) => @go(direction)
     :run_to(place) => @run_to(place)
@@ -99,25 +130,52 @@ pub fn Game.act(edit self, command: Command) -> Reply {
   }
 }
 
-fn Game.go(edit self, direction: Direction) -> Reply {
-  next = @place.neighbor(direction) else return ["Nothing that way but hedge."]
-  if not @familiar.has(next) { return [needs_a_trail] }
+fn Game.go(edit self, way: Direction) -> Reply {
+  if @step(way) is some(refusal) { [refusal] } else { @describe_place() }
+}
 
-  @step_to(next)
-  @describe_place()
+// Takes her one place that way, or else returns why not. It's the only way to anywhere new.
+fn Game.step(edit self, way: Direction) -> Text? {
+  next = @place.neighbor(way) else return "Nothing that way but hedge."
+  if not @familiar.has(next) {
+    walkers = nose.walkers(@world, @place, way)
+    if walkers.is_empty() { return needs_a_trail }
+    if not walkers.any(who => @known.knows(who)) { return needs_a_known_trail }
+    @familiar.add(next)
+  }
+
+  @travel_to(next)
+  none
+}
+
+spec fn Game.leads_on(self, way: Direction) -> Bool {
+  any who: Person {
+    @known.knows(who) and nose.has_prints(@world, @place, way, who)
+  }
 }
 
 fn Game.run_to(edit self, goal: Place) -> Reply {
   if goal == @place { return ["I am there already. Good dog."] }
   if not @familiar.has(goal) { return ["I have never been there. I need a trail."] }
-  for next in @place.route_to(goal) { @step_to(next) }
+  @travel_to(goal)
   @describe_place()
 }
 
-fn Game.step_to(edit self, next: Place) {
-  @spend(minutes_to_trot)
-  @place = next
+fn Game.travel_to(edit self, goal: Place) {
+  @spend(minutes_between(@place, goal))
+  @place = goal
   @quarry = :guard
+}
+
+fn minutes_between(start: Place, goal: Place) -> Size {
+  var minutes = 0, from = start
+  for next in start.route_to(goal) {
+    is_lane = from.zone == :village and next.zone == :village
+    minutes += if is_lane { minutes_to_trot } else { minutes_to_cross_country }
+    from = next
+  }
+
+  minutes
 }
 
 // The day stops at dusk, whatever she's in the middle of.
@@ -158,12 +216,12 @@ fn Game.follow(edit self, subject: Subject) -> Reply {
   }
 
   way = passing.way else return [thought else panic("only the guard's trail ever stops")]
-  next = @place.neighbor(way) else panic("prints only lead along a path")
-  if not @familiar.has(next) { return [needs_a_trail] }
   name = @known.call(who, passing.trace.strength)
   age = clock.staleness(@world.now - passing.trace.laid)
-  @step_to(next)
-  @quarry = who
+  if @step(way) is some(refusal) { return [refusal] }
+
+  // The ride ends in the country, and there it's the guard that she wants again.
+  if @place.zone == :village { @quarry = who }
   ["Nose down, tail up, {way.name} after {name}, {age}.", ""] + @describe_place()
 }
 
@@ -225,8 +283,9 @@ fn Game.greet(edit self, subject: Subject) -> Reply {
 }
 
 fn Game.describe_place(self) -> Reply {
-  ground = layers.glance(@world, @known, @place)
   var reply: Reply = [@place.title.upper_ascii(), scenery.backdrop(@place)]
+  if @has_found_him() { return reply }
+  ground = layers.glance(@world, @known, @place)
   if not ground.is_empty() { reply.push(ground.join(" ")) }
   reply.push(layers.wind(@world, @known, @place))
   for who in @world.people_at(@place) { reply.push(company.presence(@known, who)) }

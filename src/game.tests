@@ -1,3 +1,5 @@
+import ./tale { Call, Carter, Errand, Walk }
+
 fn Game.say(edit self, line: Str) -> Text { @act(command.parse(line)).join("\n") }
 
 test "greeting the porter turns his blend into a name" {
@@ -83,4 +85,107 @@ test "once she knows the carter, she follows the ride and not a later journey" {
   _ = game.follow_to_break()
   game.known.learn(:coalman)
   expect game.say("follow ned").starts_with("Nose down, tail up, east after Ned, four naps old.")
+}
+
+// A player who goes by nothing but what she says. The reply that's kept is the latest.
+type Player { game: Game, reply: Text = "" }
+
+fn Player.say(edit self, line: Str) { @reply = @game.say(line) }
+
+// The notes of the stranger who "sets off" where the guard stops.
+fn Player.blend_at_break(self) -> Text {
+  (before, _) = @reply.cut_text(" sets off")
+  after = before.split_text("somebody of ").last() else panic("nobody sets off")
+  "{after}"
+}
+
+// Casts about the village until she's on the blend's trail, and follows it to its owner.
+fn Player.meet(edit self, blend: Str) -> Text {
+  var unsearched = Place.all.filter(place => place.zone == :village)
+  loop {
+    @say("greet {blend}")
+    if @reply.cut_text("So that is ").1 is some(rest) { return rest.cut(':').0 }
+    @say("follow {blend}")
+    if not @reply.starts_with("Nose down") {
+      next = unsearched.pop() else panic("{blend} is nowhere to be found")
+      @say("go {next.word}")
+    }
+  }
+}
+
+fn Player.solve(edit self) {
+  @reply = @game.follow_to_break()
+  stop = @game.place
+  carter = @meet(@blend_at_break())
+  @say("go {stop.word}")
+  while not @reply.contains("the shoes") and not @game.is_over { @say("follow {carter}") }
+
+  country = @game.place
+  @say("sniff")
+  lender = @meet(@blend_at_break())
+  @say("go {country.word}")
+  @say("follow {lender}")
+}
+
+fn every_tale() -> Tale {
+  Tale {
+    walk: each(Walk.all),
+    borrowed_on: each(Call.all),
+    lift: each(Carter.all),
+    errand: each(Errand.all),
+  }
+}
+
+fn expect_solved_in_time(tale: Tale, seed: Int) {
+  var player = Player { game: Game.telling(tale, seed) }
+  player.solve()
+  expect player.game.is_over and player.game.place == tale.errand.hollow
+  expect player.reply.contains("the whole rasher")
+}
+
+test "every tale can be solved from the narration, in time for the train" {
+  set_time_limit(120s)
+  expect_solved_in_time(every_tale(), 1)
+}
+
+test "it can be solved whatever the wind and the villagers do" (tale: Tale, seed: Int) {
+  set_time_limit(120s)
+  expect_solved_in_time(tale, seed)
+}
+
+test "the trail still holds just before dusk" (tale: Tale, seed: Int) {
+  set_time_limit(120s)
+  var game = Game.telling(tale, seed)
+  game.known.learn(tale.lift.person)
+  game.known.learn(tale.lender())
+  game.world.run_until(dusk - 70)
+  _ = game.follow_to_break()
+  while game.place.zone == :village and not game.is_over {
+    expect game.say("follow {tale.lift.person.name}").starts_with("Nose down")
+  }
+
+  expect game.say("follow {tale.lender().name}").contains("The train has gone without us")
+}
+
+test "the way into the hollow opens only to the scent on the boots" {
+  var game = Game.telling(pears_by_dray, 1)
+  _ = game.say("go forge")
+  expect game.say("east") == needs_a_known_trail
+  for who in Person.all {
+    if who != :baker { game.known.learn(who) }
+  }
+
+  expect game.say("east").starts_with("THE WOOD")
+  expect game.say(each("east", "follow flour smoke")) == needs_a_known_trail
+  expect game.say("go orchard") == "I have never been there. I need a trail."
+  game.known.learn(:baker)
+  expect game.say("east").contains("THE END")
+}
+
+test "a dog who only waits hears the train go, and is beaten by lanterns" {
+  var game = Game(1), heard = ""
+  while not game.is_over { heard.add(game.say("wait")) }
+  expect heard.count("The church clock bangs") == 9 and heard.count("goes on without him") == 1
+  expect heard.contains("lanterns") and game.world.now == dusk
+  expect game.say("north") == ""
 }

@@ -5,9 +5,9 @@ test "she trots about until she's told to quit" with scenarios {
   scenarios.run(main, autostart: false, () => {
     played = run_command("", input: "north\ngo mill\nwest\nquit\ngo green\n")
     expect played.exit_code == 0
-    expect played.stdout.lines().filter(line => line.starts_with("THE "))
+    expect played.stdout.lines().filter(line => line.starts_with("THE "))[1..]
       == ["THE STATION", "THE COTTAGES", "THE MILL"]
-    expect played.stdout.contains("I need a trail.")
+    expect played.stdout.contains("in open country")
   })
 }
 

@@ -65,6 +65,30 @@ pub fn passings(world: World, place: Place) -> List<Passing> {
   found.sorted_by(passing => -passing.trace.laid)
 }
 
+// Whose prints lead that way from here, as far as she can smell.
+pub fn walkers(world: World, place: Place, way: Direction) -> List<Person> {
+  claim every who in result { has_prints(world, place, way, who) }
+
+  var found = List<Person>()
+  for (spot, who), trace in world.scents.traces {
+    if spot is :prints(from, toward, _) and from == place and toward == way {
+      if trace.strength >= faintest { found.push(who) }
+    }
+  }
+
+  found
+}
+
+pub spec fn has_prints(world: World, place: Place, way: Direction, who: Person) -> Bool {
+  any (spot, owner), trace in world.scents.traces {
+    owner == who
+      and trace.strength >= faintest
+      and spot is :prints(from, toward, _)
+      and from == place
+      and toward == way
+  }
+}
+
 // Who the wind is bringing to this place, strongest first.
 pub fn on_the_wind(world: World, place: Place) -> List<(Person, Trace)> {
   upwind = place.neighbor(world.day.wind_toward(world.now).opposite()) else return []
