@@ -11,6 +11,7 @@ pub type Command =
   | sniff_wind
   | follow(Subject)
   | greet(Subject)
+  | think
   | wait
   | help
   | quit
@@ -33,6 +34,7 @@ pub fn parse(line: Str) -> Command {
     "sniff" | "smell" | "x" => parse_sniff(rest)
     "follow" | "f" | "track" | "find" => :follow(parse_subject(rest))
     "greet" | "g" | "meet" | "learn" | "lick" => :greet(parse_subject(rest))
+    "think" | "t" | "remember" | "hint" => :think
     "wait" | "z" | "sit" => :wait
     "help" | "h" | "?" => :help
     "quit" | "q" | "exit" => :quit

@@ -46,3 +46,11 @@ pub fn introduction(known: Acquaintances, who: Person) -> Text {
 pub fn reunion(known: Acquaintances, who: Person) -> Text {
   "I push my nose into {known.call(who)}'s coat, and am patted."
 }
+
+pub fn by_heart(known: Acquaintances) -> Text {
+  blends = known.learned.map(who => {
+    "{known.call(who)} ({who.top.name}, {who.heart.name}, {who.base.name})"
+  })
+
+  "I have by heart: {wording.joined(blends)}."
+}

@@ -2,6 +2,7 @@
 import random
 import ./acquaintance { Acquaintances }
 import ./clock { dusk, morning_train }
+import ./clues { Clues }
 import ./command { Command, Subject }
 import ./company
 import ./day { Day }
@@ -24,10 +25,10 @@ pub type Reply = List<Text>
 pub type Game {
   world: World,
   known: Acquaintances,
+  clues: Clues,
   pub readonly place: Place = :station,
   familiar: Set<Place>,
   quarry: Person = :guard,  // Whose trail a bare "follow" means.
-  lift: Passing? = none,  // The prints that leave where the guard's stop, once she has found them.
   pub readonly is_over: Bool = false,
 }
 
@@ -53,6 +54,7 @@ const help_lines: List<Text> = [
   "greet: learn the scent of somebody who is here. To pick one, \"greet violets\".",
   "follow NAME, or follow SMELL: take a trail one place on, as in \"follow soap horse\".",
   "follow (f): keep to the same trail.",
+  "think (t): piece his morning together, and work out what to do next.",
   "wait: sit for a while.",
   "quit: go home to my basket.",
 ]
@@ -66,7 +68,7 @@ fn Game.telling(tale: Tale, seed: Int) -> Game {
   var world = World.at_dawn(Day(tale, seed))
   world.run_until(morning_train)
   familiar = Set.of(Place.all.filter(place => place.zone == :village))
-  Game { world, known: Acquaintances(), familiar }
+  Game { world, known: Acquaintances(), clues: Clues(), familiar }
 }
 
 pub fn Game.opening(self) -> Reply { story.opening(@known) + @describe_place() }
@@ -116,6 +118,11 @@ fn Game.obey(edit self, command: Command) -> Reply {
     :sniff_wind => [layers.wind(@world, @known, @place)]
     :follow(subject) => @follow(subject)
     :greet(subject) => @greet(subject)
+    :think => [
+      @clues.retell(@known, @world.now),
+      company.by_heart(@known),
+      "{@clues.hunch(@known)} {story.time_left(@world.now)}",
+    ]
     :wait => {
       @spend(minutes_to_wait)
       ["I sit, and scratch, and let the wind do the walking."] + @describe_place()
@@ -164,6 +171,7 @@ fn Game.run_to(edit self, goal: Place) -> Reply {
 fn Game.travel_to(edit self, goal: Place) {
   @spend(minutes_between(@place, goal))
   @place = goal
+  @clues.notice_ground(@world, goal)
   @quarry = :guard
 }
 
@@ -203,7 +211,7 @@ fn Game.sniff_ground(edit self) -> Reply {
 // If the guard's trail stops here, she works out what carries on.
 fn Game.puzzle_over_break(edit self) -> Text? {
   found = try trail.break_in(nose.passings(@world, @place))
-  if found is :lift(passing) { @lift = passing }
+  @clues.notice_break(@place, found)
   trail.describe_break(found, @known)
 }
 
@@ -239,7 +247,7 @@ fn Game.whose_trail(self, subject: Subject) -> Person? {
 // heart, she can keep to the older ones that were made with him on board.
 fn Game.prints_to_follow(self, who: Person) -> Passing? {
   passings = nose.passings(@world, @place)
-  if @lift is some(lift) and lift.who == who and @known.knows(who) {
+  if @clues.lift?.prints is some(lift) and lift.who == who and @known.knows(who) {
     if trail.part_of_ride(passings, lift) is some(passing) { return passing }
   }
 
@@ -250,6 +258,7 @@ fn Game.prints_to_follow(self, who: Person) -> Passing? {
 fn Game.sniff_thing(edit self, thing: Thing) -> Reply {
   if not @world.things_at(@place).has(thing) { return ["I can't smell one of those here."] }
   reply = rubbings.on_thing(@world, @known, thing)
+  @clues.notice_rubbing(@world, :thing(thing))
   @spend(minutes_to_sniff)
   reply
 }
@@ -278,6 +287,7 @@ fn Game.greet(edit self, subject: Subject) -> Reply {
   @known.learn(who)
   hello = if is_new { company.introduction(@known, who) } else { company.reunion(@known, who) }
   coat = rubbings.on_coat(@world, @known, who).join(" ")
+  @clues.notice_rubbing(@world, :coat(who))
   @spend(minutes_to_sniff)
   [hello, coat]
 }

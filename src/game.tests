@@ -64,7 +64,7 @@ test "the guard's trail leads to the carters' stop, where only his lift leaves w
   var game = Game.telling(tale, seed)
   carter = tale.lift.person
   expect game.follow_to_break().contains("of {carter.heart.name} and {carter.base.name} sets off")
-  expect game.place == tale.carters_stop() and game.lift?.who == carter
+  expect game.place == tale.carters_stop() and game.clues.lift?.prints.who == carter
 }
 
 test "a stranger's freshest trail leads to the stranger" (tale: Tale, seed: Int) {
@@ -188,4 +188,23 @@ test "a dog who only waits hears the train go, and is beaten by lanterns" {
   expect heard.count("The church clock bangs") == 9 and heard.count("goes on without him") == 1
   expect heard.contains("lanterns") and game.world.now == dusk
   expect game.say("north") == ""
+}
+
+test "she retells his morning in its own order, with its holes" {
+  var game = Game.telling(pears_by_dray, 1)
+  expect game.say("think").starts_with("I have nothing of his morning yet.")
+  for line in ["go dairy", "go cottages", "sniff gate"] { _ = game.say(line) }
+  expect game.say("think").lines()[0]
+    == "Seven naps ago he had his hand on the gate. Then he went west from the cottages. "
+      + "Here there is a hole in the morning. Five naps ago he went south from the dairy."
+}
+
+test "a blend in the retelling becomes a name once she has learned it" {
+  var game = Game.telling(pears_by_dray, 1)
+  _ = game.follow_to_break()
+  expect game.say("think").contains("the green, just as somebody of soot and horse left it")
+  expect game.say("think").contains("I must follow somebody of soot and horse")
+  game.known.learn(:coalman)
+  expect game.say("think").contains("the green, just as Ned left it")
+  expect game.say("think").contains("I should follow Ned from the green.")
 }

@@ -10,7 +10,7 @@ import ./clock
 const most_at_second_hand = 3
 
 // Whether a scent came straight from its owner, and not by way of something else.
-pub fn is_first_hand(who: Person, trace: Trace) -> Bool { trace.cause == :contact(:coat(who)) }
+fn is_first_hand(who: Person, trace: Trace) -> Bool { trace.cause == :contact(:coat(who)) }
 
 table own_smell(thing: Thing) -> Str {
   :bench    => "Green paint and the backs of knees."
@@ -37,7 +37,7 @@ pub fn on_thing(world: World, known: Acquaintances, thing: Thing) -> List<Text> 
   found = describe(world, known, :thing(thing))
   var reply: List<Text> = ["{wording.capitalized(thing.title)}. {own_smell(thing)}"]
   reply.append(if found.is_empty() { ["Nobody has touched it today."] } else { found })
-  if thing.keeping is :led_by(_) and has_guards_touch(world, :thing(thing)) {
+  if thing.keeping is :led_by(_) and guards_touch(world, :thing(thing)) is not none {
     reply.push("{known.call(:guard)} is all over the tailboard. He has been sitting on this!")
   }
 
@@ -50,8 +50,9 @@ pub fn on_coat(world: World, known: Acquaintances, who: Person) -> List<Text> {
   ["There is more on the coat."] + found
 }
 
-pub fn has_guards_touch(world: World, spot: Spot) -> Bool {
-  nose.smell(world, spot, :guard) is some(trace) and is_first_hand(:guard, trace)
+pub fn guards_touch(world: World, spot: Spot) -> Trace? {
+  trace = try nose.smell(world, spot, :guard)
+  if is_first_hand(:guard, trace) { trace } else { none }
 }
 
 fn describe(world: World, known: Acquaintances, spot: Spot) -> List<Text> {

@@ -37,6 +37,17 @@ pub fn sounds_between(from: Minute, to: Minute) -> List<Text> {
   sounds
 }
 
+pub fn time_left(now: Minute) -> Text {
+  (event, minute) = if now < afternoon_train {
+    ("The train", afternoon_train)
+  } else {
+    ("Dusk", clock.dusk)
+  }
+
+  if clock.naps(minute - now) == 0 { return "{event} is almost here!" }
+  "{event} is {clock.in_naps(minute - now)} away."
+}
+
 table discovery(errand: Errand) -> Str {
   :watercress => "He is in the black mud up to both knees, and the gumboots will not let go of it, or of him. There is watercress in his cap."
   :mushrooms  => "He is on the wrong side of the shepherd's hut door, which only opens from mine. Under it comes a draft of mushrooms, and language."

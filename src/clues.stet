@@ -1,0 +1,117 @@
+// What the dog has found out about the guard's morning, and how she pieces it together. Clues hold
+// people and not their names, so a blend that she learns later gets its name in the retelling.
+import ./acquaintance { Acquaintances }
+import ./clock { Minute }
+import ./nose { Passing }
+import ./people { Person, Thing }
+import ./rubbings
+import ./scent { Spot }
+import ./trail { Break }
+import ./village { Direction, Place }
+import ./wording
+import ./world { World }
+
+type Deed = met(Person) | handled(Thing) | left(Place, Direction) | stopped(Place)
+
+// Within one minute, he touches things before he goes.
+fn Deed.is_departure(self) -> Bool { self is :left(_, _) | :stopped(_) }
+
+// Prints that carry on from where the guard's stop, as they were when she first found them.
+pub data Lead { place: Place, prints: Passing }
+
+pub type Clues { deeds: Map<Deed, Minute>, pub readonly lift: Lead? = none, boots: Lead? = none }
+
+pub fn Clues.new() -> Clues { Clues { deeds: Map() } }
+
+pub fn Clues.notice_ground(edit self, world: World, place: Place) {
+  for passing in nose.passings(world, place) {
+    if passing.who != :guard { continue }
+    deed: Deed = if passing.way is some(way) { :left(place, way) } else { :stopped(place) }
+    @deeds[deed] = passing.trace.laid
+  }
+}
+
+// His scent on a thing or a coat only counts if it came straight from him.
+pub fn Clues.notice_rubbing(edit self, world: World, spot: Spot) {
+  trace = rubbings.guards_touch(world, spot) else return
+  if spot is :thing(thing) { @deeds[:handled(thing)] = trace.laid }
+  if spot is :coat(who) { @deeds[:met(who)] = trace.laid }
+}
+
+pub fn Clues.notice_break(edit self, place: Place, found: Break) {
+  match found {
+    :lift(prints) => if @lift is none { @lift = Lead { place, prints } }
+    :boots(prints) => if @boots is none { @boots = Lead { place, prints } }
+    :cold => {}
+  }
+}
+
+// His morning in the order that it happened, whatever order she found it in.
+pub fn Clues.retell(self, known: Acquaintances, now: Minute) -> Text {
+  if @deeds.is_empty() { return "I have nothing of his morning yet." }
+  in_order = @deeds.entry_list().sorted_by(entry => (entry.value, entry.key.is_departure()))
+  var sentences = List<Text>(), last_age: Text? = none, next_place: Place? = none
+  for entry in in_order {
+    if entry.key is :left(place, _) | :stopped(place) {
+      if next_place is some(expected) and expected != place {
+        sentences.push("Here there is a hole in the morning.")
+      }
+
+      next_place = if entry.key is :left(_, way) { place.neighbor(way) } else { none }
+    }
+
+    age = clock.in_naps(now - entry.value)
+    when = if last_age == age { "Then" } else { "{wording.capitalized(age)} ago" }
+    sentences.push("{when} he {@describe(entry.key, known)}.")
+    last_age = age
+  }
+
+  sentences.join(" ")
+}
+
+fn Clues.describe(self, deed: Deed, known: Acquaintances) -> Text {
+  match deed {
+    :met(who) => "shook hands with {known.call(who)}"
+    :handled(:shoes) => "took off his shoes"
+    :handled(thing) if thing.keeping is :led_by(_) => "was riding on {thing.title}"
+    :handled(thing) => "had his hand on {thing.title}"
+    :left(place, way) => "went {way.name} from {place.title}"
+    :stopped(place) => if @lift is some(lead) and lead.place == place {
+      "vanished from {place.title}, just as {lead.owner(known)} left it"
+    } else if @boots is some(lead) and lead.place == place {
+      "walked out of {place.title} in the boots of {lead.owner(known)}"
+    } else {
+      "vanished from {place.title}"
+    }
+  }
+}
+
+fn Lead.owner(self, known: Acquaintances) -> Text {
+  known.call(@prints.who, @prints.trace.strength)
+}
+
+// What's worth doing next, going by the furthest point of his morning that she has reached.
+pub fn Clues.hunch(self, known: Acquaintances) -> Text {
+  if @boots is some(lead) {
+    if known.knows(lead.prints.who) { return lead.advice_to_follow(known) }
+    return "He borrowed those boots in the village, from {lead.owner(known)}. If I greet their "
+      + "owner, I can follow them."
+  }
+
+  stops = @deeds.keys().filter_map(deed => if deed is :stopped(place) { place } else { none })
+  if stops.first_where(place => @lift?.place != place) is some(place) {
+    return "I should have a proper sniff at {place.title}, where he stops."
+  }
+
+  if @lift is some(lead) {
+    if known.knows(lead.prints.who) { return lead.advice_to_follow(known) }
+    return "He never walks if he can ride. I must follow {lead.owner(known)} until I catch up, and "
+      + "greet them."
+  }
+
+  if @deeds.is_empty() { "He sleeps at the cottages." } else { "I should follow his trail." }
+}
+
+fn Lead.advice_to_follow(self, known: Acquaintances) -> Text {
+  "I should follow {@owner(known)} from {@place.title}."
+}
