@@ -65,6 +65,10 @@ pub fn Game.new(seed: Int) -> Game {
 }
 
 fn Game.telling(tale: Tale, seed: Int) -> Game {
+  // She starts out knowing nobody but her guard, and nowhere outside the village.
+  claim every who: Person { result.known.knows(who) == (who == :guard) }
+  claim every place in result.familiar { place.zone == :village }
+
   var world = World.at_dawn(Day(tale, seed))
   world.run_until(morning_train)
   familiar = Set.of(Place.all.filter(place => place.zone == :village))
@@ -87,6 +91,8 @@ pub fn Game.act(edit self, command: Command) -> Reply {
       (old self).leads_on(way) and (old @place).neighbor(way) == @place
     }
   }
+
+  claim every place in @familiar { (old @familiar).has(place) or place == @place }
 
   if @is_over { return [] }
   started = @world.now

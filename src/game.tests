@@ -1,6 +1,95 @@
 import ./tale { Call, Carter, Errand, Walk }
 
-fn Game.say(edit self, line: Str) -> Text { @act(command.parse(line)).join("\n") }
+const names: List<(Person, Text)> = [
+  (:guard, "Albert"),
+  (:porter, "Wilf"),
+  (:teacher, "Edith"),
+  (:milkwoman, "Maud"),
+  (:coalman, "Ned"),
+  (:miller, "Jonas"),
+  (:baker, "Hetty"),
+  (:smith, "Bram"),
+  (:sexton, "Silas"),
+]
+
+fn Game.expect_no_stranger_named(self, reply: Str) {
+  lowered = reply.lower_ascii()
+  words = lowered.split_in(ascii_set(" \n.,:;!?'\"()"))
+  for (who, name) in names {
+    if @known.knows(who) { continue }
+    expect not words.has(name.lower_ascii()) and not words.has(who.name)
+  }
+}
+
+// Every reply in every test here is checked for the name or the job of a stranger.
+fn Game.say(edit self, line: Str) -> Text {
+  reply = @act(command.parse(line)).join("\n")
+  @expect_no_stranger_named(reply)
+  reply
+}
+
+test "the opening names no stranger" (seed: Int) {
+  game = Game(seed)
+  game.expect_no_stranger_named(game.opening().join("\n"))
+}
+
+test "the names that these tests look for are the real ones" {
+  (who, name) = each(names)
+  var known = Acquaintances()
+  known.learn(who)
+  expect known.call(who) == name and names.size == Person.all.size
+}
+
+type Verb = sniff | follow | greet
+
+type Whim =
+  | by_name(Verb, Person)
+  | by_note(Verb, people.Note)
+  | plain(Verb)
+  | trot(Direction)
+  | run(Place)
+  | nose_at(Thing)
+  | think
+  | wait
+  | babble(Text)
+
+fn line_for(whim: Whim) -> Text {
+  match whim {
+    :by_name(verb, who) => "{verb.name} {names[Int(who)].1}"
+    :by_note(verb, note) => "{verb.name} {note.name}"
+    :plain(verb) => "{verb.name}"
+    :trot(way) => "{way.name}"
+    :run(place) => "go {place.word}"
+    :nose_at(thing) => "sniff {thing.name}"
+    :think => "think"
+    :wait => "wait"
+    :babble(text) => text
+  }
+}
+
+test "no whim of the player's makes her name a stranger" (seed: Int, whims: List<Whim>) {
+  var game = Game(seed)
+  for whim in whims { _ = game.say(line_for(whim)) }
+}
+
+// Generated lists of whims are short, so this one wanders until the game ends.
+test "nor does a whole day of wandering" (seed: Int) {
+  set_time_limit(120s)
+  var game = Game(seed), rng = random.new(seed)
+  while not game.is_over {
+    verb = Verb.all[rng.below(Verb.all.size)]
+    things = game.world.things_at(game.place)
+    whims: List<Whim> = [
+      :by_name(verb, Person.all[rng.below(Person.all.size)]),
+      :by_note(verb, people.Note.all[rng.below(people.Note.all.size)]),
+      :plain(verb),
+      :trot(Direction.all[rng.below(Direction.all.size)]),
+      :nose_at(things[rng.below(things.size)]),
+      :think,
+    ]
+    _ = game.say(line_for(whims[rng.below(whims.size)]))
+  }
+}
 
 test "greeting the porter turns his blend into a name" {
   var game = Game(1)
