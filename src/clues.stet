@@ -98,8 +98,8 @@ pub fn Clues.hunch(self, known: Acquaintances) -> Text {
       + "owner, I can follow them."
   }
 
-  stops = @deeds.keys().filter_map(deed => if deed is :stopped(place) { place } else { none })
-  if stops.first_where(place => @lift?.place != place) is some(place) {
+  last_stop = @deeds.keys().filter(deed => deed is :stopped(_)).max_by(deed => @deeds[deed])
+  if last_stop is some(:stopped(place)) and @lift?.place != place {
     return "I should have a proper sniff at {place.title}, where he stops."
   }
 

@@ -13,6 +13,7 @@ pub type Command =
   | greet(Subject)
   | think
   | wait
+  | bark
   | help
   | quit
   | blank
@@ -36,6 +37,7 @@ pub fn parse(line: Str) -> Command {
     "greet" | "g" | "meet" | "learn" | "lick" => :greet(parse_subject(rest))
     "think" | "t" | "remember" | "hint" => :think
     "wait" | "z" | "sit" => :wait
+    "bark" | "woof" => :bark
     "help" | "h" | "?" => :help
     "quit" | "q" | "exit" => :quit
     else => parse_destination(words)

@@ -1,6 +1,7 @@
 // What people are like to meet. She goes by their noises and their hands, and hardly looks up.
 import ./acquaintance { Acquaintances }
 import ./people { Person }
+import ./village { Place }
 import ./wording
 
 table noise(who: Person) -> Str {
@@ -53,4 +54,16 @@ pub fn by_heart(known: Acquaintances) -> Text {
   })
 
   "I have by heart: {wording.joined(blends)}."
+}
+
+pub fn answer_to_bark(known: Acquaintances, listeners: [Person], place: Place) -> Text {
+  if listeners.first() is some(who) {
+    return "I explain everything, twice. \"Hush,\" says {known.call(who)}. It's up to me, then."
+  }
+
+  if place.zone == :village {
+    return "I bark. Three dogs answer, and none of them knows anything."
+  }
+
+  "I bark, and the country swallows it whole."
 }

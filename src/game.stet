@@ -42,7 +42,9 @@ const no_such_scent = "I cast about, but nothing here smells like that to me."
 
 const needs_a_trail = "Out there the world is enormous, and all of it smells. I need a trail."
 
-const needs_a_known_trail = "A stranger has gone that way, but in open country a trail comes to pieces. I can only put it together again if I have the scent by heart. I must find them and greet them."
+const needs_a_known_trail = "A stranger has gone that way, but in open country a trail comes to "
+  + "pieces, and I can only put it together if I have the scent by heart. I must find them and "
+  + "greet them."
 
 const help_lines: List<Text> = [
   "north, east, south, west (n, e, s, w): trot that way.",
@@ -56,6 +58,7 @@ const help_lines: List<Text> = [
   "follow (f): keep to the same trail.",
   "think (t): piece his morning together, and work out what to do next.",
   "wait: sit for a while.",
+  "bark: bark.",
   "quit: go home to my basket.",
 ]
 
@@ -133,6 +136,7 @@ fn Game.obey(edit self, command: Command) -> Reply {
       @spend(minutes_to_wait)
       ["I sit, and scratch, and let the wind do the walking."] + @describe_place()
     }
+    :bark => [company.answer_to_bark(@known, @world.people_at(@place), @place)]
     :help => help_lines
     :quit => {
       @is_over = true
@@ -226,7 +230,7 @@ fn Game.follow(edit self, subject: Subject) -> Reply {
   who = @whose_trail(subject) else return [no_such_scent]
   passing = @prints_to_follow(who) else {
     if @world.people_at(@place).has(who) { return ["No need. {@title_for(who)} is right here."] }
-    return [no_such_scent]
+    return ["There is no trail of {@known.call(who)} here."]
   }
 
   way = passing.way else return [thought else panic("only the guard's trail ever stops")]
@@ -244,9 +248,7 @@ fn Game.title_for(self, who: Person) -> Text { wording.capitalized(@known.call(w
 // If several people fit the player's words, she goes after the freshest.
 fn Game.whose_trail(self, subject: Subject) -> Person? {
   if subject == :unsaid { return @quarry }
-  @present(subject).first()
-    else nose.passings(@world, @place)
-      .first_where(passing => { @could_mean(subject, passing.who, passing.trace.strength) })?.who
+  @present(subject).first() else @underfoot(subject).first()?.who
 }
 
 // She takes the freshest prints, which lead to their owner. But once she has the guard's carter by
@@ -272,9 +274,7 @@ fn Game.sniff_thing(edit self, thing: Thing) -> Reply {
 // Sniffing somebody who is here is how a dog greets them. Otherwise she looks for them underfoot.
 fn Game.sniff_for(edit self, subject: Subject) -> Reply {
   if not @present(subject).is_empty() { return @greet(subject) }
-  found = nose.passings(@world, @place)
-    .filter(passing => { @could_mean(subject, passing.who, passing.trace.strength) })
-
+  found = @underfoot(subject)
   if found.is_empty() { return [no_such_scent] }
   reply = layers.describe(found, @known, @world.now)
   @spend(minutes_to_sniff)
@@ -283,6 +283,11 @@ fn Game.sniff_for(edit self, subject: Subject) -> Reply {
 
 fn Game.present(self, subject: Subject) -> List<Person> {
   @world.people_at(@place).filter(who => @could_mean(subject, who, scent.full_strength))
+}
+
+fn Game.underfoot(self, subject: Subject) -> List<Passing> {
+  passings = nose.passings(@world, @place)
+  passings.filter(passing => @could_mean(subject, passing.who, passing.trace.strength))
 }
 
 fn Game.greet(edit self, subject: Subject) -> Reply {

@@ -297,3 +297,20 @@ test "a blend in the retelling becomes a name once she has learned it" {
   expect game.say("think").contains("the green, just as Ned left it")
   expect game.say("think").contains("I should follow Ned from the green.")
 }
+
+test "her hunch is about the furthest point that she has reached" {
+  var game = Game.telling(pears_by_dray, 1)
+  game.known.learn(:coalman)
+  _ = game.say("go green")
+  expect game.say("think").contains("a proper sniff at the green")
+  for line in ["east", "east"] { _ = game.say(line) }
+  expect game.say("think").contains("a proper sniff at the wood")
+  _ = game.say("sniff")
+  expect game.say("think").contains("borrowed those boots in the village, from somebody of flour")
+}
+
+test "at the station there's no trail to follow, and barking doesn't help" {
+  var game = Game(1)
+  expect game.say("follow") == "There is no trail of Albert here."
+  expect game.say("bark").contains("\"Hush,\" says somebody of peppermint")
+}

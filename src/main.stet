@@ -16,7 +16,6 @@ Options is cli.Cli { seed as "--seed N" }
 
 fn print_reply(reply: Reply) {
   for paragraph in reply {
-    if paragraph.is_empty() { Console.print("") }
     for line in wrapping.at_spaces(paragraph, line_width, word => F64(word.char_count())) {
       Console.print(line)
     }
@@ -37,8 +36,10 @@ fn play(edit game: Game) {
 
 fn main() -> u8 {
   options = cli.read<Options>("branch-line") catch e { return cli.report(e) }
-  var game = Game(options.seed else Random.below(100_000))
+  seed = options.seed else Random.below(100_000)
+  var game = Game(seed)
   play(edit game) catch e { return io.report(1, "branch-line: {e}") }
+  Console.print("(To play this morning again, add --seed {seed}.)")
 
   0
 }

@@ -17,3 +17,13 @@ test "the end of the input ends the game quietly" with scenarios {
     expect played.exit_code == 0 and played.stderr == ""
   })
 }
+
+test "the seed that it prints plays the same morning again" with scenarios {
+  scenarios.run(main, autostart: false, () => {
+    input = "north\nfollow\nsniff\nthink\n"
+    first = run_command("", input: input).stdout
+    seed = (first.cut_text("--seed ").1 else "").cut('.').0
+    expect run_command("--seed {seed}", input: input).stdout == first
+    expect not first.contains("\n\n\n") and first.lines().all(line => line.size <= 76)
+  })
+}

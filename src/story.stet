@@ -48,10 +48,17 @@ pub fn time_left(now: Minute) -> Text {
   "{event} is {clock.in_naps(minute - now)} away."
 }
 
-table discovery(errand: Errand) -> Str {
-  :watercress => "He is in the black mud up to both knees, and the gumboots will not let go of it, or of him. There is watercress in his cap."
-  :mushrooms  => "He is on the wrong side of the shepherd's hut door, which only opens from mine. Under it comes a draft of mushrooms, and language."
-  :pears      => "He is coming from above. Here is a ladder, lying down. Up there is a tree, with pears in it, and a guard."
+fn discovery(errand: Errand) -> Text {
+  match errand {
+    :watercress =>
+      "He is in the black mud up to both knees, and the gumboots will not let go of it, or of him. "
+        + "There is watercress in his cap."
+    :mushrooms =>
+      "He is on the wrong side of the shepherd's hut door, which only opens from mine. Under it "
+        + "comes a draft of mushrooms, and language."
+    :pears => "He is coming from above. Here is a ladder, lying down. Up there is a tree, with pears in it, "
+      + "and a guard."
+  }
 }
 
 pub fn found(tale: Tale, known: Acquaintances, now: Minute) -> List<Text> {
@@ -71,7 +78,7 @@ pub fn found(tale: Tale, known: Acquaintances, now: Minute) -> List<Text> {
       + "{tale.errand.country.title} he changed, to save his good shoes.",
     "",
     if now < afternoon_train {
-      "At one o'clock I am waiting on the bridge. The little train comes round the bend with a "
+      "They hold the one o'clock for him, and I wait on the bridge. It comes round the bend with a "
         + "guard in it, and I run as I have never run, and I lose, because halfway along he throws "
         + "me the whole rasher."
     } else {
