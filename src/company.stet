@@ -67,3 +67,10 @@ pub fn answer_to_bark(known: Acquaintances, listeners: [Person], place: Place) -
 
   "I bark, and the country swallows it whole."
 }
+
+pub fn comings_and_goings(known: Acquaintances, before: [Person], after: [Person]) -> List<Text> {
+  gone = before.filter(who => not after.has(who))
+  come = after.filter(who => not before.has(who))
+  gone.map(who => "Meanwhile, {known.call(who)} goes away.")
+    + come.map(who => "Meanwhile, {known.call(who)} comes along, {noise(who)}.")
+}

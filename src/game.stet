@@ -199,6 +199,13 @@ fn minutes_between(start: Place, goal: Place) -> Size {
 // The day stops at dusk, whatever she's in the middle of.
 fn Game.spend(edit self, minutes: Size) { @world.run_until(min(@world.now + minutes, dusk)) }
 
+// Returns who came and went while her nose was busy.
+fn Game.spend_sniffing(edit self) -> Reply {
+  before = @world.people_at(@place)
+  @spend(minutes_to_sniff)
+  company.comings_and_goings(@known, before, @world.people_at(@place))
+}
+
 // Whether the player could mean this person, given how much of their scent she can smell.
 fn Game.could_mean(self, subject: Subject, who: Person, strength: Strength) -> Bool {
   match subject {
@@ -214,8 +221,7 @@ fn Game.sniff_ground(edit self) -> Reply {
   var reply: Reply = ["I put my nose down and read."]
   reply.append(if found.is_empty() { ["Nobody has been through here."] } else { found })
   if @puzzle_over_break() is some(thought) { reply.push(thought) }
-  @spend(minutes_to_sniff)
-  reply
+  reply + @spend_sniffing()
 }
 
 // If the guard's trail stops here, she works out what carries on.
@@ -267,8 +273,7 @@ fn Game.sniff_thing(edit self, thing: Thing) -> Reply {
   if not @world.things_at(@place).has(thing) { return ["I can't smell one of those here."] }
   reply = rubbings.on_thing(@world, @known, thing)
   @clues.notice_rubbing(@world, :thing(thing))
-  @spend(minutes_to_sniff)
-  reply
+  reply + @spend_sniffing()
 }
 
 // Sniffing somebody who is here is how a dog greets them. Otherwise she looks for them underfoot.
@@ -277,8 +282,7 @@ fn Game.sniff_for(edit self, subject: Subject) -> Reply {
   found = @underfoot(subject)
   if found.is_empty() { return [no_such_scent] }
   reply = layers.describe(found, @known, @world.now)
-  @spend(minutes_to_sniff)
-  reply
+  reply + @spend_sniffing()
 }
 
 fn Game.present(self, subject: Subject) -> List<Person> {
@@ -291,6 +295,12 @@ fn Game.underfoot(self, subject: Subject) -> List<Passing> {
 }
 
 fn Game.greet(edit self, subject: Subject) -> Reply {
+  claim every who: Person {
+    if @known.knows(who) and not (old @known).knows(who) {
+      (old @world).day.stance(who, old @world.now).place == old @place
+    }
+  }
+
   meant = @present(subject)
   anybody = meant.first() else return ["Nobody like that is here to be greeted."]
   who = meant.first_where(who => not @known.knows(who)) else anybody
@@ -299,8 +309,7 @@ fn Game.greet(edit self, subject: Subject) -> Reply {
   hello = if is_new { company.introduction(@known, who) } else { company.reunion(@known, who) }
   coat = rubbings.on_coat(@world, @known, who).join(" ")
   @clues.notice_rubbing(@world, :coat(who))
-  @spend(minutes_to_sniff)
-  [hello, coat]
+  [hello, coat] + @spend_sniffing()
 }
 
 fn Game.describe_place(self) -> Reply {

@@ -314,3 +314,10 @@ test "at the station there's no trail to follow, and barking doesn't help" {
   expect game.say("follow") == "There is no trail of Albert here."
   expect game.say("bark").contains("\"Hush,\" says somebody of peppermint")
 }
+
+test "she notices the porter leave and come back while she's sniffing" {
+  var game = Game(1), heard = game.say("greet")
+  while not game.is_over { heard.add(game.say("sniff bench")) }
+  (_, later) = heard.cut_text("Meanwhile, Wilf goes away.")
+  expect later is some(rest) and rest.contains("Meanwhile, Wilf comes along, whistling flat.")
+}
