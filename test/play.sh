@@ -1,0 +1,50 @@
+#!/bin/sh
+# Plays the built program, $PROGRAM. It runs in an empty folder.
+set -eu
+
+expect_text() {
+  tr '\n' ' ' < out | grep -qF -- "$1" || { echo "expected '$1', but got:"; tail -n 30 out; exit 1; }
+}
+
+# A walkthrough of one morning: to the carters' stop, after the carter, and then after the boots.
+"$PROGRAM" --seed 3 > out <<'COMMANDS'
+north
+follow
+follow
+follow
+follow
+follow
+sniff
+follow soap horse
+follow
+follow
+greet soap horse
+go school
+follow maud
+follow
+sniff
+go forge
+greet soot smoke
+go pasture
+follow bram
+COMMANDS
+expect_text 'So that is Maud'
+expect_text 'the whole rasher'
+
+# The longest game, which ends at dusk however much input is left.
+yes wait | "$PROGRAM" > out
+expect_text 'lanterns'
+
+# Commands that take no time, a 10 MB line, and bytes that aren't text.
+{
+  yes think | head -n 20000
+  printf 'follow '
+  yes wool | head -n 2000000 | tr '\n' ' '
+  printf '\n\377\376\000\033[2J\nquit\n'
+} | "$PROGRAM" --seed 3 > out
+expect_text 'I put my head on one side'
+expect_text 'lie down'
+
+code=0
+"$PROGRAM" --seed dog < /dev/null 2> out || code=$?
+[ "$code" = 2 ] || { echo "a bad seed gave exit code $code"; exit 1; }
