@@ -13,3 +13,21 @@
 4. She learns a scent only from its owner, in person.
 5. The guard can always be found by nose, in time for the afternoon train.
 6. He can't be found by blundering about: it takes the trail of somebody whose scent she has learned.
+
+## Other rules
+- The day begins at five with no scent anywhere. The game runs from nine until dusk at six, when the
+  villagers find the guard without her. Finding him at one o'clock or later misses the train.
+- A move takes 3 minutes in the village and 10 in the country, a sniff or a greeting 2, and a wait 10.
+  Other commands, and any that she refuses, take none. Sniffing the wind takes none either.
+- She can follow a stranger's trail within the village, but not out of it. Once she has been to a
+  place in the country, she can go back without a trail.
+- Following takes a person's freshest prints. But once she has found where the guard got his lift, and
+  has learned the carter, following the carter keeps to that ride.
+- If several people fit the player's words, she greets a stranger first, and follows whoever is here
+  or else passed last.
+- She recognizes a learned scent however few of its notes are left.
+- A stranger's name or job, if the player guesses it, gets the same answer as a meaningless word.
+- The wind changes at most every hour and a half. It carries people's scent from the air of one place
+  to the next, and never into or out of the hollow where the guard is.
+- The dog leaves no scent, and changes nothing that the villagers do.
+- Nothing is saved. The end of the input ends the game, and a prompt is only shown on a terminal.
