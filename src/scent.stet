@@ -60,8 +60,6 @@ pub fn Scents.after(self, sources: [Source], now: Minute) -> Scents {
     invariant every (spot, who), trace in next { @explains(sources, now, spot, who, trace) }
 
     for person in Person.all {
-      invariant every (spot, who), trace in next { @explains(sources, now, spot, who, trace) }
-
       strength = @passed_on(source.cause, person)
       if strength > 0 and strength > (next.get((source.onto, person))?.strength else 0) {
         next[(source.onto, person)] = Trace { strength, laid: now, cause: source.cause }
