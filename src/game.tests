@@ -321,3 +321,18 @@ test "she notices the porter leave and come back while she's sniffing" {
   (_, later) = heard.cut_text("Meanwhile, Wilf goes away.")
   expect later is some(rest) and rest.contains("Meanwhile, Wilf comes along, whistling flat.")
 }
+
+test "s goes south" {
+  var game = Game(3), spelled_out = Game(3)
+  expect game.say("n") == spelled_out.say("north")
+  expect game.say(each("s", "S", "go s")) == spelled_out.say("south")
+  expect game.place == :station and game.world.now == spelled_out.world.now
+  expect game.say("S") == "Nothing that way but hedge."
+}
+
+test "the ending of a name is no direction" {
+  var game = Game(3)
+  expect game.say("go to Hetty's bakery").starts_with("THE BAKERY")
+  expect game.say("follow Albert's trail").starts_with("Nose down, tail up, east after Albert")
+  expect game.say("go s").starts_with("THE COTTAGES")
+}
