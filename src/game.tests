@@ -336,3 +336,56 @@ test "the ending of a name is no direction" {
   expect game.say("follow Albert's trail").starts_with("Nose down, tail up, east after Albert")
   expect game.say("go s").starts_with("THE COTTAGES")
 }
+
+// What help's words mean, with each word in capitals filled in with everything that it stands for.
+fn meanings(offer: Str) -> List<(Text, Command)> {
+  if Direction.from_name(offer) is some(way) {
+    return [(offer, :go(way)), ("go {offer}", :go(way))]
+  }
+
+  called = names.map(((_, name)) => (name, Subject.called(name.lower_ascii())))
+  smells = people.Note.all.map(note => (note.name, Subject.notes([note])))
+  match offer {
+    "go PLACE" => Place.all.map(place => ("go {place.title}", Command.run_to(place)))
+    "look" => [(offer, :look)]
+    "sniff" => [(offer, :sniff(:unsaid))]
+    "sniff THING" => Thing.all.map(thing => ("sniff {thing.title}", Command.sniff_thing(thing)))
+    "sniff NAME" => called.map(((name, who)) => ("sniff {name}", Command.sniff(who)))
+    "greet" => [("greet", Command.greet(:unsaid))]
+      + smells.map(((note, who)) => ("greet {note}", Command.greet(who)))
+    "follow NAME" => called.map(((name, who)) => ("follow {name}", Command.follow(who)))
+    "follow SMELL" => smells.map(((note, who)) => ("follow {note}", Command.follow(who)))
+    "follow" => [(offer, :follow(:unsaid))]
+    "think" => [(offer, :think)]
+    "wait" => [(offer, :wait)]
+    "bark" => [(offer, :bark)]
+    "quit" => [(offer, :quit)]
+    else => panic("help offers \"{offer}\", so say here what it means")
+  }
+}
+
+// A line of help begins with its commands, and then has their short forms in brackets.
+test "every command and short form that help offers is understood as help says" {
+  (heading, _) = each(help_lines).cut(':')
+  (offers, brackets) = heading.cut_text(" (")
+  short_forms = brackets.map(forms => forms.trim_suffix(")").split_text(", "))
+  for index, offer in offers.replace(", or ", ", ").split_text(", ") {
+    for (line, meant) in meanings(offer) {
+      expect command.parse(line) == meant and command.parse(line.upper_ascii()) == meant
+      if short_forms is some(forms) {
+        short = line.replace(offer, forms[index])
+        expect command.parse(short) == meant and command.parse(short.upper_ascii()) == meant
+      }
+    }
+  }
+}
+
+test "a name means the same with its ending, and the ending is never a command" {
+  (_, name) = each(names)
+  owners = each("{name}'s", "{name}'S", "'{name}'s'", "\"{name}'s\"")
+  expect command.parse(owners) == :puzzling
+  expect command.parse("follow {owners} trail") == command.parse("follow {name}")
+  for place in Place.all {
+    expect command.parse("go to {owners} {place.word}") == :run_to(place)
+  }
+}
