@@ -13,6 +13,7 @@
 4. She learns a scent only from its owner, in person.
 5. The guard can always be found by nose, in time for the afternoon train.
 6. He can't be found by blundering about: it takes the trail of somebody whose scent she has learned.
+7. Every command and short form that `help` offers does what `help` says.
 
 ## Other rules
 - The day begins at five with no scent anywhere. The game runs from nine until dusk at six, when the
@@ -26,6 +27,7 @@
 - If several people fit the player's words, she greets a stranger first, and follows whoever is here
   or else passed last.
 - She recognizes a learned scent however few of its notes are left.
+- An `s` by itself is south, but the ending of a word like "Albert's" is no direction.
 - A stranger's name or job, if the player guesses it, gets the same answer as a meaningless word.
 - The wind changes at most every hour and a half. It carries people's scent from the air of one place
   to the next, and never into or out of the hollow where the guard is.

@@ -22,7 +22,7 @@ pub type Command =
 // Who or what the player means. Only the game can tell whether a word is a name that she knows.
 pub type Subject = unsaid | stranger | notes(List<Note>) | called(Text)
 
-const filler: List<Text> = ["the", "a", "an", "to", "at", "of", "and", "my", "s", "trail", "scent"]
+const filler: List<Text> = ["the", "a", "an", "to", "at", "of", "and", "my", "trail", "scent"]
 
 pub fn parse(line: Str) -> Command {
   if line.is_blank() { return :blank }
@@ -46,8 +46,15 @@ pub fn parse(line: Str) -> Command {
 
 fn meaningful_words(line: Str) -> List<Text> {
   lowered = line.lower_ascii()
-  parts = lowered.split_in(ascii_set(" \t\r,.!'\""))
-  parts.map(part => "{part}").filter(word => not word.is_empty() and not filler.has(word))
+  var words = List<Text>()
+  for part in lowered.split_in(ascii_set(" \t\r,.!\"")) {
+    for index, word in part.trim_chars("'").split('\'') {
+      is_ending = index > 0 and word == "s"  // As in "Albert's". An s by itself is south.
+      if not (word.is_empty() or is_ending or filler.has(word)) { words.push(word) }
+    }
+  }
+
+  words
 }
 
 fn parse_destination(words: [Text]) -> Command {
@@ -96,6 +103,8 @@ test parse {
   "greet Maud"                   => :greet(:called("maud"))
   "g somebody of soap and horse" => :greet(:notes([:soap, :horse]))
   "n"                            => :go(:north)
+  "go 's'"                       => :go(:south)
+  "let's go north"               => :go(:north)
   "  Go WEST! "                  => :go(:west)
   "run to the coal yard"         => :run_to(:coal_yard)
   "high pasture"                 => :run_to(:pasture)
