@@ -389,3 +389,38 @@ test "a name means the same with its ending, and the ending is never a command" 
     expect command.parse("go to {owners} {place.word}") == :run_to(place)
   }
 }
+
+const no_trail = "I cast about, but I find no trail like that here."
+
+fn Game.after(seed: Int, lines: [Str]) -> Game {
+  var game = Game(seed)
+  for line in lines { _ = game.say(line) }
+  game
+}
+
+test "a stranger on the wind answers to the notes that reach her, and to nothing else" {
+  var game = Game.after(3, ["north", "east", "west"])
+  for line in ["sniff soot horse", "follow horse soot"] {
+    expect game.say(line) == "Only on the wind, from the east: somebody of soot and horse."
+  }
+
+  for line in ["follow beer", "sniff ned", "follow coalman", "sniff teapot"] {
+    expect game.say(line) == no_trail
+  }
+
+  expect game.say("follow").starts_with("Nose down, tail up, west after Albert, six naps old.")
+}
+
+test "a friend on the wind answers to a name or a job, but the ground comes first" {
+  var game = Game.after(3, ["north", "east", "greet", "west"])
+  expect game.say("follow ned") == "Only on the wind, from the east: Ned."
+  expect game.say("sniff coalman") == "Only on the wind, from the east: Ned."
+  expect game.say("sniff horse").ends_with("somebody of onions, flour and horse going west.")
+}
+
+test "the bakery's bread is no trail" {
+  var game = Game.after(3, ["go bakery"])
+  expect game.say("sniff bread") == no_trail
+  expect game.say("follow soot smoke")
+    == "Only on the wind, from the east: somebody of soot and smoke."
+}
