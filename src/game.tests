@@ -424,3 +424,105 @@ test "the bakery's bread is no trail" {
   expect game.say("follow soot smoke")
     == "Only on the wind, from the east: somebody of soot and smoke."
 }
+
+// The game at each stop of a ramble, on which she knows about half of the village.
+fn ramble(seed: Int) -> List<Game> {
+  var game = Game(seed), rng = random.new(seed), stops = List<Game>()
+  for who in Person.all {
+    if rng.below(2) == 0 { game.known.learn(who) }
+  }
+
+  for _ in 0..6 {
+    game.spend(rng.below(40))
+    places = game.familiar.keys()
+    _ = game.say("go {places[rng.below(places.size)].word}")
+    stops.push(game)
+  }
+
+  stops
+}
+
+// What she would say, without changing this game.
+fn Game.would_say(self, line: Str) -> Text {
+  var game = copy self
+  game.say(line)
+}
+
+// The names, blends and run-together notes that are in a reply.
+fn Game.scents_told(self, reply: Str) -> List<Text> {
+  var scents = List<Text>()
+  for who in Person.all {
+    for strength in [1_000_000, 300_000, 50_000] {
+      scent = @known.call(who, strength)
+      if reply.contains(scent) { scents.push_unique(scent) }
+    }
+  }
+
+  if reply.cut_text("run together: ").1 is some(rest) {
+    mixture = rest.cut('.').0
+    for note in people.Note.all {
+      if mixture.contains(note.name) { scents.push(note.name) }
+    }
+  }
+
+  scents
+}
+
+fn Game.expect_none_denied(self, reply: Str) {
+  for scent in @scents_told(reply) {
+    for verb in ["sniff", "follow"] {
+      answer = @would_say("{verb} {scent}")
+      expect answer != @would_say("{verb} teapot") and not answer.contains("no trail")
+    }
+  }
+}
+
+test "she never denies a scent that she has just told of" (seed: Int) {
+  set_time_limit(120s)
+  for game in ramble(seed) { game.expect_none_denied(game.would_say("look")) }
+}
+
+// Each scent that "sniff wind" tells of, with the direction, and every word that should fit it.
+fn Game.wind_as_told(self) -> List<(Text, List<Text>)> {
+  (from, carried) =
+    @would_say("sniff wind").trim_prefix("The wind is ").cut_text(", and brings me ")
+  told = (carried else return []).trim_suffix(".").split_text(", and ")
+  var scents = List<(Text, List<Text>)>()
+  for index, scent in told {
+    (who, trace) = nose.on_the_wind(@world, @place)[index]
+    var words = nose.notes(who, trace.strength).map(note => "{note.name}")
+    words.append(if @known.knows(who) { [scent, who.name] } else { ["stranger"] })
+    scents.push(("{from}: {scent}", words))
+  }
+
+  scents
+}
+
+test "a word that fits nothing here gets the first scent on the wind that it fits, or else a refusal" (
+  seed: Int,
+) {
+  set_time_limit(120s)
+  words = names.flat_map(((who, name)) => [name, "{who.name}"])
+    + people.Note.all.map(note => "{note.name}")
+    + ["stranger", "teapot"]
+  for before in ramble(seed) {
+    var game = copy before
+    wind = game.wind_as_told()
+    for word in words {
+      :sniff(subject) = command.parse("sniff {word}") else panic("{word} is no subject")
+      if not (game.present(subject).is_empty() and game.underfoot(subject).is_empty()) { continue }
+      fitting = wind.first_where(((_, fits)) => fits.has(word))
+      expected = if fitting is some((told, _)) { "Only on the wind, {told}." } else { no_trail }
+      expect game.say("sniff {word}") == expected and game.say("follow {word}") == expected
+    }
+
+    expect game.world.now == before.world.now and game.place == before.place
+    expect game.quarry == before.quarry
+  }
+}
+
+test "a scent on the wind doesn't change which trail a bare follow means" {
+  var game = Game.after(3, ["north", "east", "follow violets"])
+  expect game.say("follow soot horse").starts_with("Only on the wind")
+  expect game.say("follow").starts_with("Nose down, tail up, west after somebody of violets")
+}
