@@ -14,6 +14,7 @@
 5. The guard can always be found by nose, in time for the afternoon train.
 6. He can't be found by blundering about: it takes the trail of somebody whose scent she has learned.
 7. Every command and short form that `help` offers does what `help` says.
+8. She never denies a person's scent that she has just told of, on the ground or on the wind.
 
 ## Other rules
 - The day begins at five with no scent anywhere. The game runs from nine until dusk at six, when the
@@ -28,7 +29,13 @@
   or else passed last.
 - She recognizes a learned scent however few of its notes are left.
 - An `s` by itself is south, but the ending of a word like "Albert's" is no direction.
-- A stranger's name or job, if the player guesses it, gets the same answer as a meaningless word.
+- If the words after `sniff` or `follow` fit nobody who is here and nothing on the ground, she says
+  that the scent is only on the wind, for the first one that they fit of those that `sniff wind` would
+  tell of. That takes no time, and doesn't move her or change which trail a bare `follow` means.
+- Words fit a scent on the wind as on the ground: by the notes that she can make out, by a name or job
+  that she has learned, or by a word for a stranger. If nothing fits, she finds no trail like that.
+- A stranger's name or job, if the player guesses it, gets the same answer as a meaningless word, even
+  with that stranger on the wind.
 - The wind changes at most every hour and a half. It carries people's scent from the air of one place
   to the next, and never into or out of the hollow where the guard is.
 - The dog leaves no scent, and changes nothing that the villagers do.

@@ -38,7 +38,7 @@ const minutes_to_sniff = 2
 const minutes_to_wait = 10
 
 // This is also the answer to a stranger's name, so it mustn't say whether the word meant anything.
-const no_such_scent = "I cast about, but nothing here smells like that to me."
+const no_such_scent = "I cast about, but I find no trail like that here."
 
 const needs_a_trail = "Out there the world is enormous, and all of it smells. I need a trail."
 
@@ -233,7 +233,7 @@ fn Game.puzzle_over_break(edit self) -> Text? {
 
 fn Game.follow(edit self, subject: Subject) -> Reply {
   thought = @puzzle_over_break()
-  who = @whose_trail(subject) else return [no_such_scent]
+  who = @whose_trail(subject) else return [@try_the_wind(subject)]
   passing = @prints_to_follow(who) else {
     if @world.people_at(@place).has(who) { return ["No need. {@title_for(who)} is right here."] }
     return ["There is no trail of {@known.call(who)} here."]
@@ -280,7 +280,7 @@ fn Game.sniff_thing(edit self, thing: Thing) -> Reply {
 fn Game.sniff_for(edit self, subject: Subject) -> Reply {
   if not @present(subject).is_empty() { return @greet(subject) }
   found = @underfoot(subject)
-  if found.is_empty() { return [no_such_scent] }
+  if found.is_empty() { return [@try_the_wind(subject)] }
   reply = layers.describe(found, @known, @world.now)
   reply + @spend_sniffing()
 }
@@ -292,6 +292,17 @@ fn Game.present(self, subject: Subject) -> List<Person> {
 fn Game.underfoot(self, subject: Subject) -> List<Passing> {
   passings = nose.passings(@world, @place)
   passings.filter(passing => @could_mean(subject, passing.who, passing.trace.strength))
+}
+
+// Her answer to words that fit nobody who is here and nothing on the ground.
+fn Game.try_the_wind(self, subject: Subject) -> Text {
+  for (who, trace) in layers.clear_on_the_wind(@world, @place) {
+    if @could_mean(subject, who, trace.strength) {
+      return layers.only_on_the_wind(@world, @known, who, trace)
+    }
+  }
+
+  no_such_scent
 }
 
 fn Game.greet(edit self, subject: Subject) -> Reply {

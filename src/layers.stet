@@ -2,6 +2,8 @@
 import ./acquaintance { Acquaintances }
 import ./clock { Minute }
 import ./nose { Passing }
+import ./people { Person }
+import ./scent { Trace }
 import ./village { Place }
 import ./wording
 import ./world { World }
@@ -76,15 +78,23 @@ fn describe_mixture(passings: [Passing]) -> Text {
   "The rest has run together: {parts.join(", ")}."
 }
 
-pub fn wind(world: World, known: Acquaintances, place: Place) -> Text {
-  from = world.day.wind_toward(world.now).opposite().name
-  carried = nose.on_the_wind(world, place)
-    .first_items(2)
-    .map(((who, trace)) => { known.call(who, trace.strength) })
+// The scents on the wind that she tells of, strongest first.
+pub fn clear_on_the_wind(world: World, place: Place) -> List<(Person, Trace)> {
+  copy nose.on_the_wind(world, place).first_items(people_at_a_glance)
+}
 
+pub fn wind(world: World, known: Acquaintances, place: Place) -> Text {
+  from = wind_from(world)
+  carried = clear_on_the_wind(world, place).map(((who, trace)) => known.call(who, trace.strength))
   if carried.is_empty() { return "The wind is from the {from}, with nobody on it." }
   "The wind is from the {from}, and brings me {wording.joined(carried, ", and ")}."
 }
+
+pub fn only_on_the_wind(world: World, known: Acquaintances, who: Person, trace: Trace) -> Text {
+  "Only on the wind, from the {wind_from(world)}: {known.call(who, trace.strength)}."
+}
+
+fn wind_from(world: World) -> Text { world.day.wind_toward(world.now).opposite().name }
 
 fn latest_of_each(passings: [Passing]) -> List<Passing> {
   var latest = List<Passing>()
