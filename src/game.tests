@@ -526,3 +526,13 @@ test "a scent on the wind doesn't change which trail a bare follow means" {
   expect game.say("follow soot horse").starts_with("Only on the wind")
   expect game.say("follow").starts_with("Nose down, tail up, west after somebody of violets")
 }
+
+test "a note that fades while she's sniffing still finds the trail that she told of" {
+  var game = Game.after(3, ["north", "wait", "wait", "wait", "wait", "wait", "wait", "sniff gate"])
+  expect game.say(each("sniff", "sniff violets")).contains("somebody of violets, soap and wool")
+  expect game.would_say("follow violets")
+    .starts_with("Nose down, tail up, west after somebody of soap and wool, two naps old.")
+
+  _ = game.say("sniff gate")
+  expect game.say("follow violets") == no_trail
+}
