@@ -482,6 +482,22 @@ test "she never denies a scent that she has just told of" (seed: Int) {
   for game in ramble(seed) { game.expect_none_denied(game.would_say("look")) }
 }
 
+// Eighty minutes is long enough for every fresh trail to lose its top note.
+test "nor one that she has just sniffed out, however it's fading" (seed: Int) {
+  set_time_limit(120s)
+  var game = copy ramble(seed)[0]
+  for _ in 0..40 {
+    if game.present(:stranger).is_empty() {
+      var picking = copy game
+      picked = picking.say("sniff stranger")
+      picking.expect_none_denied(picked)
+    }
+
+    studied = game.say("sniff")
+    game.expect_none_denied(studied)
+  }
+}
+
 // Each scent that "sniff wind" tells of, with the direction, and every word that should fit it.
 fn Game.wind_as_told(self) -> List<(Text, List<Text>)> {
   (from, carried) =
