@@ -34,6 +34,8 @@
   tell of. That takes no time, and doesn't move her or change which trail a bare `follow` means.
 - Words fit a scent on the wind as on the ground: by the notes that she can make out, by a name or job
   that she has learned, or by a word for a stranger. If nothing fits, she finds no trail like that.
+- A note that fades from the ground during a sniff still fits the trail that she told of, until more
+  time passes, unless the words fit another trail as it is now.
 - A stranger's name or job, if the player guesses it, gets the same answer as a meaningless word, even
   with that stranger on the wind.
 - The wind changes at most every hour and a half. It carries people's scent from the air of one place

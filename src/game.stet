@@ -28,7 +28,8 @@ pub type Game {
   clues: Clues,
   pub readonly place: Place = :station,
   familiar: Set<Place>,
-  quarry: Person = :guard,  // Whose trail a bare "follow" means.
+  quarry: Person = :guard,        // Whose trail a bare "follow" means.
+  just_read: List<Passing> = [],  // The ground as her last sniff found it, until more time passes.
   pub readonly is_over: Bool = false,
 }
 
@@ -197,12 +198,16 @@ fn minutes_between(start: Place, goal: Place) -> Size {
 }
 
 // The day stops at dusk, whatever she's in the middle of.
-fn Game.spend(edit self, minutes: Size) { @world.run_until(min(@world.now + minutes, dusk)) }
+fn Game.spend(edit self, minutes: Size) {
+  @world.run_until(min(@world.now + minutes, dusk))
+  @just_read.clear()
+}
 
 // Returns who came and went while her nose was busy.
-fn Game.spend_sniffing(edit self) -> Reply {
+fn Game.spend_sniffing(edit self, take passings_read: List<Passing> = []) -> Reply {
   before = @world.people_at(@place)
   @spend(minutes_to_sniff)
+  @just_read = passings_read
   company.comings_and_goings(@known, before, @world.people_at(@place))
 }
 
@@ -221,7 +226,7 @@ fn Game.sniff_ground(edit self) -> Reply {
   var reply: Reply = ["I put my nose down and read."]
   reply.append(if found.is_empty() { ["Nobody has been through here."] } else { found })
   if @puzzle_over_break() is some(thought) { reply.push(thought) }
-  reply + @spend_sniffing()
+  reply + @spend_sniffing(nose.passings(@world, @place))
 }
 
 // If the guard's trail stops here, she works out what carries on.
@@ -282,7 +287,7 @@ fn Game.sniff_for(edit self, subject: Subject) -> Reply {
   found = @underfoot(subject)
   if found.is_empty() { return [@try_the_wind(subject)] }
   reply = layers.describe(found, @known, @world.now)
-  reply + @spend_sniffing()
+  reply + @spend_sniffing(found)
 }
 
 fn Game.present(self, subject: Subject) -> List<Person> {
@@ -291,6 +296,17 @@ fn Game.present(self, subject: Subject) -> List<Person> {
 
 fn Game.underfoot(self, subject: Subject) -> List<Passing> {
   passings = nose.passings(@world, @place)
+  found = @fitting(subject, passings)
+  if not found.is_empty() { return found }
+
+  // A note that she has just told of may have faded in the time that the sniff took.
+  told = @fitting(subject, @just_read)
+  passings.filter(passing => {
+    told.any(earlier => earlier.who == passing.who and earlier.trace.laid == passing.trace.laid)
+  })
+}
+
+fn Game.fitting(self, subject: Subject, passings: [Passing]) -> List<Passing> {
   passings.filter(passing => @could_mean(subject, passing.who, passing.trace.strength))
 }
 
