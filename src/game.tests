@@ -135,7 +135,7 @@ fn command_toward_dray(game: Game) -> Text {
 test "she can pick one person out of the layers" {
   var game = Game.telling(pears_by_dray, 1)
   _ = game.say("north")
-  expect game.say("sniff albert") == "On top, six naps old: Albert going west."
+  expect game.say("sniff albert") == "Six naps old: Albert going west."
   expect game.say("sniff ned") == game.say("sniff teapot")
 }
 
@@ -415,7 +415,7 @@ test "a friend on the wind answers to a name or a job, but the ground comes firs
   var game = Game.after(3, ["north", "east", "greet", "west"])
   expect game.say("follow ned") == "Only on the wind, from the east: Ned."
   expect game.say("sniff coalman") == "Only on the wind, from the east: Ned."
-  expect game.say("sniff horse").ends_with("somebody of onions, flour and horse going west.")
+  expect game.say("sniff horse") == "One nap old: somebody of onions, flour and horse going west."
 }
 
 test "the bakery's bread is no trail" {
@@ -551,4 +551,22 @@ test "a note that fades while she's sniffing still finds the trail that she told
 
   _ = game.say("sniff gate")
   expect game.say("follow violets") == no_trail
+}
+
+test "scents that she picks out have an age and no depth" {
+  var game = Game.after(3, ["north"])
+  expect game.would_say("sniff wool").lines() == [
+    "Still warm: somebody of violets, soap and wool going west.",
+    "Six naps old: Albert going west.",
+    "Seven naps old: somebody of paraffin and wool going south, tangled with somebody of soap and wool going north.",
+    "Eight naps old: somebody of soap and wool going south, tangled with somebody of paraffin and wool going north.",
+  ]
+  expect game.say("sniff albert") == "Six naps old: Albert going west."
+  expect game.say("sniff").lines() == [
+    "I put my nose down and read.",
+    "On top, still warm: somebody of violets, soap and wool going west.",
+    "Under that, one nap old: somebody of onions, flour and horse going west.",
+    "Below that, six naps old: Albert going west.",
+    "Deep down, seven naps old: somebody of paraffin and wool going south.",
+  ]
 }
