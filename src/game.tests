@@ -498,6 +498,17 @@ test "nor one that she has just sniffed out, however it's fading" (seed: Int) {
   }
 }
 
+// Every name, job and note, a word for a stranger, and one that means nothing.
+fn words_for_scents() -> List<(Text, Subject)> {
+  words = names.flat_map(((who, name)) => [name, "{who.name}"])
+    + people.Note.all.map(note => "{note.name}")
+    + ["stranger", "teapot"]
+  words.map(word => {
+    :sniff(subject) = command.parse("sniff {word}") else panic("{word} is no subject")
+    (word, subject)
+  })
+}
+
 // Each scent that "sniff wind" tells of, with the direction, and every word that should fit it.
 fn Game.wind_as_told(self) -> List<(Text, List<Text>)> {
   (from, carried) =
@@ -518,14 +529,10 @@ test "a word that fits nothing here gets the first scent on the wind that it fit
   seed: Int,
 ) {
   set_time_limit(120s)
-  words = names.flat_map(((who, name)) => [name, "{who.name}"])
-    + people.Note.all.map(note => "{note.name}")
-    + ["stranger", "teapot"]
   for before in ramble(seed) {
     var game = copy before
     wind = game.wind_as_told()
-    for word in words {
-      :sniff(subject) = command.parse("sniff {word}") else panic("{word} is no subject")
+    for (word, subject) in words_for_scents() {
       if not (game.present(subject).is_empty() and game.underfoot(subject).is_empty()) { continue }
       fitting = wind.first_where(((_, fits)) => fits.has(word))
       expected = if fitting is some((told, _)) { "Only on the wind, {told}." } else { no_trail }
@@ -570,3 +577,29 @@ test "scents that she picks out have an age and no depth" {
     "Deep down, seven naps old: somebody of paraffin and wool going south.",
   ]
 }
+
+test "only the latest layer is ever on top, and what she picks out begins with its age" (
+  seed: Int,
+) {
+  set_time_limit(120s)
+  for game in ramble(seed) {
+    latest =
+      nose.passings(game.world, game.place).max_by(passing => passing.trace.laid) else continue
+    on_top = "{game.age_of(latest)}: {game.known.call(latest.who, latest.trace.strength)}"
+    for line in ["look", "sniff"] {
+      reply = game.would_say(line)
+      expect reply.count("On top") == 1 and reply.contains("On top, {on_top}")
+    }
+
+    for (word, subject) in words_for_scents() {
+      if not game.present(subject).is_empty() { continue }
+      var ages = game.underfoot(subject).map(passing => wording.capitalized(game.age_of(passing)))
+      ages.dedup()
+      reply = game.would_say("sniff {word}")
+      expect reply.lines().first_items(ages.size).map(line => "{line.cut(':').0}") == ages
+      expect not reply.contains("On top")
+    }
+  }
+}
+
+fn Game.age_of(self, passing: Passing) -> Text { clock.staleness(@world.now - passing.trace.laid) }
