@@ -15,6 +15,7 @@
 6. He can't be found by blundering about: it takes the trail of somebody whose scent she has learned.
 7. Every command and short form that `help` offers does what `help` says.
 8. She never denies a person's scent that she has just told of, on the ground or on the wind.
+9. She never puts a scent on top when a later one lies over it.
 
 ## Other rules
 - The day begins at five with no scent anywhere. The game runs from nine until dusk at six, when the
@@ -36,6 +37,8 @@
   that she has learned, or by a word for a stranger. If nothing fits, she finds no trail like that.
 - A note that fades from the ground during a sniff still fits the trail that she told of, until more
   time passes, unless the words fit another trail as it is now.
+- Scents that `sniff` picks out of the ground have an age and no depth. Only a bare `sniff` and the
+  description of a place give depths.
 - A stranger's name or job, if the player guesses it, gets the same answer as a meaningless word, even
   with that stranger on the wind.
 - The wind changes at most every hour and a half. It carries people's scent from the air of one place

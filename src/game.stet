@@ -286,7 +286,7 @@ fn Game.sniff_for(edit self, subject: Subject) -> Reply {
   if not @present(subject).is_empty() { return @greet(subject) }
   found = @underfoot(subject)
   if found.is_empty() { return [@try_the_wind(subject)] }
-  reply = layers.describe(found, @known, @world.now)
+  reply = layers.pick_out(found, @known, @world.now)
   reply + @spend_sniffing(found)
 }
 

@@ -40,8 +40,13 @@ pub fn study(world: World, known: Acquaintances, place: Place) -> List<Text> {
   describe(telling, known, world.now)
 }
 
-// One sentence for each layer of these passings, which have to come latest first.
-pub fn describe(passings: [Passing], known: Acquaintances, now: Minute) -> List<Text> {
+// Some of the passings here, latest first. Others may lie over them, so she gives no depths.
+pub fn pick_out(passings: [Passing], known: Acquaintances, now: Minute) -> List<Text> {
+  in_layers(passings, now).map(layer => wording.capitalized(describe_layer(layer, known, now)))
+}
+
+// One sentence for each layer of these passings, which have to run down from the top of the ground.
+fn describe(passings: [Passing], known: Acquaintances, now: Minute) -> List<Text> {
   layers = in_layers(passings, now)
   var sentences = List<Text>()
   for depth, layer in layers {
@@ -53,12 +58,16 @@ pub fn describe(passings: [Passing], known: Acquaintances, now: Minute) -> List<
       ["Below that", "Under that"][depth % 2]
     }
 
-    joint = if layer.size == 2 { ", tangled with " } else { "; " }
-    people = layer.map(passing => describe_passing(passing, known)).join(joint)
-    sentences.push("{position}, {clock.staleness(now - layer[0].trace.laid)}: {people}.")
+    sentences.push("{position}, {describe_layer(layer, known, now)}")
   }
 
   sentences
+}
+
+fn describe_layer(layer: [Passing], known: Acquaintances, now: Minute) -> Text {
+  joint = if layer.size == 2 { ", tangled with " } else { "; " }
+  people = layer.map(passing => describe_passing(passing, known)).join(joint)
+  "{clock.staleness(now - layer[0].trace.laid)}: {people}."
 }
 
 fn describe_passing(passing: Passing, known: Acquaintances) -> Text {
