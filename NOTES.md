@@ -1,10 +1,11 @@
 # Notes
 
 ## Open questions
-- Does the dog know her guard's scent at the start? SPEC.md doesn't say. He is her favorite, so she
-  does, and he is the only person who is named before she has met anybody.
-- Is a place's own smell, such as the bakery's bread, a scent that needs a visit, contact or breeze?
-  It's taken to be scenery, which never changes or travels. Only people's scents are simulated.
+- `help` says that `sniff` reads "every layer here". It gives each person's latest passing, and an older
+  one only if it leaves the village or is as old as the guard's. Should `help` say less? It's left as
+  it is, and `sniff NAME` or `sniff wool` gives the older ones.
+- `help` says that `sniff NAME` picks out somebody's passings, but if that person is here, she greets
+  them. Should she read the ground then too? It's taken that she shouldn't.
 
 ## Rules that must always hold
 1. Every scent comes from a real visit, contact or breeze.
@@ -18,6 +19,9 @@
 9. She never puts a scent on top when a later one lies over it.
 
 ## Other rules
+- She knows her guard's scent from the start, and nobody else's.
+- A place's own smell, such as the bakery's bread, is scenery. It never changes or travels, and is no
+  trail. Only people's scents are simulated.
 - The day begins at five with no scent anywhere. The game runs from nine until dusk at six, when the
   villagers find the guard without her. Finding him at one o'clock or later misses the train.
 - A move takes 3 minutes in the village and 10 in the country, a sniff or a greeting 2, and a wait 10.
