@@ -1,16 +1,5 @@
 import ./tale { Call, Carter, Errand, Walk }
-
-const names: List<(Person, Text)> = [
-  (:guard, "Albert"),
-  (:porter, "Wilf"),
-  (:teacher, "Edith"),
-  (:milkwoman, "Maud"),
-  (:coalman, "Ned"),
-  (:miller, "Jonas"),
-  (:baker, "Hetty"),
-  (:smith, "Bram"),
-  (:sexton, "Silas"),
-]
+import ./witness { names }
 
 fn Game.expect_no_stranger_named(self, reply: Str) {
   lowered = reply.lower_ascii()
@@ -44,25 +33,38 @@ type Verb = sniff | follow | greet
 
 type Whim =
   | by_name(Verb, Person)
+  | by_job(Verb, Person)
   | by_note(Verb, people.Note)
+  | any_stranger(Verb)
   | plain(Verb)
   | trot(Direction)
   | run(Place)
   | nose_at(Thing)
-  | think
-  | wait
+  | idle(Idling)
   | babble(Text)
+
+table Idling | line: Str {
+  look       | "look"
+  sniff_wind | "sniff wind"
+  think      | "think"
+  wait       | "wait"
+  bark       | "bark"
+  help       | "help"
+  blank      | ""
+  nonsense   | "chase squirrel"
+}
 
 fn line_for(whim: Whim) -> Text {
   match whim {
     :by_name(verb, who) => "{verb.name} {names[Int(who)].1}"
+    :by_job(verb, who) => "{verb.name} {who.name}"
     :by_note(verb, note) => "{verb.name} {note.name}"
+    :any_stranger(verb) => "{verb.name} stranger"
     :plain(verb) => "{verb.name}"
     :trot(way) => "{way.name}"
     :run(place) => "go {place.word}"
     :nose_at(thing) => "sniff {thing.name}"
-    :think => "think"
-    :wait => "wait"
+    :idle(idling) => idling.line
     :babble(text) => text
   }
 }
@@ -72,23 +74,62 @@ test "no whim of the player's makes her name a stranger" (seed: Int, whims: List
   for whim in whims { _ = game.say(line_for(whim)) }
 }
 
+// Anything that a player might type here, short of quitting.
+fn Game.random_line(self, edit rng: random.Rng) -> Text {
+  verb = Verb.all[rng.below(Verb.all.size)]
+  who = Person.all[rng.below(Person.all.size)]
+  things = @world.things_at(@place)
+  whims: List<Whim> = [
+    :by_name(verb, who),
+    :by_job(verb, who),
+    :by_note(verb, people.Note.all[rng.below(people.Note.all.size)]),
+    :any_stranger(verb),
+    :plain(verb),
+    :trot(Direction.all[rng.below(Direction.all.size)]),
+    :run(Place.all[rng.below(Place.all.size)]),
+    :nose_at(things[rng.below(things.size)]),
+    :nose_at(Thing.all[rng.below(Thing.all.size)]),
+    :idle(Idling.all[rng.below(Idling.all.size)]),
+  ]
+  line_for(whims[rng.below(whims.size)])
+}
+
+// Random play seldom earns its way out of the village, so this lets her out knowing nobody.
+fn Game.open_the_country(edit self) {
+  @familiar.extend(Place.all.filter(place => place.zone == :country))
+}
+
 // Generated lists of whims are short, so this one wanders until the game ends.
-test "nor does a whole day of wandering" (seed: Int) {
+test "nor does a whole day of wandering" (seed: Int, is_country_open: Bool) {
   set_time_limit(120s)
   var game = Game(seed), rng = random.new(seed)
-  while not game.is_over {
-    verb = Verb.all[rng.below(Verb.all.size)]
-    things = game.world.things_at(game.place)
-    whims: List<Whim> = [
-      :by_name(verb, Person.all[rng.below(Person.all.size)]),
-      :by_note(verb, people.Note.all[rng.below(people.Note.all.size)]),
-      :plain(verb),
-      :trot(Direction.all[rng.below(Direction.all.size)]),
-      :nose_at(things[rng.below(things.size)]),
-      :think,
-    ]
-    _ = game.say(line_for(whims[rng.below(whims.size)]))
+  if is_country_open { game.open_the_country() }
+  while not game.is_over { _ = game.say(game.random_line(edit rng)) }
+}
+
+test "nor does any command in any place, while she knows nobody" (seed: Int) {
+  set_time_limit(120s)
+  var game = Game(seed)
+  game.open_the_country()
+  for place in game.familiar.keys() {
+    _ = game.say("go {place.word}")
+    for idling in Idling.all { _ = game.say(idling.line) }
+    for thing in Thing.all { _ = game.say("sniff {thing.name}") }
+    for line in ["sniff", "follow", "greet", "quit"] { _ = game.would_say(line) }
+    expect game.place == place and game.known.learned.size == 1
   }
+}
+
+test "a bark is answered by whoever is here, or by the village's dogs, or by nothing" {
+  var game = Game(3)
+  game.open_the_country()
+  _ = game.say("greet")
+  expect game.say("bark")
+    == "I explain everything, twice. \"Hush,\" says Wilf. It's up to me, then."
+  _ = game.say("north")
+  expect game.say("bark") == "I bark. Three dogs answer, and none of them knows anything."
+  _ = game.say("go {each("meadow", "pasture", "wood")}")
+  expect game.say("bark") == "I bark, and the country swallows it whole."
 }
 
 test "greeting the porter turns his blend into a name" {
