@@ -1,25 +1,16 @@
 import ./tale { Call, Carter, Errand, Walk }
 import ./witness { names }
 
-fn Game.expect_no_stranger_named(self, reply: Str) {
-  lowered = reply.lower_ascii()
-  words = lowered.split_in(ascii_set(" \n.,:;!?'\"()"))
-  for (who, name) in names {
-    if @known.knows(who) { continue }
-    expect not words.has(name.lower_ascii()) and not words.has(who.name)
-  }
-}
-
 // Every reply in every test here is checked for the name or the job of a stranger.
 fn Game.say(edit self, line: Str) -> Text {
   reply = @act(command.parse(line)).join("\n")
-  @expect_no_stranger_named(reply)
+  witness.expect_no_stranger_named(@known.learned, reply)
   reply
 }
 
 test "the opening names no stranger" (seed: Int) {
   game = Game(seed)
-  game.expect_no_stranger_named(game.opening().join("\n"))
+  witness.expect_no_stranger_named(game.known.learned, game.opening().join("\n"))
 }
 
 test "the names that these tests look for are the real ones" {
@@ -271,6 +262,11 @@ fn expect_solved_in_time(tale: Tale, seed: Int) {
   player.solve()
   expect player.game.is_over and player.game.place == tale.errand.hollow
   expect player.reply.contains("the whole rasher")
+
+  // She has only met the two that she needs, so the ending has a stranger in it.
+  expect player.game.known.learned == Set.of([Person.guard, tale.lift.person, tale.lender()])
+  expect player.reply.count("somebody of") == 1
+  expect player.reply.ends_with("I learned 2 of the 8 people in the village.")
 }
 
 test "every tale can be solved from the narration, in time for the train" {
@@ -310,6 +306,46 @@ test "the way into the hollow opens only to the scent on the boots" {
   expect game.say("go orchard") == "I have never been there. I need a trail."
   game.known.learn(:baker)
   expect game.say("east").contains("THE END")
+}
+
+// She is one move from him at that minute, and knows nobody but the owner of the boots.
+fn Game.in_the_wood(minute: clock.Minute) -> Game {
+  var game = Game.telling(pears_by_dray, 1)
+  game.open_the_country()
+  game.known.learn(:baker)
+  _ = game.say("go wood")
+  game.world.run_until(minute)
+  game
+}
+
+test "the ending doesn't introduce her to a carter or a caller" {
+  var game = Game.in_the_wood(300)
+  ending = game.say("east")
+  expect ending.contains(
+    "on Hetty at the bakery, and on somebody of beeswax, paraffin and smoke at"
+  )
+  expect ending.contains("a lift on the dray from somebody of beer, soot and horse,")
+  expect game.known.learned == Set.of([Person.guard, :baker])
+}
+
+test "finding him a minute before one catches the train" {
+  var game = Game.in_the_wood(469)
+  ending = game.say(each("east", "follow hetty"))
+  expect ending.contains("They hold the one o'clock") and not ending.contains("bangs one")
+}
+
+test "finding him on the stroke of one misses it" {
+  var game = Game.in_the_wood(470)
+  ending = game.say(each("east", "follow hetty"))
+  expect ending.contains("The church clock bangs one.\nThe train whistles in")
+  expect ending.contains("The train has gone without us") and not ending.contains("They hold")
+}
+
+test "a last move that dusk cuts short still finds him" {
+  var game = Game.in_the_wood(779)
+  ending = game.say("east")
+  expect ending.contains("The train has gone without us") and not ending.contains("lanterns")
+  expect game.is_over and game.world.now == 780
 }
 
 test "a dog who only waits hears the train go, and is beaten by lanterns" {

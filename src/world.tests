@@ -35,6 +35,13 @@ test "his lift and his friends carry him on them" (tale: Tale, seed: Int) {
   expect world.scents.trace(:coat(tale.lender()), :guard)?.cause == :contact(:coat(:guard))
 }
 
+test "only his carter's prints ever lead from the village toward him" (tale: Tale, seed: Int) {
+  var world = at_train_time(tale, seed)
+  world.run_until(dusk)
+  village = Place.all.filter(place => place.zone == :village)
+  expect village.flat_map(place => walkers(world, place, tale.errand.country)) == [tale.lift.person]
+}
+
 test "the prints into the hollow smell only of the boots' owner" (tale: Tale, seed: Int) {
   world = at_train_time(tale, seed)
   expect walkers(world, tale.errand.country, tale.errand.hollow) == [tale.lender()]
