@@ -37,6 +37,14 @@ pub fn Day.stance(self, who: Person, minute: Minute) -> Stance { @routines[Int(w
 
 pub fn Day.wind_toward(self, minute: Minute) -> Direction { @winds[minute / wind_spell] }
 
+// The wind changes at most every hour and a half.
+pub proof fn wind_holds_steady(day: Day, earlier: Minute, later: Minute) {
+  require 0 < earlier < later
+  require day.wind_toward(earlier) != day.wind_toward(earlier - 1)
+  require day.wind_toward(later) != day.wind_toward(later - 1)
+  claim later - earlier >= 90
+}
+
 // Where a thing is. The gumboots are the lender's until the guard sets out to borrow them.
 pub fn Day.place_of(self, thing: Thing, minute: Minute) -> Place {
   guard = @stance(:guard, minute)

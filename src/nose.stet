@@ -42,6 +42,10 @@ pub fn smell(world: World, spot: Spot, who: Person) -> Trace? {
 
 // Everybody that she can smell on a spot, strongest first.
 pub fn scents_on(world: World, spot: Spot) -> List<(Person, Trace)> {
+  claim every (who, trace) in result {
+    world.scents.trace(spot, who) == trace and trace.strength >= faintest
+  }
+
   found = Person.all.filter_map(who => (who, try smell(world, spot, who)))
   found.sorted_by(((_, trace)) => -trace.strength)
 }
@@ -91,6 +95,15 @@ pub spec fn has_prints(world: World, place: Place, way: Direction, who: Person) 
 
 // Who the wind is bringing to this place, strongest first.
 pub fn on_the_wind(world: World, place: Place) -> List<(Person, Trace)> {
+  // Each is really in the air here, and was blown from the side that the wind is on now.
+  claim every (who, trace) in result {
+    wind = world.day.wind_toward(world.now)
+    world.scents.trace(:air(place), who) == trace
+      and trace.cause is :breeze(:air(from))
+      and from.x + wind.east_by == place.x
+      and from.y + wind.north_by == place.y
+  }
+
   upwind = place.neighbor(world.day.wind_toward(world.now).opposite()) else return []
   scents_on(world, :air(place)).filter(((_, trace)) => trace.cause == :breeze(:air(upwind)))
 }

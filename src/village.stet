@@ -14,7 +14,11 @@ pub table Direction | east_by: Int | north_by: Int {
   west              | -1           | 0
 }
 
-pub fn Direction.opposite(self) -> Direction { Direction.all[(Int(self) + 2) % 4] }
+pub fn Direction.opposite(self) -> Direction {
+  claim result.east_by == -@east_by and result.north_by == -@north_by
+
+  Direction.all[(Int(self) + 2) % 4]
+}
 
 // A hollow is the far end of a way out into the country. No wind gets into it or out of it.
 pub type Zone = village | country | hollow

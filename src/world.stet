@@ -15,6 +15,12 @@ pub type World { pub readonly day: Day, pub readonly now: Minute, pub readonly s
   claim every (_, who), trace in @scents.traces {
     if trace.cause is :visit(visitor) { visitor == who }
   }
+  // The wind never gives away where the guard is stuck, and never brings anybody there.
+  claim every (spot, _), trace in @scents.traces {
+    if trace.cause is :breeze(from) {
+      from != :air(@day.tale.errand.hollow) and spot != :air(@day.tale.errand.hollow)
+    }
+  }
 
 // The dew has washed yesterday away.
 pub fn World.at_dawn(take day: Day) -> World { World { day, now: 0, scents: Scents() } }
@@ -79,6 +85,8 @@ pub spec fn happens(day: Day, minute: Minute, source: Source) -> Bool {
         and source.onto is :air(downwind)
         and downwind.x == upwind.x + wind.east_by
         and downwind.y == upwind.y + wind.north_by
+        and upwind.zone != :hollow
+        and downwind.zone != :hollow
     }
   }
 }
