@@ -32,6 +32,8 @@ pub type Game {
   just_read: List<Passing> = [],  // The ground as her last sniff found it, until more time passes.
   pub readonly is_over: Bool = false,
 }
+  // All that she can do to the world is let time pass.
+  claim every method { @world.follows(old @world) }
 
 const minutes_to_trot = 3
 const minutes_to_cross_country = 10

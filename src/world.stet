@@ -21,6 +21,16 @@ pub type World { pub readonly day: Day, pub readonly now: Minute, pub readonly s
       from != :air(@day.tale.errand.hollow) and spot != :air(@day.tale.errand.hollow)
     }
   }
+  // The scents depend on the day and the time, and so on nothing that the dog does.
+  claim identical(@scents, scents_at(@day, @now))
+
+spec fn scents_at(day: Day, minute: Minute) -> Scents {
+  if minute == 0 {
+    Scents()
+  } else {
+    scents_at(day, minute - 1).after(sources(day, minute), minute)
+  }
+}
 
 // The dew has washed yesterday away.
 pub fn World.at_dawn(take day: Day) -> World { World { day, now: 0, scents: Scents() } }
@@ -28,6 +38,7 @@ pub fn World.at_dawn(take day: Day) -> World { World { day, now: 0, scents: Scen
 pub fn World.tick(edit self) {
   require @now < dusk
   claim @now == old @now + 1
+  claim @follows(old self)
 
   // A smell only grows stronger if something really brings it: its owner, or a contact or a breeze
   // from a spot that smelled of them more strongly still.
@@ -44,7 +55,25 @@ pub fn World.tick(edit self) {
 }
 
 pub fn World.run_until(edit self, minute: Minute) {
-  while @now < minute { @tick() }
+  claim @now == max(old @now, minute)
+  claim @follows(old self)
+
+  while @now < minute {
+    invariant @follows(old self)
+
+    @tick()
+  }
+}
+
+// Whether this is the same day, no earlier, and every scent that hasn't been laid since then is one
+// that was there, and is weaker if any time has passed.
+pub spec fn World.follows(self, earlier: World) -> Bool {
+  identical(@day, earlier.day) and earlier.now <= @now and every key, trace in @scents.traces {
+    if trace.laid <= earlier.now {
+      earlier.scents.traces.get(key) is some(before)
+        and if @now == earlier.now { trace == before } else { scent.is_remnant(trace, before) }
+    }
+  }
 }
 
 pub fn World.people_at(self, place: Place) -> List<Person> {
