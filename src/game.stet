@@ -34,6 +34,18 @@ pub type Game {
 }
   // All that she can do to the world is let time pass.
   claim every method { @world.follows(old @world) }
+  // She only reaches somewhere new along the prints of somebody whose scent she has learned. The
+  // callers of travel_to answer for where it takes her.
+  claim every method except [travel_to] {
+    if not (old @familiar).has(@place) and @place != old @place {
+      any way in Direction.all {
+        (old self).leads_on(way) and (old @place).neighbor(way) == @place
+      }
+    }
+  }
+  claim every method {
+    every place in @familiar { (old @familiar).has(place) or place == @place }
+  }
 
 const minutes_to_trot = 3
 const minutes_to_cross_country = 10
@@ -75,6 +87,9 @@ fn Game.telling(tale: Tale, seed: Int) -> Game {
   claim every who: Person { result.known.knows(who) == (who == :guard) }
   claim every place in result.familiar { place.zone == :village }
 
+  // It's nine o'clock, at the station.
+  claim result.world.now == 240 and result.place == :station
+
   var world = World.at_dawn(Day(tale, seed))
   world.run_until(morning_train)
   familiar = Set.of(Place.all.filter(place => place.zone == :village))
@@ -91,14 +106,18 @@ pub fn Game.act(edit self, command: Command) -> Reply {
     }
   }
 
-  // She only reaches somewhere new along the prints of somebody whose scent she has learned.
-  claim if not (old @familiar).has(@place) and @place != old @place {
-    any way in Direction.all {
-      (old self).leads_on(way) and (old @place).neighbor(way) == @place
-    }
+  // The world moves on by the command's minutes, as far as dusk.
+  claim if not old @is_over {
+    @has_spent((old self).minutes_for(command, @place), old self)
   }
 
-  claim every place in @familiar { (old @familiar).has(place) or place == @place }
+  // The game ends when she quits, finds him or runs out of day, and then nothing more happens.
+  claim if old @is_over {
+    identical(self, old self) and result.is_empty()
+  } else {
+    is_with_him = @world.day.stance(:guard, @world.now).place == @place
+    @is_over == (command is :quit or is_with_him or @world.now == 780)
+  }
 
   if @is_over { return [] }
   started = @world.now
@@ -112,6 +131,46 @@ pub fn Game.act(edit self, command: Command) -> Reply {
   reply
 }
 
+spec fn Game.has_spent(self, minutes: Int, before: Game) -> Bool {
+  @world.now == min(before.world.now + minutes, 780)
+}
+
+// How long a command takes, if it leaves her at `goal`. The numbers are those of NOTES.md, and not
+// the constants above, so that a slip in one of those is caught.
+spec fn Game.minutes_for(self, command: Command, goal: Place) -> Int {
+  match command {
+    :go(_) | :run_to(_) | :follow(_) => journey(@place, goal)
+    :sniff(:unsaid) => 2
+    :sniff(subject) => if @present(subject).is_empty() and @underfoot(subject).is_empty() {
+      0
+    } else {
+      2
+    }
+    :sniff_thing(thing) => if @world.things_at(@place).has(thing) { 2 } else { 0 }
+    :greet(subject) => if @present(subject).is_empty() { 0 } else { 2 }
+    :wait => 10
+    :look | :sniff_wind | :think | :bark | :help | :quit | :blank | :puzzling => 0
+  }
+}
+
+// Each step of a shortest way takes 3 minutes within the village, and otherwise 10.
+spec fn journey(start: Place, goal: Place) -> Int {
+  steps = start.distance_to(goal)
+  (from, to) = (steps_outside(start), steps_outside(goal))
+
+  // A way between two different parts of the country goes back through the village.
+  in_country = if steps <= 1 { (from - to).abs() } else { from + to }
+  3 * (steps - in_country) + 10 * in_country
+}
+
+spec fn steps_outside(place: Place) -> Int {
+  match place.zone {
+    :village => 0
+    :country => 1
+    :hollow => 2
+  }
+}
+
 fn Game.has_found_him(self) -> Bool { @world.people_at(@place).has(:guard) }
 
 fn Game.ending(self) -> Reply? {
@@ -120,6 +179,8 @@ fn Game.ending(self) -> Reply? {
 }
 
 fn Game.obey(edit self, command: Command) -> Reply {
+  claim @has_spent((old self).minutes_for(command, @place), old self)
+
   match command {
     :go(direction) => @go(direction)
     :run_to(place) => @run_to(place)
@@ -156,6 +217,8 @@ fn Game.go(edit self, way: Direction) -> Reply {
 
 // Takes her one place that way, or else returns why not. It's the only way to anywhere new.
 fn Game.step(edit self, way: Direction) -> Text? {
+  claim @has_spent(journey(old @place, @place), old self)
+
   next = @place.neighbor(way) else return "Nothing that way but hedge."
   if not @familiar.has(next) {
     walkers = nose.walkers(@world, @place, way)
@@ -182,6 +245,8 @@ fn Game.run_to(edit self, goal: Place) -> Reply {
 }
 
 fn Game.travel_to(edit self, goal: Place) {
+  claim @place == goal and @has_spent(journey(old @place, goal), old self)
+
   @spend(minutes_between(@place, goal))
   @place = goal
   @clues.notice_ground(@world, goal)
@@ -189,14 +254,26 @@ fn Game.travel_to(edit self, goal: Place) {
 }
 
 fn minutes_between(start: Place, goal: Place) -> Size {
+  claim result == journey(start, goal)
+
   var minutes = 0, from = start
-  for next in start.route_to(goal) {
+  for at, next in start.route_to(goal) {
+    invariant from == if at == 0 { start } else { start.route_to(goal)[at - 1] }
+    invariant minutes + journey(from, goal) == journey(start, goal)
+
+    proof one_step_nearer(from, next, goal)
     is_lane = from.zone == :village and next.zone == :village
     minutes += if is_lane { minutes_to_trot } else { minutes_to_cross_country }
     from = next
   }
 
   minutes
+}
+
+proof fn one_step_nearer(from: Place, next: Place, goal: Place) {
+  require from.steps_toward(next, goal)
+  claim journey(from, goal)
+    == journey(next, goal) + if from.zone == :village and next.zone == :village { 3 } else { 10 }
 }
 
 // The day stops at dusk, whatever she's in the middle of.
@@ -239,6 +316,8 @@ fn Game.puzzle_over_break(edit self) -> Text? {
 }
 
 fn Game.follow(edit self, subject: Subject) -> Reply {
+  claim @has_spent(journey(old @place, @place), old self)
+
   thought = @puzzle_over_break()
   who = @whose_trail(subject) else return [@try_the_wind(subject)]
   passing = @prints_to_follow(who) else {
@@ -285,6 +364,10 @@ fn Game.sniff_thing(edit self, thing: Thing) -> Reply {
 
 // Sniffing somebody who is here is how a dog greets them. Otherwise she looks for them underfoot.
 fn Game.sniff_for(edit self, subject: Subject) -> Reply {
+  claim if subject != :unsaid {
+    @has_spent((old self).minutes_for(:sniff(subject), @place), old self)
+  }
+
   if not @present(subject).is_empty() { return @greet(subject) }
   found = @underfoot(subject)
   if found.is_empty() { return [@try_the_wind(subject)] }
@@ -324,6 +407,7 @@ fn Game.try_the_wind(self, subject: Subject) -> Text {
 }
 
 fn Game.greet(edit self, subject: Subject) -> Reply {
+  claim @has_spent((old self).minutes_for(:greet(subject), @place), old self)
   claim every who: Person {
     if @known.knows(who) and not (old @known).knows(who) {
       (old @world).day.stance(who, old @world.now).place == old @place

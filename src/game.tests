@@ -680,3 +680,45 @@ test "only the latest layer is ever on top, and what she picks out begins with i
 }
 
 fn Game.age_of(self, passing: Passing) -> Text { clock.staleness(@world.now - passing.trace.laid) }
+
+fn Game.minutes_taken(edit self, line: Str) -> Int {
+  before = @world.now
+  _ = @say(line)
+  @world.now - before
+}
+
+test "each command takes its minutes, and a refused one takes none" {
+  var game = Game(3)
+  game.open_the_country()
+  for (line, minutes) in [
+    ("look", 0),
+    ("think", 0),
+    ("bark", 0),
+    ("help", 0),
+    ("sniff wind", 0),
+    ("dig", 0),
+    ("south", 0),
+    ("go station", 0),
+    ("go fold", 0),
+    ("follow", 0),
+    ("sniff gate", 0),
+    ("sniff teapot", 0),
+    ("greet violets", 0),
+    ("sniff", 2),
+    ("sniff bench", 2),
+    ("sniff soap", 2),
+    ("greet", 2),
+    ("sniff wilf", 2),
+    ("wait", 10),
+    ("north", 3),
+    ("follow", 3),
+    ("west", 10),
+    ("west", 0),
+    ("east", 10),
+    ("go school", 12),
+    ("go wood", 13),
+    ("go meadow", 29),
+  ] {
+    expect (line, game.minutes_taken(line)) == (line, minutes)
+  }
+}

@@ -55,6 +55,9 @@ pub fn Place.distance_to(self, other: Place) -> Int { (other.x - @x).abs() + (ot
 
 // The first step of a shortest way to `goal`, or none for somebody who is there already.
 pub fn Place.way_to(self, goal: Place) -> Direction? {
+  claim (result is none) == (self == goal)
+  claim if result is some(way) { @neighbor(way) is some(next) and @steps_toward(next, goal) }
+
   for direction in Direction.all {
     if @neighbor(direction) is some(next) and next.distance_to(goal) < @distance_to(goal) {
       return direction
@@ -66,13 +69,30 @@ pub fn Place.way_to(self, goal: Place) -> Direction? {
 
 // The places on a shortest way to `goal`, which include `goal` and leave out this one.
 pub fn Place.route_to(self, goal: Place) -> List<Place> {
+  claim @starts_route(result, goal)
+  claim (result.last() else self) == goal
+
   var route = List<Place>(), here = self
   while here.way_to(goal) is some(direction) {
+    invariant @starts_route(route, goal)
+    invariant here == (route.last() else self)
+
     here = here.neighbor(direction) else panic("way_to only gives a direction that has a path")
     route.push(here)
   }
 
   route
+}
+
+// Whether each of these places is a step toward `goal` from the one before, beginning here.
+pub spec fn Place.starts_route(self, route: [Place], goal: Place) -> Bool {
+  every at in 0..route.size {
+    (if at == 0 { self } else { route[at - 1] }).steps_toward(route[at], goal)
+  }
+}
+
+pub spec fn Place.steps_toward(self, next: Place, goal: Place) -> Bool {
+  @distance_to(next) == 1 and next.distance_to(goal) < @distance_to(goal)
 }
 
 test "there's a shortest route between any two places" {

@@ -77,7 +77,7 @@ pub spec fn World.follows(self, earlier: World) -> Bool {
 }
 
 pub fn World.people_at(self, place: Place) -> List<Person> {
-  claim every who in result { @day.stance(who, @now).place == place }
+  claim every who: Person { result.has(who) == (@day.stance(who, @now).place == place) }
 
   Person.all.filter(who => @day.stance(who, @now).place == place)
 }
