@@ -34,6 +34,14 @@ pub type Game {
 }
   // All that she can do to the world is let time pass.
   claim every method { @world.follows(old @world) }
+  // She learns a scent only from its owner, where they both are, and never forgets one.
+  claim every method {
+    every who: Person {
+      if @known.knows(who) != (old @known).knows(who) {
+        @known.knows(who) and (old @world).day.stance(who, old @world.now).place == old @place
+      }
+    }
+  }
   // She only reaches somewhere new along the prints of somebody whose scent she has learned. The
   // callers of travel_to answer for where it takes her.
   claim every method except [travel_to] {
@@ -99,12 +107,8 @@ fn Game.telling(tale: Tale, seed: Int) -> Game {
 pub fn Game.opening(self) -> Reply { story.opening(@known) + @describe_place() }
 
 pub fn Game.act(edit self, command: Command) -> Reply {
-  // She learns a scent only from its owner, where they both are.
-  claim every who: Person {
-    if @known.knows(who) and not (old @known).knows(who) {
-      (old @world).day.stance(who, old @world.now).place == old @place
-    }
-  }
+  // Only a greeting or a sniff teaches her anybody.
+  claim if command is not :greet(_) | :sniff(_) { identical(@known, old @known) }
 
   // The world moves on by the command's minutes, as far as dusk.
   claim if not old @is_over {
@@ -217,6 +221,12 @@ fn Game.go(edit self, way: Direction) -> Reply {
 
 // Takes her one place that way, or else returns why not. It's the only way to anywhere new.
 fn Game.step(edit self, way: Direction) -> Text? {
+  // A path is always open if she has been there before, or can smell a friend's prints on it.
+  claim if (old @place).neighbor(way) is some(next)
+      and ((old @familiar).has(next) or (old self).leads_on(way)) {
+    result is none and @place == next and @familiar.has(next)
+  }
+
   claim @has_spent(journey(old @place, @place), old self)
 
   next = @place.neighbor(way) else return "Nothing that way but hedge."
@@ -408,10 +418,11 @@ fn Game.try_the_wind(self, subject: Subject) -> Text {
 
 fn Game.greet(edit self, subject: Subject) -> Reply {
   claim @has_spent((old self).minutes_for(:greet(subject), @place), old self)
-  claim every who: Person {
-    if @known.knows(who) and not (old @known).knows(who) {
-      (old @world).day.stance(who, old @world.now).place == old @place
-    }
+
+  // If the player could mean a stranger who is here, she learns one.
+  claim if (old self).present(subject).first_where(who => not (old @known).knows(who))
+      is some(who) {
+    @known.knows(who)
   }
 
   meant = @present(subject)

@@ -53,6 +53,9 @@ pub fn scents_on(world: World, spot: Spot) -> List<(Person, Trace)> {
 // Everything that the ground here has to tell, latest first. What's laid this very minute is from
 // somebody who hasn't gone yet, so it's left out.
 pub fn passings(world: World, place: Place) -> List<Passing> {
+  claim every passing in result { really_passed(world, place, passing) }
+  claim every at in 1..result.size { result[at - 1].trace.laid >= result[at].trace.laid }
+
   var found = List<Passing>()
   for (spot, who), trace in world.scents.traces {
     if spot is :prints(from, way, _) and from == place and trace.strength >= faintest {
@@ -69,9 +72,20 @@ pub fn passings(world: World, place: Place) -> List<Passing> {
   found.sorted_by(passing => -passing.trace.laid)
 }
 
+// Whether the day's plan has them here at that minute, and going that way. A scent that was only
+// rubbed onto the ground has to be from the guard, in the gumboots.
+spec fn really_passed(world: World, place: Place, passing: Passing) -> Bool {
+  is_rubbed_off = passing.trace.cause is :contact(_)
+  stance = world.day.stance(if is_rubbed_off { :guard } else { passing.who }, passing.trace.laid)
+  passing.trace.laid <= world.now
+    and stance.place == place
+    and (passing.way is none or passing.way == stance.walks_off)
+    and stance.footing == if is_rubbed_off { :in_gumboots } else { :on_foot }
+}
+
 // Whose prints lead that way from here, as far as she can smell.
 pub fn walkers(world: World, place: Place, way: Direction) -> List<Person> {
-  claim every who in result { has_prints(world, place, way, who) }
+  claim every who: Person { result.has(who) == has_prints(world, place, way, who) }
 
   var found = List<Person>()
   for (spot, who), trace in world.scents.traces {
