@@ -1,5 +1,5 @@
 import ./tale { Call, Carter, Errand, Walk }
-import ./witness { names }
+import ./witness { Track, Witness, names }
 
 // Every reply in every test here is checked for the name or the job of a stranger.
 fn Game.say(edit self, line: Str) -> Text {
@@ -721,4 +721,136 @@ test "each command takes its minutes, and a refused one takes none" {
   ] {
     expect (line, game.minutes_taken(line)) == (line, minutes)
   }
+}
+
+// Plays at random to the end, all over the village and the country. At each stop, `check` gets the
+// game and a witness who has kept up with it.
+fn tour(seed: Int, check: fn(Game, Witness)) {
+  var game = Game(seed), rng = random.new(seed)
+  var onlooker = Witness(game.world.day)
+  game.open_the_country()
+  while not game.is_over {
+    onlooker.catch_up(game.world.now, game.known.learned)
+    check(game, onlooker)
+    for _ in 0..5 {
+      _ = game.say(game.random_line(edit rng))
+      if game.is_over { return }
+    }
+
+    places = game.familiar.keys()
+    _ = game.say("go {places[rng.below(places.size)].word}")
+  }
+}
+
+// The lines of her answer, without what she notices while she's busy, or the fall of dusk.
+fn Game.would_tell(self, line: Str) -> List<Text> {
+  asides = ["Meanwhile, ", "The church clock ", "The train whistles "]
+  whole = @would_say(line)
+  reply = whole.cut_text("\n\nThe dew comes down").0
+  reply.lines()
+    .filter(told => not asides.any(aside => told.starts_with(aside)))
+    .map(told => "{told}")
+}
+
+test "a thing smells of who really touched it and when, and of what they carried" (seed: Int) {
+  set_time_limit(120s)
+  tour(seed, (game, onlooker) => {
+    for thing in game.world.things_at(game.place) {
+      var expected = onlooker.rubbed_on(:thing(thing))
+      if expected.is_empty() { expected.push("Nobody has touched it today.") }
+      if thing == game.world.day.tale.lift.vehicle {
+        expected.push("Albert is all over the tailboard. He has been sitting on this!")
+      }
+
+      expect game.would_tell("sniff {thing.name}")[1..] == expected
+    }
+  })
+}
+
+test "a greeting teaches her that person's own blend, and what's really on their coat" (seed: Int) {
+  set_time_limit(120s)
+  tour(seed, (game, onlooker) => {
+    for who in game.world.people_at(game.place) {
+      told = game.would_tell("greet {who.top.name}")
+      name = names[Int(who)].1
+      blend = witness.notes(who, scent.full_strength).join(" over ")
+      expect told[0].contains(
+        if game.known.knows(who) { "{name}'s coat" } else { "So that is {name}: {blend}." }
+      )
+
+      marks = onlooker.rubbed_on(:person(who)).join(" ")
+      expect told[1]
+        == if marks == "" {
+          "There is nobody else on the coat."
+        } else {
+          "There is more on the coat. {marks}"
+        }
+    }
+  })
+}
+
+test "a place is told as it is: its ground, its wind and who is there" (seed: Int) {
+  set_time_limit(120s)
+  tour(seed, (game, onlooker) => {
+    var expected: List<Text> = [onlooker.glance(game.place), onlooker.wind(game.place)]
+    expected.retain(line => line != "")
+    for who in onlooker.people_at(game.place) {
+      expected.push(wording.capitalized(witness.call(game.known.learned, who)))
+    }
+
+    // The title and the backdrop come first, and the things and the ways out last.
+    told = game.would_tell("look").map(line => "{line.cut_text(" is here, ").0}")
+    expect told[2..told.size - 2] == expected
+    expect game.would_say("sniff wind") == onlooker.wind(game.place)
+  })
+}
+
+test "a sniff reads who really passed, when and which way" (seed: Int) {
+  set_time_limit(120s)
+  tour(seed, (game, onlooker) => {
+    tracks = onlooker.tracks_at(game.place)
+    var told = game.would_tell("sniff")
+    if tracks.any(track => track.way is none) {
+      tale = game.world.day.tale
+      next = if game.place == tale.carters_stop() {
+        tracks.first_where(track => game.has_him_aboard(track))
+      } else {
+        tracks.first_where(track => track.is_rubbery)
+      }
+
+      some(Track { who, strength, way: some(way), is_rubbery, .. }) =
+        next else panic("nothing took him")
+      thought = told.pop() else ""
+      expect thought.contains(
+        "{witness.call(game.known.learned, who, strength)} sets off {way.name}."
+      )
+      expect thought.contains("somebody's boots") == is_rubbery
+    }
+
+    expect told[1..] == onlooker.study(game.place)
+
+    // Every blend has one of these bases, so between them they pick out every track.
+    for base in [people.Note.wool, :horse, :smoke] {
+      picked = tracks.filter(track => track.who.base == base)
+      if picked.is_empty() or onlooker.people_at(game.place).any(who => who.base == base) {
+        continue
+      }
+
+      expect game.would_tell("sniff {base.name}")
+        == onlooker.layers(picked).map(layer => wording.capitalized(layer))
+    }
+  })
+}
+
+fn Game.has_him_aboard(self, track: Track) -> Bool {
+  track.who == @world.day.tale.lift.person
+    and @world.day.stance(:guard, track.minute + 1).footing == :riding
+}
+
+test "the gumboots' prints are told as all rubbery, and their owner's own aren't" {
+  var game = Game.in_the_wood(300)
+  line = each("look", "sniff", "sniff hetty")
+  expect game.say(line).contains("Hetty (but all rubbery) going east")
+  _ = game.say("go bakery")
+  expect game.say("sniff").contains("Hetty going")
 }
