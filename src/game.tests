@@ -854,3 +854,53 @@ test "the gumboots' prints are told as all rubbery, and their owner's own aren't
   _ = game.say("go bakery")
   expect game.say("sniff").contains("Hetty going")
 }
+
+// Follows somebody whom she knows, and expects her to take the track that NOTES.md says.
+fn Game.expect_to_follow(self, who: Person, onlooker: Witness) {
+  name = names[Int(who)].1
+  tracks = onlooker.tracks_at(@place).filter(track => track.who == who)
+  knows_of_lift = @clues.lift is not none or @place == @world.day.tale.carters_stop()
+  ride = tracks.first_where(track => knows_of_lift and @has_him_aboard(track))
+  freshest = if onlooker.people_at(@place).has(who) { none } else { tracks.first() }
+
+  var game = copy self
+  reply = game.say("follow {name}")
+  if (ride else freshest) is some(track) and track.way is some(way) {
+    expect reply.lines()[0]
+      == "Nose down, tail up, {way.name} after {name}, {onlooker.age(track.minute)}."
+    expect game.place == @place.neighbor(way)
+  } else {
+    expect game.place == @place and not reply.starts_with("Nose down")
+  }
+}
+
+test "she follows a friend's freshest prints, the way that they really went" (seed: Int) {
+  set_time_limit(120s)
+  tour(seed, (game, onlooker) => {
+    for who in game.known.learned { game.expect_to_follow(who, onlooker) }
+  })
+}
+
+test "she only leaves the carter's freshest prints for those of the ride" {
+  set_time_limit(120s)
+  tale = every_tale()
+  var game = Game.telling(tale, 0), onlooker = Witness(Day(tale, 0))
+  _ = game.follow_to_break()
+  game.known.learn(tale.lift.person)
+  game.spend(120)
+  for place in game.familiar.keys() {
+    _ = game.say("go {place.word}")
+    onlooker.catch_up(game.world.now, game.known.learned)
+    game.expect_to_follow(tale.lift.person, onlooker)
+  }
+}
+
+test "the carter's way home from a short ride is no part of it" {
+  tale = Tale { walk: :east_side, borrowed_on: :first, lift: :milkwoman, errand: :pears }
+  var game = Game.telling(tale, 0)
+  _ = game.follow_to_break()
+  game.known.learn(:milkwoman)
+  game.spend(150)
+  _ = game.say("go school")
+  expect game.say("follow maud").lines()[0] == "Nose down, tail up, west after Maud, one nap old."
+}

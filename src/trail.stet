@@ -2,8 +2,9 @@
 import ./acquaintance { Acquaintances }
 import ./nose { Passing }
 
-// No carter takes longer than this to get from the stop to the country.
-const longest_ride = 30
+// The most minutes between a ride's first prints and its last. It has little room to grow, since
+// after a short ride the carter is soon back in the village, making prints that lead home.
+const longest_ride = 20
 
 // The guard stood here, and none of his prints leave. These are the prints that may be his way out.
 pub type Break =
