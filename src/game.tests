@@ -904,3 +904,68 @@ test "the carter's way home from a short ride is no part of it" {
   _ = game.say("go school")
   expect game.say("follow maud").lines()[0] == "Nose down, tail up, west after Maud, one nap old."
 }
+
+test "she only retells what he really did, in the order that he did it" (seed: Int) {
+  set_time_limit(120s)
+  tour(seed, (game, onlooker) => onlooker.expect_true_retelling(game.would_tell("think")[0]))
+}
+
+test "a dog who has sniffed it all out retells the whole morning" {
+  var game = Game(3)
+  walkthrough =
+    "north, sniff gate, f, f, f, f, f, sniff, follow soap horse, f, f, greet soap horse, "
+      + "sniff float, go school, follow maud, f, sniff, sniff shoes, sniff trough, go forge, greet iron"
+  for line in walkthrough.split_text(", ") { _ = game.say(line) }
+  expect game.say("think").lines() == [
+    "Nine naps ago he had his hand on the gate. Then he went west from the cottages. Then he went "
+      + "north from the mill. Eight naps ago he went east from the bakery. Then he went east from "
+      + "the green. Then he shook hands with Bram. Seven naps ago he went north from the forge. "
+      + "Six naps ago he shook hands with Maud. Then he vanished from the school, just as Maud "
+      + "left it. Then he was riding on the milk float. Then he had his hand on the trough. Then "
+      + "he took off his shoes. Then he walked out of the high pasture in the boots of Bram.",
+    "I have by heart: Albert (bacon, soot, wool), Maud (cream, soap, horse) and Bram (iron, soot, smoke).",
+    "I should follow Bram from the high pasture. The train is five naps away.",
+  ]
+}
+
+// What she tells, with an age, of the ground here and of the thing that's always here.
+fn Game.dated_scents(self) -> List<Text> {
+  fixture = people.fixture_at(@place) else panic("only a hollow has no fixture")
+  rubbed = @would_tell("sniff {fixture.name}").filter(line => line.starts_with("Rubbed"))
+  @would_tell("sniff") + rubbed.flat_map(line => line.split_text("; ").map(part => "{part}"))
+}
+
+// The fewest naps old that she says a word is, or more than a day's if she doesn't say.
+fn fewest_naps(dated_scents: [Text], word: Str) -> Int {
+  ages = List.filled_by(27, naps => clock.staleness(naps * 30))
+  mentions = dated_scents.filter(told => told.contains(word))
+  mentions.filter_map(told => ages.find_last_where(age => told.contains(age))).min() else ages.size
+}
+
+// This goes by her words and by who was there, so it shares no arithmetic with the code.
+test "no note comes back or gets fresher unless somebody who has it came by" (
+  seed: Int,
+  place: Place,
+) {
+  set_time_limit(120s)
+  var game = Game(seed)
+  game.open_the_country()
+  _ = game.say("go {place.word}")
+  while game.world.now < dusk - minutes_to_wait {
+    (since, before) = (game.world.now, game.dated_scents())
+    _ = game.say("wait")
+    after = game.dated_scents()
+    var brought = Set<Text>()
+    for minute in since..=game.world.now {
+      for who in Person.all {
+        if game.world.day.stance(who, minute).place == game.place {
+          brought.extend(witness.notes(who, scent.full_strength))
+        }
+      }
+    }
+
+    for word in people.Note.all.map(note => "{note.name}") + ["Albert"] {
+      if not brought.has(word) { expect fewest_naps(after, word) >= fewest_naps(before, word) }
+    }
+  }
+}

@@ -278,3 +278,61 @@ pub fn Witness.wind(self, place: Place) -> Text {
 pub fn Witness.people_at(self, place: Place) -> List<Person> {
   Person.all.filter(who => @day.stance(who, @now).place == place)
 }
+
+// All that she could truly say he did, in order, each with its minute.
+fn Witness.deeds(self) -> List<(Minute, Text)> {
+  var deeds = List<(Minute, Text)>()
+  for minute in 0..@now {
+    stance = @day.stance(:guard, minute)
+    place = stance.place.title
+    if stance.touching is some(touch) {
+      deeds.push(
+        (
+          minute,
+          match touch {
+            :person(who) => "shook hands with {call(@learned, who)}"
+            :thing(:shoes) => "took off his shoes"
+            :thing(thing) if stance.footing == :riding => "was riding on {thing.title}"
+            :thing(thing) => "had his hand on {thing.title}"
+          },
+        )
+      )
+    }
+
+    if stance.footing != :on_foot { continue }
+    if stance.walks_off is some(way) { deeds.push((minute, "went {way.name} from {place}")) }
+    next = @day.stance(:guard, minute + 1).footing
+    if next == :on_foot { continue }
+    deeds.push((minute, "vanished from {place}"))
+
+    // She remembers the prints that carry on by the notes that they had when she found them.
+    for strength in [100_000, faintest] {
+      deeds.push(
+        (
+          minute,
+          if next == :riding {
+            "vanished from {place}, just as {call(@learned, @day.tale.lift.person, strength)} left it"
+          } else {
+            "walked out of {place} in the boots of {call(@learned, @day.tale.lender(), strength)}"
+          },
+        )
+      )
+    }
+  }
+
+  deeds
+}
+
+// Each sentence has to be something that he did, that long ago, and after the one before it.
+pub fn Witness.expect_true_retelling(self, retelling: Str) {
+  if retelling == "I have nothing of his morning yet." { return }
+  var untold = @deeds().map(((minute, deed)) => "{@naps_since(minute)} ago he {deed}"), age = ""
+  for sentence in retelling.trim_suffix(".").split_text(". ") {
+    if sentence == "Here there is a hole in the morning" { continue }
+    (when, deed) = sentence.cut_text(" he ")
+    if when != "Then" { age = when.lower_ascii() }
+    told = "{age} he {deed else ""}"
+    at = untold.find(told) else panic("it isn't so, or is out of order, that {told}")
+    untold.remove_range(0, at + 1)
+  }
+}
