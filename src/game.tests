@@ -969,3 +969,56 @@ test "no note comes back or gets fresher unless somebody who has it came by" (
     }
   }
 }
+
+test "a place is described as it is when she gets there, or has finished waiting" (seed: Int) {
+  set_time_limit(120s)
+  for before in ramble(seed) {
+    for line in ["north", "east", "south", "west", "go green", "follow", "wait"] {
+      var game = copy before
+      reply = game.say(line)
+      if game.world.now > before.world.now { expect reply.contains(game.say("look")) }
+    }
+  }
+}
+
+test "a stranger's name or job is nonsense to her, wherever she is and whatever the verb" (
+  seed: Int,
+) {
+  set_time_limit(120s)
+  for game in ramble(seed) {
+    for verb in ["sniff", "follow", "greet", "go"] {
+      refusal = game.would_say("{verb} teapot")
+      for (who, name) in names.filter(((who, _)) => not game.known.knows(who)) {
+        expect game.would_say("{verb} {name}") == refusal
+        expect game.would_say("{verb} {who.name}") == refusal
+      }
+    }
+  }
+}
+
+test "of several who fit, she greets a stranger first, and follows whoever is here or passed last" {
+  var game = Game.after(3, ["north"])
+  expect game.would_say("follow wool").contains("west after somebody of violets, soap and wool")
+
+  // The miller and the baker are both at the mill, and the teacher has just left it.
+  _ = game.say("west")
+  expect game.say("follow stranger")
+    == "No need. Somebody of onions, flour and horse is right here."
+  expect game.say("greet flour").contains("So that is Jonas")
+  expect game.say("greet flour").contains("So that is Hetty")
+}
+
+test "she only says where a way leads once she has been there" {
+  var game = Game.telling(pears_by_dray, 1)
+  game.known.learn(:coalman)
+  expect game.say("go forge").contains(
+    "north to the school, east to open country, south to the coal yard, west to the green."
+  )
+  expect game.say("east").contains("I can go east to open country, west to the forge.")
+  expect game.say("west").contains("east to the wood")
+}
+
+test "help gives every line of help" {
+  var game = Game(3)
+  expect game.say(each("help", "h", "?")) == help_lines.join("\n")
+}
