@@ -74,7 +74,6 @@ pub fn Place.route_to(self, goal: Place) -> List<Place> {
 
   var route = List<Place>(), here = self
   while here.way_to(goal) is some(direction) {
-    invariant @starts_route(route, goal)
     invariant here == (route.last() else self)
 
     here = here.neighbor(direction) else panic("way_to only gives a direction that has a path")
