@@ -30,7 +30,10 @@
 - She can follow a stranger's trail within the village, but not out of it. Once she has been to a
   place in the country, she can go back without a trail.
 - Following takes a person's freshest prints. But once she has found where the guard got his lift, and
-  has learned the carter, following the carter keeps to that ride.
+  has learned the carter, following the carter keeps to that ride, in the places that it went through.
+- A bare `follow` means whoever she has just followed. It means the guard again after any other move,
+  or once she is out of the village.
+- `think` tells of the lift and the boots by the notes that they had when she first found them.
 - If several people fit the player's words, she greets a stranger first, and follows whoever is here
   or else passed last.
 - She recognizes a learned scent however few of its notes are left.

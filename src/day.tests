@@ -29,6 +29,20 @@ test "nobody reaches for what isn't there" (tale: Tale, seed: Int) {
   }
 }
 
+test "all through the game, each vehicle is with its carter and his shoes are where he left them" (
+  tale: Tale,
+  seed: Int,
+) {
+  day = Day(tale, seed)
+  for minute in morning_train..=dusk {
+    expect day.place_of(:shoes, minute) == tale.errand.country
+    expect day.place_of(:gumboots, minute) == tale.errand.hollow
+    for carter in Carter.all {
+      expect day.place_of(carter.vehicle, minute) == day.stance(carter.person, minute).place
+    }
+  }
+}
+
 test "the guard is alone in his hollow all through the game" (tale: Tale, seed: Int) {
   day = Day(tale, seed)
   for minute in morning_train..=dusk {

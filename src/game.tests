@@ -1022,3 +1022,55 @@ test "help gives every line of help" {
   var game = Game(3)
   expect game.say(each("help", "h", "?")) == help_lines.join("\n")
 }
+
+test "whoever hushes her, comes along or goes away really does" (seed: Int) {
+  set_time_limit(120s)
+  tour(seed, (before, onlooker) => {
+    var game = copy before
+    present = onlooker.people_at(game.place)
+    if present.first() is some(who) {
+      expect game.say("bark").contains("says {witness.call(game.known.learned, who)}.")
+    }
+
+    reply = game.say("sniff")
+    for who in Person.all {
+      is_here = game.world.day.stance(who, game.world.now).place == game.place
+      meanwhile = "Meanwhile, {witness.call(game.known.learned, who)}"
+      expect reply.contains("{meanwhile} goes away") == (present.has(who) and not is_here)
+      expect reply.contains("{meanwhile} comes along") == (is_here and not present.has(who))
+    }
+  })
+}
+
+test "a bare follow means the guard again once she leaves a trail" {
+  var game = Game.after(3, ["north", "follow violets"])
+  expect game.would_say("follow").contains("north after somebody of violets")
+  _ = game.say(each("east", "go cottages"))
+  expect game.say("follow").contains("west after Albert")
+}
+
+test "and once the ride has taken her into the country" {
+  var game = Game.telling(pears_by_dray, 1)
+  _ = game.follow_to_break()
+  game.known.learn(:coalman)
+  _ = game.say("follow ned")
+  expect game.say("follow").contains("THE WOOD")
+  expect game.say("follow").starts_with("Albert comes down out of nowhere")
+}
+
+test "she remembers the boots by the notes that they had when she found them" {
+  var game = Game.telling(pears_by_dray, 1)
+  game.open_the_country()
+  for line in ["go wood", "sniff"] { _ = game.say(line) }
+  game.world.run_until(740)
+  expect game.say("sniff").contains("a rumor of smoke sets off east")
+  expect game.say("think").contains("in the boots of somebody of flour and smoke")
+}
+
+test "and the lift likewise" {
+  var game = Game.telling(pears_by_dray, 1)
+  _ = game.follow_to_break()
+  game.world.run_until(740)
+  expect game.say("sniff").contains("a rumor of horse sets off east")
+  expect game.say("think").contains("just as somebody of soot and horse left it")
+}
