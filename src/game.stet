@@ -54,6 +54,9 @@ pub type Game {
   claim every method {
     every place in @familiar { (old @familiar).has(place) or place == @place }
   }
+  claim every method {
+    every place in old @familiar { @familiar.has(place) }
+  }
 
 const minutes_to_trot = 3
 const minutes_to_cross_country = 10
@@ -109,6 +112,19 @@ pub fn Game.opening(self) -> Reply { story.opening(@known) + @describe_place() }
 pub fn Game.act(edit self, command: Command) -> Reply {
   // Only a greeting or a sniff teaches her anybody.
   claim if command is not :greet(_) | :sniff(_) { identical(@known, old @known) }
+
+  // A greeting teaches her the first stranger here that the player could mean.
+  claim if not old @is_over and command is :greet(subject) {
+    meant = (old self).present(subject)
+    if meant.first_where(who => not (old @known).knows(who)) is some(who) { @known.knows(who) }
+  }
+
+  // A path is always open if she has been there before, or can smell a friend's prints on it.
+  claim if not old @is_over and command is :go(way) and (old @place).neighbor(way) is some(next) {
+    if (old @familiar).has(next) or (old self).leads_on(way) {
+      @place == next and @familiar.has(next)
+    }
+  }
 
   // The world moves on by the command's minutes, as far as dusk.
   claim if not old @is_over {
@@ -221,12 +237,6 @@ fn Game.go(edit self, way: Direction) -> Reply {
 
 // Takes her one place that way, or else returns why not. It's the only way to anywhere new.
 fn Game.step(edit self, way: Direction) -> Text? {
-  // A path is always open if she has been there before, or can smell a friend's prints on it.
-  claim if (old @place).neighbor(way) is some(next)
-      and ((old @familiar).has(next) or (old self).leads_on(way)) {
-    result is none and @place == next and @familiar.has(next)
-  }
-
   claim @has_spent(journey(old @place, @place), old self)
 
   next = @place.neighbor(way) else return "Nothing that way but hedge."
@@ -418,12 +428,6 @@ fn Game.try_the_wind(self, subject: Subject) -> Text {
 
 fn Game.greet(edit self, subject: Subject) -> Reply {
   claim @has_spent((old self).minutes_for(:greet(subject), @place), old self)
-
-  // If the player could mean a stranger who is here, she learns one.
-  claim if (old self).present(subject).first_where(who => not (old @known).knows(who))
-      is some(who) {
-    @known.knows(who)
-  }
 
   meant = @present(subject)
   anybody = meant.first() else return ["Nobody like that is here to be greeted."]
