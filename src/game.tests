@@ -1074,3 +1074,18 @@ test "and the lift likewise" {
   expect game.say("sniff").contains("a rumor of horse sets off east")
   expect game.say("think").contains("just as somebody of soot and horse left it")
 }
+
+test "a touch in the day's first minute rubs off" {
+  var game = Game.after(3, ["go coal"])
+  expect game.world.day.stance(:coalman, 1).touching == :thing(:scales)
+  expect game.say("sniff scales").lines()[1]
+    == "Rubbed straight on: somebody of soot and horse, eight naps old."
+}
+
+test "an old touch is still first hand after somebody else brings the same scent" {
+  var game = Game.after(9, ["go green"])
+  game.known.learn(:coalman)
+  expect game.world.day.stance(:coalman, 65).touching == :thing(:pump)
+  game.world.run_until(each(729, 730))
+  expect game.say("sniff pump").contains("Ned, twenty-two naps old")
+}
