@@ -22,9 +22,12 @@
 - She knows her guard's scent from the start, and nobody else's.
 - A place's own smell, such as the bakery's bread, is scenery. It never changes or travels, and is no
   trail. Only people's scents are simulated.
-- The day begins at five with no scent anywhere. The game runs from nine until dusk at six, when the
-  villagers find the guard without her. Finding him at one o'clock or later misses the train. A move that
-  dusk cuts short still arrives, and can still find him.
+- The day begins at five with no scent anywhere, but for each person's own on their coat.
+- Somebody who has touched a thing stays "rubbed straight on" all day, whoever brings their scent to it
+  afterwards.
+- The game runs from nine until dusk at six, when the villagers find the guard without her. Finding him
+  at one o'clock or later misses the train. A move that dusk cuts short still arrives, and can still
+  find him.
 - A move takes 3 minutes in the village and 10 in the country, a sniff or a greeting 2, and a wait 10.
   Other commands, and any that she refuses, take none. Sniffing the wind takes none either.
 - She can follow a stranger's trail within the village, but not out of it. Once she has been to a

@@ -9,9 +9,6 @@ import ./clock
 
 const most_at_second_hand = 3
 
-// Whether a scent came straight from its owner, and not by way of something else.
-fn is_first_hand(who: Person, trace: Trace) -> Bool { trace.cause == :contact(:coat(who)) }
-
 table own_smell(thing: Thing) -> Str {
   :bench    => "Green paint and the backs of knees."
   :sacks    => "Hemp and husk. Something small holds very still behind them."
@@ -52,7 +49,7 @@ pub fn on_coat(world: World, known: Acquaintances, who: Person) -> List<Text> {
 
 pub fn guards_touch(world: World, spot: Spot) -> Trace? {
   trace = try nose.smell(world, spot, :guard)
-  if is_first_hand(:guard, trace) { trace } else { none }
+  if trace.cause.is_touch_of(:guard) { trace } else { none }
 }
 
 fn describe(world: World, known: Acquaintances, spot: Spot) -> List<Text> {
@@ -60,7 +57,7 @@ fn describe(world: World, known: Acquaintances, spot: Spot) -> List<Text> {
   for (who, trace) in nose.scents_on(world, spot) {
     if spot == :coat(who) { continue }
     name = known.call(who, trace.strength)
-    if is_first_hand(who, trace) {
+    if trace.cause.is_touch_of(who) {
       direct.push("{name}, {clock.staleness(world.now - trace.laid)}")
     } else {
       carried.push_unique(name)

@@ -19,6 +19,9 @@ pub type Spot =
 // A contact or a breeze passes on every scent that's on the spot which it names.
 pub type Cause = visit(Person) | contact(Spot) | breeze(Spot)
 
+// Whether a person's scent was rubbed straight on, and didn't come by way of something else.
+pub fn Cause.is_touch_of(self, who: Person) -> Bool { self == :contact(:coat(who)) }
+
 pub data Source { onto: Spot, cause: Cause }
 
 // One person's scent on one spot, with the time and the cause of its latest renewal.
@@ -60,6 +63,7 @@ pub fn Scents.after(self, sources: [Source], now: Minute) -> Scents {
     invariant every (spot, who), trace in next { @explains(sources, now, spot, who, trace) }
 
     for person in Person.all {
+      if @would_hide_touch(source, person) { continue }
       strength = @passed_on(source.cause, person)
       if strength > 0 and strength > (next.get((source.onto, person))?.strength else 0) {
         next[(source.onto, person)] = Trace { strength, laid: now, cause: source.cause }
@@ -110,6 +114,12 @@ fn kept_each_minute(spot: Spot) -> Thousandths {
     :air(_) => 800
     :thing(_) | :coat(_) => 998
   }
+}
+
+// A spot has one trace of each person, so what's brought at second hand would replace their own.
+fn Scents.would_hide_touch(self, source: Source, who: Person) -> Bool {
+  there = @trace(source.onto, who) else return false
+  there.cause.is_touch_of(who) and not source.cause.is_touch_of(who)
 }
 
 fn Scents.passed_on(self, cause: Cause, who: Person) -> Strength {

@@ -66,12 +66,15 @@ pub type Witness {
   day: Day,
   now: Minute = 0,
   learned: Set<Person> = Set(),
-  marks: Map<(Touch, Person), Mark> = Map(),
+  marks: Map<(Touch, Person), Mark>,
   tracks: List<Track> = [],
   air: Map<(Place, Person), Whiff> = Map(),
 }
 
-pub fn Witness.new(take day: Day) -> Witness { Witness { day } }
+pub fn Witness.new(take day: Day) -> Witness {
+  own = Mark { strength: in_person, minute: 0, is_first_hand: true }
+  Witness { day, marks: Map.of(Person.all, who => ((Touch.person(who), who), own)) }
+}
 
 pub fn Witness.catch_up(edit self, now: Minute, take learned: Set<Person>) {
   @learned = learned
@@ -137,12 +140,12 @@ fn Witness.rub(edit self) {
     for (from, onto) in [(coat, touched), (touched, coat)] {
       for owner in Person.all {
         strength = (before.get((from, owner))?.strength else 0) * 3 / 5
-        if strength <= (@marks.get((onto, owner))?.strength else 0) { continue }
-        @marks[(onto, owner)] = Mark {
-          strength,
-          minute: @now,
-          is_first_hand: from == :person(owner),
+        is_first_hand = from == :person(owner)
+        if not is_first_hand and @marks.get((onto, owner)) is some(there) {
+          if there.is_first_hand or there.strength >= strength { continue }
         }
+
+        @marks[(onto, owner)] = Mark { strength, minute: @now, is_first_hand }
       }
     }
   }

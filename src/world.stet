@@ -26,14 +26,18 @@ pub type World { pub readonly day: Day, pub readonly now: Minute, pub readonly s
 
 spec fn scents_at(day: Day, minute: Minute) -> Scents {
   if minute == 0 {
-    Scents()
+    scents_at_dawn()
   } else {
     scents_at(day, minute - 1).after(sources(day, minute), minute)
   }
 }
 
-// The dew has washed yesterday away.
-pub fn World.at_dawn(take day: Day) -> World { World { day, now: 0, scents: Scents() } }
+pub fn World.at_dawn(take day: Day) -> World { World { day, now: 0, scents: scents_at_dawn() } }
+
+// The dew has washed yesterday away, so people smell only of themselves.
+fn scents_at_dawn() -> Scents {
+  Scents().after(Person.all.map(who => Source { onto: :coat(who), cause: :visit(who) }), 0)
+}
 
 pub fn World.tick(edit self) {
   require @now < dusk
