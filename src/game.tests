@@ -1089,3 +1089,10 @@ test "an old touch is still first hand after somebody else brings the same scent
   game.world.run_until(each(729, 730))
   expect game.say("sniff pump").contains("Ned, twenty-two naps old")
 }
+
+test "a hole in the morning comes before all that he did on the far side of it" {
+  var game = Game.after(3, ["north", "go forge", "sniff bellows"])
+  expect game.say("think").lines()[0]
+    == "Six naps ago he went west from the cottages. Here there is a hole in the morning. "
+      + "Five naps ago he had his hand on the bellows. Then he went north from the forge."
+}
