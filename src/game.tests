@@ -905,7 +905,7 @@ test "the carter's way home from a short ride is no part of it" {
   expect game.say("follow maud").lines()[0] == "Nose down, tail up, west after Maud, one nap old."
 }
 
-test "she only retells what he really did, in the order that he did it" (seed: Int) {
+test "she only retells what he really did, in order, with holes where they are" (seed: Int) {
   set_time_limit(120s)
   tour(seed, (game, onlooker) => onlooker.expect_true_retelling(game.would_tell("think")[0]))
 }

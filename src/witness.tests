@@ -326,16 +326,41 @@ fn Witness.deeds(self) -> List<(Minute, Text)> {
   deeds
 }
 
-// Each sentence has to be something that he did, that long ago, and after the one before it.
+// Each sentence has to be something that he did, that long ago, and after the one before it. There
+// has to be a hole between two of them just if he left a place in between, and she doesn't say so.
 pub fn Witness.expect_true_retelling(self, retelling: Str) {
   if retelling == "I have nothing of his morning yet." { return }
-  var untold = @deeds().map(((minute, deed)) => "{@naps_since(minute)} ago he {deed}"), age = ""
+  var untold = @deeds(), age = "", has_hole = false, accounted_until: Minute? = none
   for sentence in retelling.trim_suffix(".").split_text(". ") {
-    if sentence == "Here there is a hole in the morning" { continue }
-    (when, deed) = sentence.cut_text(" he ")
+    if sentence == "Here there is a hole in the morning" {
+      has_hole = true
+      continue
+    }
+
+    (when, some(deed)) = sentence.cut_text(" he ") else panic("it's no deed that {sentence}")
     if when != "Then" { age = when.lower_ascii() }
-    told = "{age} he {deed else ""}"
-    at = untold.find(told) else panic("it isn't so, or is out of order, that {told}")
+    at = untold.find_where(((minute, done)) => done == deed and age == "{@naps_since(minute)} ago")
+      else panic("it isn't so, or is out of order, that {age} he {deed}")
+    minute = untold[at].0
+    expect (sentence, has_hole)
+      == (sentence, accounted_until is some(since) and @has_moved(since, minute))
+    is_leaving = ["went ", "vanished ", "walked "].any(verb => deed.starts_with(verb))
+    accounted_until = if is_leaving { minute + 1 } else { minute }
+    has_hole = false
     untold.remove_range(0, at + 1)
   }
+
+  expect not has_hole
+}
+
+// Whether he left a place in that time. A ride only counts where it begins.
+fn Witness.has_moved(self, from: Minute, to: Minute) -> Bool {
+  for minute in from..to {
+    stance = @day.stance(:guard, minute)
+    if stance.footing == :on_foot and stance.place != @day.stance(:guard, minute + 1).place {
+      return true
+    }
+  }
+
+  false
 }
