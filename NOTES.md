@@ -36,6 +36,8 @@
   has learned the carter, following the carter keeps to that ride, in the places that it went through.
 - A bare `follow` means whoever she has just followed. It means the guard again after any other move,
   or once she is out of the village.
+- `think` puts a hole between two of his deeds just if he left a place between them that she can't tell
+  of. There's none before the first deed or after the last.
 - `think` tells of the lift and the boots by the notes that they had when she first found them.
 - If several people fit the player's words, she greets a stranger first, and follows whoever is here
   or else passed last.

@@ -16,10 +16,21 @@ type Deed = met(Person) | handled(Thing) | left(Place, Direction) | stopped(Plac
 // Within one minute, he touches things before he goes.
 fn Deed.is_departure(self) -> Bool { self is :left(_, _) | :stopped(_) }
 
+// Where he was next, if the deed tells her, given where he did it.
+fn Deed.leads_to(self, place: Place) -> Place? {
+  match self {
+    :met(_) | :handled(_) => place
+    :left(_, way) => place.neighbor(way)
+    :stopped(_) => none
+  }
+}
+
+data Occasion { minute: Minute, place: Place }
+
 // Prints that carry on from where the guard's stop, as they were when she first found them.
 pub data Lead { place: Place, prints: Passing }
 
-pub type Clues { deeds: Map<Deed, Minute>, pub readonly lift: Lead? = none, boots: Lead? = none }
+pub type Clues { deeds: Map<Deed, Occasion>, pub readonly lift: Lead? = none, boots: Lead? = none }
 
 pub fn Clues.new() -> Clues { Clues { deeds: Map() } }
 
@@ -27,15 +38,16 @@ pub fn Clues.notice_ground(edit self, world: World, place: Place) {
   for passing in nose.passings(world, place) {
     if passing.who != :guard { continue }
     deed: Deed = if passing.way is some(way) { :left(place, way) } else { :stopped(place) }
-    @deeds[deed] = passing.trace.laid
+    @deeds[deed] = Occasion { minute: passing.trace.laid, place }
   }
 }
 
 // His scent on a thing or a coat only counts if it came straight from him.
 pub fn Clues.notice_rubbing(edit self, world: World, spot: Spot) {
   trace = rubbings.guards_touch(world, spot) else return
-  if spot is :thing(thing) { @deeds[:handled(thing)] = trace.laid }
-  if spot is :coat(who) { @deeds[:met(who)] = trace.laid }
+  occasion = Occasion { minute: trace.laid, place: world.day.stance(:guard, trace.laid).place }
+  if spot is :thing(thing) { @deeds[:handled(thing)] = occasion }
+  if spot is :coat(who) { @deeds[:met(who)] = occasion }
 }
 
 pub fn Clues.notice_break(edit self, place: Place, found: Break) {
@@ -49,18 +61,15 @@ pub fn Clues.notice_break(edit self, place: Place, found: Break) {
 // His morning in the order that it happened, whatever order she found it in.
 pub fn Clues.retell(self, known: Acquaintances, now: Minute) -> Text {
   if @deeds.is_empty() { return "I have nothing of his morning yet." }
-  in_order = @deeds.entry_list().sorted_by(entry => (entry.value, entry.key.is_departure()))
+  in_order = @deeds.entry_list().sorted_by(entry => (entry.value.minute, entry.key.is_departure()))
   var sentences = List<Text>(), last_age: Text? = none, next_place: Place? = none
   for entry in in_order {
-    if entry.key is :left(place, _) | :stopped(place) {
-      if next_place is some(expected) and expected != place {
-        sentences.push("Here there is a hole in the morning.")
-      }
-
-      next_place = if entry.key is :left(_, way) { place.neighbor(way) } else { none }
+    if next_place is some(expected) and expected != entry.value.place {
+      sentences.push("Here there is a hole in the morning.")
     }
 
-    age = clock.in_naps(now - entry.value)
+    next_place = entry.key.leads_to(entry.value.place)
+    age = clock.in_naps(now - entry.value.minute)
     when = if last_age == age { "Then" } else { "{wording.capitalized(age)} ago" }
     sentences.push("{when} he {@describe(entry.key, known)}.")
     last_age = age
@@ -98,7 +107,7 @@ pub fn Clues.hunch(self, known: Acquaintances) -> Text {
       + "owner, I can follow them."
   }
 
-  last_stop = @deeds.keys().filter(deed => deed is :stopped(_)).max_by(deed => @deeds[deed])
+  last_stop = @deeds.keys().filter(deed => deed is :stopped(_)).max_by(deed => @deeds[deed].minute)
   if last_stop is some(:stopped(place)) and @lift?.place != place {
     return "I should have a proper sniff at {place.title}, where he stops."
   }
