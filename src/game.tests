@@ -1096,3 +1096,17 @@ test "a hole in the morning comes before all that he did on the far side of it" 
     == "Six naps ago he went west from the cottages. Here there is a hole in the morning. "
       + "Five naps ago he had his hand on the bellows. Then he went north from the forge."
 }
+
+test "a name needn't be the first word, or the only one" {
+  game = Game.after(3, ["north"])
+  expect game.would_say("sniff for albert") == "Six naps old: Albert going west."
+  for words in ["old Albert", "Albert's wool", "Albert (bacon, soot, wool)"] {
+    expect game.would_say("follow {words}").starts_with("Nose down, tail up, west after Albert")
+  }
+}
+
+test "punctuation doesn't hide a name or a note" {
+  game = Game.after(3, ["north"])
+  words = each("albert?", "Albert’s trail", "soot; wool", "(soot and wool)")
+  expect game.would_say("follow {words}").starts_with("Nose down, tail up, west after Albert")
+}
