@@ -1110,3 +1110,34 @@ test "punctuation doesn't hide a name or a note" {
   words = each("albert?", "Albert’s trail", "soot; wool", "(soot and wool)")
   expect game.would_say("follow {words}").starts_with("Nose down, tail up, west after Albert")
 }
+
+// X stands for the word that matters.
+const paddings: List<Text> = [
+  "for X", "that old X please", "X's trail", "X’s trail", "X, please", "X; please", "please: X",
+  "(X)", "\"X\"", "'X'", "X.", "X!", "X?",
+]
+
+test "a word for a scent means the same among punctuation and words that mean nothing" (seed: Int) {
+  set_time_limit(120s)
+  var rng = random.new(seed)
+  game = copy ramble(seed)[0]
+  for (word, _) in words_for_scents() {
+    verb = Verb.all[rng.below(Verb.all.size)].name
+    line = "{verb} {paddings[rng.below(paddings.size)].replace("X", word)}"
+    expect "{line}: {game.would_say(line)}" == "{line}: {game.would_say("{verb} {word}")}"
+  }
+}
+
+test "a friend's name means that friend, whatever comes after it" (seed: Int) {
+  set_time_limit(120s)
+  var rng = random.new(seed)
+  game = copy ramble(seed)[0]
+  words = words_for_scents()
+  for who in game.known.learned {
+    for verb in Verb.all {
+      plain = "{verb.name} {names[Int(who)].1}"
+      line = "{plain} {words[rng.below(words.size)].0}"
+      expect "{line}: {game.would_say(line)}" == "{line}: {game.would_say(plain)}"
+    }
+  }
+}
