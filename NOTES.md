@@ -39,6 +39,9 @@
 - `think` puts a hole between two of his deeds just if he left a place between them that she can't tell
   of. There's none before the first deed or after the last.
 - `think` tells of the lift and the boots by the notes that they had when she first found them.
+- After `sniff`, `follow` or `greet`, she skips punctuation and words that mean nothing to her. If the
+  first that's left is a name or job that she has learned, it means that person whatever follows.
+  Otherwise all the notes that were typed have to fit.
 - If several people fit the player's words, she greets a stranger first, and follows whoever is here
   or else passed last.
 - She recognizes a learned scent however few of its notes are left.

@@ -1,7 +1,8 @@
 // Whose scents the dog has learned. People's names are written here and nowhere else, so all of the
 // narration has to come through this module to name anybody.
+import ./command { Subject }
 import ./nose
-import ./people { Person }
+import ./people { Note, Person }
 import ./scent { Strength }
 import ./wording
 
@@ -53,9 +54,31 @@ fn stranger(who: Person, strength: Strength) -> Text {
   if notes.size > 1 { "somebody of {wording.joined(notes)}" } else { "a rumor of {who.base.name}" }
 }
 
+pub type Meaning = anybody | friend(Person) | stranger | notes(List<Note>) | nobody
+
+// The first word that she understands decides between a name and a description.
+pub fn Acquaintances.understand(self, subject: Subject) -> Meaning {
+  claim if result is :friend(who) { @learned.has(who) }
+
+  :words(words) = subject else return :anybody
+  notes = words.filter_map(word => Note.from_name(word))
+  for word in words {
+    for who in @learned {
+      if @answers_to(who, word) { return :friend(who) }
+    }
+
+    is_for_stranger = word is "somebody" | "someone" | "stranger" | "them" | "rumor"
+    if is_for_stranger or Note.from_name(word) is not none {
+      return if notes.is_empty() { :stranger } else { :notes(notes) }
+    }
+  }
+
+  :nobody
+}
+
 // Whether the player's word is this person's name or job. A stranger answers to neither, so
 // guessing a name gives nothing away.
-pub fn Acquaintances.answers_to(self, who: Person, word: Str) -> Bool {
+fn Acquaintances.answers_to(self, who: Person, word: Str) -> Bool {
   claim if result { @learned.has(who) }
 
   @learned.has(who) and (word == who.name or word == @name(who).lower_ascii())
@@ -70,4 +93,16 @@ test "a stranger is only a blend until she learns it" {
   known.learn(:milkwoman)
   expect known.call(:milkwoman, 50_000) == "Maud"
   expect known.answers_to(:milkwoman, "maud") and known.answers_to(:milkwoman, "milkwoman")
+}
+
+test "the first word that she understands decides what the player means" {
+  known = Acquaintances()
+  expect known.understand(:words(["albert", "soap"])) == :friend(:guard)
+  expect known.understand(:words(["soap", "albert", "horse"])) == :notes([:soap, :horse])
+  expect known.understand(:words(["somebody", "soap", "horse"])) == :notes([:soap, :horse])
+  expect known.understand(:words(["maud", "somebody", "albert"])) == :stranger
+  expect known.understand(:words(["maud"])) == :nobody
+  for note in Note.all {
+    expect known.understand(:words([note.name])) == :notes([note])
+  }
 }

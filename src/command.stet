@@ -1,5 +1,5 @@
 // Reads what the player types.
-import ./people { Note, Thing }
+import ./people { Thing }
 import ./village { Direction, Place }
 
 pub type Command =
@@ -19,13 +19,14 @@ pub type Command =
   | blank
   | puzzling
 
-// Who or what the player means. Only the game can tell whether a word is a name that she knows.
-pub type Subject = unsaid | stranger | notes(List<Note>) | called(Text)
+// The player's words for somebody. What they mean depends on which names she knows.
+pub type Subject = unsaid | words(List<Text>)
 
 const filler: List<Text> = ["the", "a", "an", "to", "at", "of", "and", "my", "trail", "scent"]
 
 pub fn parse(line: Str) -> Command {
   if line.is_blank() { return :blank }
+  if line.trim().starts_with("?") { return :help }
   words = meaningful_words(line)
   verb = words.first() else return :puzzling
   rest = words[1..]
@@ -38,16 +39,16 @@ pub fn parse(line: Str) -> Command {
     "think" | "t" | "remember" | "hint" => :think
     "wait" | "z" | "sit" => :wait
     "bark" | "woof" => :bark
-    "help" | "h" | "?" => :help
+    "help" | "h" => :help
     "quit" | "q" | "exit" => :quit
     else => parse_destination(words)
   }
 }
 
 fn meaningful_words(line: Str) -> List<Text> {
-  lowered = line.lower_ascii()
+  lowered = line.lower_ascii().replace("’", "'")
   var words = List<Text>()
-  for part in lowered.split_in(ascii_set(" \t\r,.!\"")) {
+  for part in lowered.split_in(ascii_set(" \t\r,.;:!?()\"")) {
     for index, word in part.trim_chars("'").split('\'') {
       is_ending = index > 0 and word == "s"  // As in "Albert's". An s by itself is south.
       if not (word.is_empty() or is_ending or filler.has(word)) { words.push(word) }
@@ -82,26 +83,20 @@ fn parse_sniff(words: [Text]) -> Command {
 }
 
 fn parse_subject(words: [Text]) -> Subject {
-  notes = words.filter_map(word => Note.from_name(word))
-  if not notes.is_empty() { return :notes(notes) }
-  word = words.first() else return :unsaid
-  match word {
-    "somebody" | "someone" | "stranger" | "them" | "rumor" => :stranger
-    else => :called(word)
-  }
+  if words.is_empty() { :unsaid } else { :words(words) }
 }
 
 test parse {
   "f"                            => :follow(:unsaid)
-  "follow Albert's trail"        => :follow(:called("albert"))
+  "follow Albert's trail"        => :follow(:words(["albert"]))
   "sniff"                        => :sniff(:unsaid)
   "smell the ground"             => :sniff(:unsaid)
-  "sniff flour"                  => :sniff(:notes([:flour]))
+  "sniff flour"                  => :sniff(:words(["flour"]))
   "sniff the flour cart"         => :sniff_thing(:cart)
   "x wind"                       => :sniff_wind
   "greet"                        => :greet(:unsaid)
-  "greet Maud"                   => :greet(:called("maud"))
-  "g somebody of soap and horse" => :greet(:notes([:soap, :horse]))
+  "greet Maud"                   => :greet(:words(["maud"]))
+  "g somebody of soap and horse" => :greet(:words(["somebody", "soap", "horse"]))
   "n"                            => :go(:north)
   "go 's'"                       => :go(:south)
   "let's go north"               => :go(:north)

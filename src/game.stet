@@ -1,6 +1,6 @@
 // The dog, and what each command does. Nothing here reads or prints.
 import random
-import ./acquaintance { Acquaintances }
+import ./acquaintance { Acquaintances, Meaning }
 import ./clock { dusk, morning_train }
 import ./clues { Clues }
 import ./command { Command, Subject }
@@ -311,12 +311,13 @@ fn Game.spend_sniffing(edit self, take passings_read: List<Passing> = []) -> Rep
 }
 
 // Whether the player could mean this person, given how much of their scent she can smell.
-fn Game.could_mean(self, subject: Subject, who: Person, strength: Strength) -> Bool {
-  match subject {
-    :unsaid => true
+fn Game.could_mean(self, meaning: Meaning, who: Person, strength: Strength) -> Bool {
+  match meaning {
+    :anybody => true
+    :friend(friend) => friend == who
     :stranger => not @known.knows(who)
     :notes(notes) => notes.all(note => nose.notes(who, strength).has(note))
-    :called(word) => @known.answers_to(who, word)
+    :nobody => false
   }
 }
 
@@ -396,7 +397,8 @@ fn Game.sniff_for(edit self, subject: Subject) -> Reply {
 }
 
 fn Game.present(self, subject: Subject) -> List<Person> {
-  @world.people_at(@place).filter(who => @could_mean(subject, who, scent.full_strength))
+  meaning = @known.understand(subject)
+  @world.people_at(@place).filter(who => @could_mean(meaning, who, scent.full_strength))
 }
 
 fn Game.underfoot(self, subject: Subject) -> List<Passing> {
@@ -412,13 +414,15 @@ fn Game.underfoot(self, subject: Subject) -> List<Passing> {
 }
 
 fn Game.fitting(self, subject: Subject, passings: [Passing]) -> List<Passing> {
-  passings.filter(passing => @could_mean(subject, passing.who, passing.trace.strength))
+  meaning = @known.understand(subject)
+  passings.filter(passing => @could_mean(meaning, passing.who, passing.trace.strength))
 }
 
 // Her answer to words that fit nobody who is here and nothing on the ground.
 fn Game.try_the_wind(self, subject: Subject) -> Text {
+  meaning = @known.understand(subject)
   for (who, trace) in layers.clear_on_the_wind(@world, @place) {
-    if @could_mean(subject, who, trace.strength) {
+    if @could_mean(meaning, who, trace.strength) {
       return layers.only_on_the_wind(@world, @known, who, trace)
     }
   }

@@ -420,8 +420,8 @@ fn meanings(offer: Str) -> List<(Text, Command)> {
     return [(offer, :go(way)), ("go {offer}", :go(way))]
   }
 
-  called = names.map(((_, name)) => (name, Subject.called(name.lower_ascii())))
-  smells = people.Note.all.map(note => (note.name, Subject.notes([note])))
+  called = names.map(((_, name)) => (name, Subject.words([name.lower_ascii()])))
+  smells = people.Note.all.map(note => (note.name, Subject.words([note.name])))
   match offer {
     "go PLACE" => Place.all.map(place => ("go {place.title}", Command.run_to(place)))
     "look" => [(offer, :look)]
@@ -564,7 +564,7 @@ test "nor one that she has just sniffed out, however it's fading" (seed: Int) {
   set_time_limit(120s)
   var game = copy ramble(seed)[0]
   for _ in 0..40 {
-    if game.present(:stranger).is_empty() {
+    if game.present(:words(["stranger"])).is_empty() {
       var picking = copy game
       picked = picking.say("sniff stranger")
       picking.expect_none_denied(picked)

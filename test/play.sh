@@ -35,11 +35,13 @@ expect_text 'the whole rasher'
 yes wait | "$PROGRAM" > out
 expect_text 'lanterns'
 
-# Commands that take no time, a 10 MB line, and bytes that aren't text.
+# Commands that take no time, two 10 MB lines, and bytes that aren't text.
 {
   yes think | head -n 20000
   printf 'follow '
   yes wool | head -n 2000000 | tr '\n' ' '
+  printf '\nsniff '
+  yes blah | head -n 2000000 | tr '\n' ' '
   printf '\n\377\376\000\033[2J\nquit\n'
 } | "$PROGRAM" --seed 3 > out
 expect_text 'I put my head on one side'
