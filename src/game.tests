@@ -1141,3 +1141,26 @@ test "a friend's name means that friend, whatever comes after it" (seed: Int) {
     }
   }
 }
+
+fn help_for(command: Str) -> Text {
+  help_lines.first_where(line => line.starts_with("{command}: "))
+    else panic("no help for {command}")
+}
+
+test "help doesn't promise the layers that a sniff leaves out" {
+  game = Game.after(3, ["north"])
+  expect game.would_say("sniff wool").contains("Eight naps old")
+  expect not game.would_say("sniff").contains("eight naps old")
+  expect not help_for("sniff").contains("every layer")
+}
+
+test "help says that sniffing a friend who is here is a greeting" {
+  expect Game.after(3, ["greet"]).would_say("sniff wilf").starts_with("I push my nose into")
+  expect help_for("sniff NAME").contains("greet")
+}
+
+test "help says that a bare follow drops the trail outside the village" {
+  game = Game.after(3, ["go coal", "greet", "go dairy", "greet cream", "go school", "f maud", "f"])
+  expect game.would_say("follow").starts_with("Albert comes down out of nowhere")
+  expect help_for("follow (f)").contains("village")
+}
