@@ -1164,3 +1164,33 @@ test "help says that a bare follow drops the trail outside the village" {
   expect game.would_say("follow").starts_with("Albert comes down out of nowhere")
   expect help_for("follow (f)").contains("village")
 }
+
+test "she only leaves out a layer, or drops a trail, where help says that she may" (seed: Int) {
+  set_time_limit(120s)
+  tour(seed, (game, onlooker) => {
+    tracks = onlooker.tracks_at(game.place)
+    studied = game.would_tell("sniff")
+    for track in tracks {
+      layer = onlooker.layers([track]).join("")
+      (age, some(passing)) = layer.trim_suffix(".").cut_text(": ") else panic("a layer has an age")
+      is_older = tracks.any(other => other.who == track.who and other.minute > track.minute)
+      expect studied.any(line => line.contains(", {age}: ") and line.contains(passing))
+        or (is_older and help_for("sniff").contains("latest"))
+    }
+
+    for who in game.known.learned {
+      name = names[Int(who)].1
+      theirs = onlooker.layers(tracks.filter(track => track.who == who))
+      if theirs.is_empty() { continue }
+      expect game.would_tell("sniff {name}") == theirs.map(layer => wording.capitalized(layer))
+        or (onlooker.people_at(game.place).has(who) and help_for("sniff NAME").contains("greet"))
+
+      var follower = copy game
+      _ = follower.say("follow {name}")
+      if follower.place == game.place { continue }
+      is_let_off = follower.place.zone != :village and help_for("follow (f)").contains("village")
+      expect follower.would_say("follow")
+        == follower.would_say(if is_let_off { "follow guard" } else { "follow {name}" })
+    }
+  })
+}
