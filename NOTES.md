@@ -1,11 +1,7 @@
 # Notes
 
 ## Open questions
-- `help` says that `sniff` reads "every layer here". It gives each person's latest passing, and an older
-  one only if it leaves the village or is as old as the guard's. Should `help` say less? It's left as
-  it is, and `sniff NAME` or `sniff wool` gives the older ones.
-- `help` says that `sniff NAME` picks out somebody's passings, but if that person is here, she greets
-  them. Should she read the ground then too? It's taken that she shouldn't.
+None.
 
 ## Rules that must always hold
 1. Every scent comes from a real visit, contact or breeze.
@@ -53,6 +49,8 @@
   that she has learned, or by a word for a stranger. If nothing fits, she finds no trail like that.
 - A note that fades from the ground during a sniff still fits the trail that she told of, until more
   time passes, unless the words fit another trail as it is now.
+- Besides each person's latest passing, a bare `sniff` gives any older one that leaves the village or is
+  as old as the guard's.
 - Scents that `sniff` picks out of the ground have an age and no depth. Only a bare `sniff` and the
   description of a place give depths.
 - A stranger's name or job, if the player guesses it, gets the same answer as a meaningless word, even
