@@ -90,11 +90,6 @@ const help_lines: List<Text> = [
 ]
 
 pub fn Game.new(seed: Int) -> Game {
-  var rng = random.new(seed)
-  Game.telling(Tale.draw(edit rng), rng.below(1 << 32))
-}
-
-fn Game.telling(tale: Tale, seed: Int) -> Game {
   // She starts out knowing nobody but her guard, and nowhere outside the village.
   claim every who: Person { result.known.knows(who) == (who == :guard) }
   claim every place in result.familiar { place.zone == :village }
@@ -102,6 +97,11 @@ fn Game.telling(tale: Tale, seed: Int) -> Game {
   // It's nine o'clock, at the station.
   claim result.world.now == 240 and result.place == :station
 
+  var rng = random.new(seed)
+  Game.telling(Tale.draw(edit rng), rng.below(1 << 32))
+}
+
+fn Game.telling(tale: Tale, seed: Int) -> Game {
   var world = World.at_dawn(Day(tale, seed))
   world.run_until(morning_train)
   familiar = Set.of(Place.all.filter(place => place.zone == :village))
@@ -119,6 +119,9 @@ pub fn Game.act(edit self, command: Command) -> Reply {
     meant = (old self).present(subject)
     if meant.first_where(who => not (old @known).knows(who)) is some(who) { @known.knows(who) }
   }
+
+  // She learns nobody else: no bystander, and nobody at all by reading the ground.
+  claim @has_only_learned((old self).stranger_met_by(command), old self)
 
   // A path is always open if she has been there before, or can smell a friend's prints on it.
   claim if not old @is_over and command is :go(way) and (old @place).neighbor(way) is some(next) {
@@ -150,6 +153,20 @@ pub fn Game.act(edit self, command: Command) -> Reply {
   }
 
   reply
+}
+
+spec fn Game.stranger_met_by(self, command: Command) -> Person? {
+  match command {
+    :sniff(:unsaid) => none
+    :greet(subject) | :sniff(subject) => @present(subject).first_where(who => not @known.knows(who))
+    else => none
+  }
+}
+
+spec fn Game.has_only_learned(self, met: Person?, before: Game) -> Bool {
+  every who: Person {
+    if @known.knows(who) { before.known.knows(who) or met == who }
+  }
 }
 
 spec fn Game.has_spent(self, minutes: Int, before: Game) -> Bool {
@@ -201,6 +218,7 @@ fn Game.ending(self) -> Reply? {
 
 fn Game.obey(edit self, command: Command) -> Reply {
   claim @has_spent((old self).minutes_for(command, @place), old self)
+  claim @has_only_learned((old self).stranger_met_by(command), old self)
 
   match command {
     :go(direction) => @go(direction)
@@ -433,6 +451,7 @@ fn Game.try_the_wind(self, subject: Subject) -> Text {
 
 fn Game.greet(edit self, subject: Subject) -> Reply {
   claim @has_spent((old self).minutes_for(:greet(subject), @place), old self)
+  claim @has_only_learned((old self).stranger_met_by(:greet(subject)), old self)
 
   meant = @present(subject)
   anybody = meant.first() else return ["Nobody like that is here to be greeted."]
