@@ -54,7 +54,6 @@ pub fn Clues.notice_break(edit self, place: Place, found: Break) {
   match found {
     :lift(prints) => if @lift is none { @lift = Lead { place, prints } }
     :boots(prints) => if @boots is none { @boots = Lead { place, prints } }
-    :cold => {}
   }
 }
 

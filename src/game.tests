@@ -293,6 +293,17 @@ test "the trail still holds just before dusk" (tale: Tale, seed: Int) {
   expect game.say("follow {tale.lender().name}").contains("The train has gone without us")
 }
 
+test "in every tale, she can make out the lift and the boots from nine until dusk" {
+  set_time_limit(120s)
+  tale = every_tale()
+  var game = Game.telling(tale, 1)
+  for minute in [morning_train, dusk] {
+    game.world.run_until(minute)
+    expect trail.break_in(nose.passings(game.world, tale.carters_stop())) is some(:lift(_))
+    expect trail.break_in(nose.passings(game.world, tale.errand.country)) is some(:boots(_))
+  }
+}
+
 test "the way into the hollow opens only to the scent on the boots" {
   var game = Game.telling(pears_by_dray, 1)
   _ = game.say("go forge")

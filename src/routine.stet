@@ -40,7 +40,8 @@ pub fn Planner.stay_until(edit self, minute: Int) {
 }
 
 pub fn Planner.handle_fixture(edit self) {
-  if people.fixture_at(@place) is some(thing) { @stay(1, :thing(thing)) }
+  thing = people.fixture_at(@place) else panic("nobody handles anything in a hollow")
+  @stay(1, :thing(thing))
 }
 
 pub fn Planner.walk_to(edit self, goal: Place) {

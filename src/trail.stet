@@ -10,7 +10,6 @@ const longest_ride = 20
 pub type Break =
   | lift(Passing)   // They leave in the very minute that he stops.
   | boots(Passing)  // They were made with something that the scent had only rubbed off on.
-  | cold
 
 pub fn break_in(passings: [Passing]) -> Break? {
   guard = try passings.first_where(passing => passing.who == :guard)
@@ -21,7 +20,7 @@ pub fn break_in(passings: [Passing]) -> Break? {
     if passing.trace.laid == guard.trace.laid { return :lift(passing) }
   }
 
-  :cold
+  panic("the prints that carry on from the guard's last until dusk")
 }
 
 pub fn describe_break(found: Break, known: Acquaintances) -> Text {
@@ -34,7 +33,6 @@ pub fn describe_break(found: Break, known: Acquaintances) -> Text {
       "{guard} comes down out of nowhere, stands about, and stops again! And where he stops, "
         + "{sets_off(passing, known)}. But it's all rubber, with no warm foot behind it. "
         + "These are somebody's boots, without the somebody."
-    :cold => "{guard} stands here, and then stops. Whatever took him has faded."
   }
 }
 
