@@ -1,7 +1,20 @@
 # Notes
 
 ## Open questions
-None.
+Each is left as it's described here.
+- Should she understand her own advice? `think` says "I should follow his trail" and "a proper sniff at
+  the school", but `follow his trail` and `sniff at the school` find no trail like that. Nor do
+  `follow boots` and `follow bacon`, since only names, jobs and the notes that are left fit a scent.
+- Should any `follow` work out the lift or the boots? Where the guard's prints stop, even `follow teapot`
+  does, silently, and `think` then tells of it. It could take a sniff, or following him or the carter.
+- Should the wind bring somebody who has just walked off upwind? For about four minutes the air that
+  they left hides them, and she may say that nobody is on the wind. She could tell of them at once.
+- Do "mostly", "some" and "a little" read as strengths? They rank a mixture's notes, so "a little horse"
+  can become "some horse" as another note fades, with no new source. They could go by strength.
+- Should those who leave home on the stroke of five leave prints there? They leave none, so the porter's
+  first trail begins at the cottages. Adding them would change the opening in every example.
+- Should the ending give all three notes of a caller whom she never met? It could just say "somebody".
+- Should `exit north` quit? Any line that begins with `exit`, `quit` or `q` does. It could go north.
 
 ## Rules that must always hold
 1. Every scent comes from a real visit, contact or breeze.
