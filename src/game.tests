@@ -1205,3 +1205,34 @@ test "she only leaves out a layer, or drops a trail, where help says that she ma
     }
   })
 }
+
+test "she follows his trail when she has advised it, and knows him by his bacon" {
+  var game = Game.after(3, ["north"])
+  expect game.say("think").contains("I should follow his trail.")
+  expect game.say("follow his trail")
+    .starts_with("Nose down, tail up, west after Albert, six naps old.\n\nTHE MILL")
+  expect game.say("follow bacon")
+    .starts_with("Nose down, tail up, north after Albert, six naps old.\n\nTHE BAKERY")
+  expect game.say("sniff him").lines()[0] == "Six naps old: Albert going east."
+  expect game.say("sniff Albert at the bakery") == "Six naps old: Albert going east."
+  expect game.say("follow boots") == no_trail and game.say("sniff teapot") == no_trail
+}
+
+test "she sniffs at the school when she has advised it, but not at the forge from there" {
+  var game = Game.after(3, ["go school"])
+  expect game.say("think").contains("I should have a proper sniff at the school")
+  expect game.say("sniff at the forge") == "I can only sniff where I am."
+  expect game.would_say("sniff at the school") == game.would_say("sniff")
+}
+
+fn Game.at_the_pasture_knowing_bram() -> Game {
+  lines = "go dairy, greet, go forge, greet iron, go school, sniff, go dairy, north, sniff"
+  Game.after(3, lines.split_text(", "))
+}
+
+test "she can sniff and follow the boots that she has told of" {
+  var game = Game.at_the_pasture_knowing_bram()
+  expect game.say("sniff boots") == "Four naps old: Bram (but all rubbery) going north."
+  expect game.say("follow his boots")
+    .starts_with("Nose down, tail up, north after Bram, four naps old.\n\nTHE OLD FOLD")
+}
