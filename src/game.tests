@@ -22,10 +22,14 @@ test "the names that these tests look for are the real ones" {
 
 type Verb = sniff | follow | greet
 
+type Hint = boots | him | his
+
 type Whim =
   | by_name(Verb, Person)
   | by_job(Verb, Person)
   | by_note(Verb, people.Note)
+  | by_place(Verb, Place)
+  | by_hint(Verb, Hint)
   | any_stranger(Verb)
   | plain(Verb)
   | trot(Direction)
@@ -50,6 +54,8 @@ fn line_for(whim: Whim) -> Text {
     :by_name(verb, who) => "{verb.name} {names[Int(who)].1}"
     :by_job(verb, who) => "{verb.name} {who.name}"
     :by_note(verb, note) => "{verb.name} {note.name}"
+    :by_place(verb, place) => "{verb.name} at {place.title}"
+    :by_hint(verb, hint) => "{verb.name} {hint.name}"
     :any_stranger(verb) => "{verb.name} stranger"
     :plain(verb) => "{verb.name}"
     :trot(way) => "{way.name}"
@@ -74,6 +80,8 @@ fn Game.random_line(self, edit rng: random.Rng) -> Text {
     :by_name(verb, who),
     :by_job(verb, who),
     :by_note(verb, people.Note.all[rng.below(people.Note.all.size)]),
+    :by_place(verb, Place.all[rng.below(Place.all.size)]),
+    :by_hint(verb, Hint.all[rng.below(Hint.all.size)]),
     :any_stranger(verb),
     :plain(verb),
     :trot(Direction.all[rng.below(Direction.all.size)]),
@@ -586,15 +594,20 @@ test "nor one that she has just sniffed out, however it's fading" (seed: Int) {
   }
 }
 
-// Every name, job and note, a word for a stranger, and one that means nothing.
+// Every name, job, note and hint, a word for a stranger, and one that means nothing.
 fn words_for_scents() -> List<(Text, Subject)> {
   words = names.flat_map(((who, name)) => [name, "{who.name}"])
     + people.Note.all.map(note => "{note.name}")
+    + Hint.all.map(hint => "{hint.name}")
     + ["stranger", "teapot"]
   words.map(word => {
     :sniff(subject) = command.parse("sniff {word}") else panic("{word} is no subject")
     (word, subject)
   })
+}
+
+fn Game.notes_that_fit(self, who: Person, strength: Int) -> List<Text> {
+  witness.notes(who, if @known.knows(who) { scent.full_strength } else { strength })
 }
 
 // Each scent that "sniff wind" tells of, with the direction, and every word that should fit it.
@@ -605,7 +618,7 @@ fn Game.wind_as_told(self) -> List<(Text, List<Text>)> {
   var scents = List<(Text, List<Text>)>()
   for index, scent in told {
     (who, trace) = nose.on_the_wind(@world, @place)[index]
-    var words = nose.notes(who, trace.strength).map(note => "{note.name}")
+    var words = @notes_that_fit(who, trace.strength)
     words.append(if @known.knows(who) { [scent, who.name] } else { ["stranger"] })
     scents.push(("{from}: {scent}", words))
   }
@@ -1235,4 +1248,144 @@ test "she can sniff and follow the boots that she has told of" {
   expect game.say("sniff boots") == "Four naps old: Bram (but all rubbery) going north."
   expect game.say("follow his boots")
     .starts_with("Nose down, tail up, north after Bram, four naps old.\n\nTHE OLD FOLD")
+}
+
+// The two lines have to get the same reply, and leave the same game.
+fn Game.expect_same(self, line: Str, plain_line: Str) {
+  var game = copy self, plain = copy self
+  expect "{line}: {game.say(line)}" == "{line}: {plain.say(plain_line)}"
+  expect game == plain
+}
+
+test "whatever she says that she should do, typing it back does it" (seed: Int) {
+  set_time_limit(120s)
+  tour(seed, (game, _) => {
+    hunch = game.would_tell("think")[2]
+    if hunch.cut_text("I should ").1 is some(rest) {
+      advice = rest.cut('.').0.trim_prefix("have a proper ")
+      if advice == "follow his trail" {
+        game.expect_same(advice, "follow albert")
+      } else if advice.starts_with("follow ") {
+        game.expect_same(advice, advice.cut_text(" from ").0)
+      } else if advice.starts_with("sniff at {game.place.title}") {
+        game.expect_same(advice, "sniff")
+      } else {
+        expect game.would_say(advice) == "I can only sniff where I am."
+      }
+    }
+  })
+}
+
+test "a friend fits all of their notes, and a stranger only those that are left" (seed: Int) {
+  set_time_limit(120s)
+  tour(seed, (game, onlooker) => {
+    for note in people.Note.all {
+      is_in_person = onlooker.people_at(game.place)
+        .any(who => { game.notes_that_fit(who, scent.full_strength).has(note.name) })
+      if is_in_person { continue }
+      tracks = onlooker.tracks_at(game.place).filter(track => {
+        game.notes_that_fit(track.who, track.strength).has(note.name)
+      })
+
+      told = game.would_tell("sniff {note.name}")
+      if tracks.is_empty() {
+        expect told == [no_trail] or told[0].starts_with("Only on the wind")
+      } else {
+        expect told == onlooker.layers(tracks).map(layer => wording.capitalized(layer))
+      }
+    }
+
+    for who in game.known.learned {
+      blend = witness.notes(who, scent.full_strength).join(", ")
+      game.expect_same("follow {blend}", "follow {who.name}")
+    }
+  })
+}
+
+test "boots fits the rubbery prints, and not their owner, their own prints or the wind" (
+  seed: Int,
+) {
+  set_time_limit(120s)
+  tour(seed, (game, onlooker) => {
+    rubbery = onlooker.tracks_at(game.place).filter(track => track.is_rubbery)
+    if rubbery.first() is some(track) {
+      expect game.would_tell("sniff boots")
+        == onlooker.layers(rubbery).map(layer => wording.capitalized(layer))
+      if game.known.knows(track.who) {
+        game.expect_same("follow boots", "follow {track.who.name}")
+      } else {
+        expect game.would_say("follow boots") == needs_a_known_trail
+      }
+    } else {
+      expect game.would_say("sniff boots") == no_trail
+        and game.would_say("follow boots") == no_trail
+    }
+  })
+}
+
+test "she can sniff at the place where she is, and at no other" (seed: Int) {
+  set_time_limit(120s)
+  var game = Game(seed)
+  game.open_the_country()
+  for here in game.familiar.keys() {
+    _ = game.say("go {here.word}")
+    game.expect_same("sniff at {here.title}", "sniff")
+    for verb in ["follow", "greet"] { game.expect_same("{verb} {here.title}", "{verb} teapot") }
+
+    before = copy game
+    for there in Place.all.filter(place => place != here) {
+      expect game.say("sniff at {there.title}") == "I can only sniff where I am."
+    }
+
+    expect game == before
+  }
+}
+
+test "any other word that she knows wins over boots, then him, then here, then elsewhere" (
+  seed: Int,
+) {
+  set_time_limit(120s)
+  var rng = random.new(seed)
+  tour(seed, (game, _) => {
+    verb = ["sniff", "follow"][rng.below(2)]
+    var others = game.known.learned.map(who => "{who.name}") + ["stranger", "horse", "violets"]
+    if verb == "sniff" { others.append(["wind", "ground", "gate"]) }
+    elsewhere = Place.all.filter(place => place != game.place)
+    ranked: List<Text> = [
+      others[rng.below(others.size)],
+      "boots",
+      ["him", "his"][rng.below(2)],
+      game.place.word,
+      elsewhere[rng.below(elsewhere.size)].word,
+      "teapot",
+    ]
+
+    for rank, winner in ranked {
+      var words = copy ranked[rank..]
+      rng.shuffle(edit words)
+      game.expect_same("{verb} {words.join(" ")}", "{verb} {winner}")
+    }
+  })
+}
+
+test "no word takes her anywhere new after a stranger" (
+  tale: Tale,
+  seed: Int,
+  friends: List<Person>,
+) {
+  set_time_limit(120s)
+  var before = Game.telling(tale, seed)
+  for who in friends { before.known.learn(who) }
+
+  // These are all the places from which prints lead to somewhere new.
+  for edge in [Place.mill, :dairy, :forge, tale.errand.country] {
+    before.familiar.add(edge)
+    _ = before.say("go {edge.word}")
+    for (word, _) in words_for_scents() {
+      var game = copy before
+      reply = game.say("follow {word}")
+      if before.familiar.has(game.place) { continue }
+      expect friends.any(who => reply.lines()[0].contains(" after {names[Int(who)].1}, "))
+    }
+  }
 }
