@@ -2,9 +2,6 @@
 
 ## Open questions
 Each is left as it's described here.
-- Should she understand her own advice? `think` says "I should follow his trail" and "a proper sniff at
-  the school", but `follow his trail` and `sniff at the school` find no trail like that. Nor do
-  `follow boots` and `follow bacon`, since only names, jobs and the notes that are left fit a scent.
 - Should any `follow` work out the lift or the boots? Where the guard's prints stop, even `follow teapot`
   does, silently, and `think` then tells of it. It could take a sniff, or following him or the carter.
 - Should the wind bring somebody who has just walked off upwind? For about four minutes the air that
@@ -26,6 +23,10 @@ Each is left as it's described here.
 7. Every command and short form that `help` offers does what `help` says.
 8. She never denies a person's scent that she has just told of, on the ground or on the wind.
 9. She never puts a scent on top when a later one lies over it.
+10. Typing back her advice to follow his trail, or to sniff at the place where she is, does just what
+    `follow albert` or `sniff` does.
+11. No word that the player types gets her to name a stranger, or to follow one to anywhere new in the
+    country.
 
 ## Other rules
 - She knows her guard's scent from the start, and nobody else's.
@@ -51,6 +52,15 @@ Each is left as it's described here.
 - After `sniff`, `follow` or `greet`, she skips punctuation and words that mean nothing to her. If the
   first that's left is a name or job that she has learned, it means that person whatever follows.
   Otherwise all the notes that were typed have to fit.
+- Somebody she has learned fits all three of their notes, however faded. A stranger fits only the notes
+  that are left.
+- After `sniff` or `follow`, the words below count only if she understands no other word after that
+  verb. If there are several, the first in this list wins.
+  - `boots` fits prints that are all rubbery, and nothing else. Following them out takes their owner's
+    scent.
+  - `him` and `his` mean the guard.
+  - After `sniff` only, the word for the place where she is means a bare `sniff`.
+  - After `sniff` only, any other place's word gets "I can only sniff where I am.", and takes no time.
 - If several people fit the player's words, she greets a stranger first, and follows whoever is here
   or else passed last.
 - She recognizes a learned scent however few of its notes are left.
@@ -58,8 +68,8 @@ Each is left as it's described here.
 - If the words after `sniff` or `follow` fit nobody who is here and nothing on the ground, she says
   that the scent is only on the wind, for the first one that they fit of those that `sniff wind` would
   tell of. That takes no time, and doesn't move her or change which trail a bare `follow` means.
-- Words fit a scent on the wind as on the ground: by the notes that she can make out, by a name or job
-  that she has learned, or by a word for a stranger. If nothing fits, she finds no trail like that.
+- Words fit a scent on the wind as on the ground: by its notes, by a name or job that she has learned,
+  or by a word for a stranger. If nothing fits, she finds no trail like that.
 - A note that fades from the ground during a sniff still fits the trail that she told of, until more
   time passes, unless the words fit another trail as it is now.
 - Besides each person's latest passing, a bare `sniff` gives any older one that leaves the village or is

@@ -4,9 +4,11 @@ import ./command { Subject }
 import ./nose
 import ./people { Note, Person }
 import ./scent { Strength }
+import ./village { Place }
 import ./wording
 
 pub type Acquaintances { pub readonly learned: Set<Person> }
+  claim @learned.has(:guard)
 
 // She has had her guard by heart since she was a pup.
 pub fn Acquaintances.new() -> Acquaintances {
@@ -54,7 +56,14 @@ fn stranger(who: Person, strength: Strength) -> Text {
   if notes.size > 1 { "somebody of {wording.joined(notes)}" } else { "a rumor of {who.base.name}" }
 }
 
-pub type Meaning = anybody | friend(Person) | stranger | notes(List<Note>) | nobody
+pub type Meaning =
+  | anybody
+  | friend(Person)
+  | stranger
+  | notes(List<Note>)
+  | boots
+  | places(List<Place>)
+  | nobody
 
 // The first word that she understands decides between a name and a description.
 pub fn Acquaintances.understand(self, subject: Subject) -> Meaning {
@@ -73,7 +82,11 @@ pub fn Acquaintances.understand(self, subject: Subject) -> Meaning {
     }
   }
 
-  :nobody
+  // These words give way to those above, so that "Albert at the bakery" means Albert.
+  if words.has("boots") { return :boots }
+  if words.any(word => word is "him" | "his") { return :friend(:guard) }
+  places = Place.all.filter(place => words.has(place.word))
+  if places.is_empty() { :nobody } else { :places(places) }
 }
 
 // Whether the player's word is this person's name or job. A stranger answers to neither, so

@@ -179,6 +179,7 @@ spec fn Game.minutes_for(self, command: Command, goal: Place) -> Int {
   match command {
     :go(_) | :run_to(_) | :follow(_) => journey(@place, goal)
     :sniff(:unsaid) => 2
+    :sniff(subject) if @known.understand(subject) is :places(places) and places.has(@place) => 2
     :sniff(subject) => if @present(subject).is_empty() and @underfoot(subject).is_empty() {
       0
     } else {
@@ -335,8 +336,11 @@ fn Game.could_mean(self, meaning: Meaning, who: Person, strength: Strength) -> B
     :anybody => true
     :friend(friend) => friend == who
     :stranger => not @known.knows(who)
-    :notes(notes) => notes.all(note => nose.notes(who, strength).has(note))
-    :nobody => false
+    :notes(notes) => {
+      blend = nose.notes(who, if @known.knows(who) { scent.full_strength } else { strength })
+      notes.all(note => blend.has(note))
+    }
+    :boots | :places(_) | :nobody => false
   }
 }
 
@@ -408,6 +412,10 @@ fn Game.sniff_for(edit self, subject: Subject) -> Reply {
     @has_spent((old self).minutes_for(:sniff(subject), @place), old self)
   }
 
+  if @known.understand(subject) is :places(places) {
+    return if places.has(@place) { @sniff_ground() } else { ["I can only sniff where I am."] }
+  }
+
   if not @present(subject).is_empty() { return @greet(subject) }
   found = @underfoot(subject)
   if found.is_empty() { return [@try_the_wind(subject)] }
@@ -434,6 +442,7 @@ fn Game.underfoot(self, subject: Subject) -> List<Passing> {
 
 fn Game.fitting(self, subject: Subject, passings: [Passing]) -> List<Passing> {
   meaning = @known.understand(subject)
+  if meaning is :boots { return passings.filter(passing => passing.is_rubbery()) }
   passings.filter(passing => @could_mean(meaning, passing.who, passing.trace.strength))
 }
 

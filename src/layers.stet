@@ -73,8 +73,7 @@ fn describe_layer(layer: [Passing], known: Acquaintances, now: Minute) -> Text {
 fn describe_passing(passing: Passing, known: Acquaintances) -> Text {
   name = known.call(passing.who, passing.trace.strength)
   way = passing.way else return "{name} standing about"
-  is_rubbed_off = passing.trace.cause is :contact(_)
-  "{name}{if is_rubbed_off { " (but all rubbery)" } else { "" }} going {way.name}"
+  "{name}{if passing.is_rubbery() { " (but all rubbery)" } else { "" }} going {way.name}"
 }
 
 fn describe_mixture(passings: [Passing]) -> Text {

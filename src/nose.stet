@@ -31,6 +31,9 @@ test notes {
 // leave.
 pub data Passing { who: Person, trace: Trace, way: Direction? }
 
+// Whether it was made with something that the scent had only rubbed off on.
+pub fn Passing.is_rubbery(self) -> Bool { @trace.cause is :contact(_) }
+
 pub fn smell(world: World, spot: Spot, who: Person) -> Trace? {
   // She smells only what's really there, and all of it that's strong enough.
   claim (result is not none) == (world.scents.strength(spot, who) >= faintest)

@@ -16,7 +16,7 @@ pub fn break_in(passings: [Passing]) -> Break? {
   if guard.way is not none { return none }
   for passing in passings {
     if passing.way is none { continue }
-    if passing.trace.cause is :contact(_) { return :boots(passing) }
+    if passing.is_rubbery() { return :boots(passing) }
     if passing.trace.laid == guard.trace.laid { return :lift(passing) }
   }
 
