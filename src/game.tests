@@ -1389,3 +1389,35 @@ test "no word takes her anywhere new after a stranger" (
     }
   }
 }
+
+const advice_to_sniff = "I should have a proper sniff at the school, where he stops."
+
+test "following nothing doesn't work out the lift" {
+  var game = Game.after(3, ["go school"])
+  expect game.say("follow teapot") == no_trail
+  expect game.say("think").lines()[0] == "Four naps ago he vanished from the school."
+  expect game.say("think").contains(advice_to_sniff)
+
+  expect game.say("sniff at the school").ends_with("somebody of soap and horse sets off west.")
+  expect game.say("think").lines()[0]
+    == "Four naps ago he vanished from the school, just as somebody of soap and horse left it."
+}
+
+test "nor does following the carter, which takes her freshest prints until a sniff" {
+  var game = Game.after(3, ["go dairy", "greet", "go school"])
+  expect game.say("follow maud").lines()[0] == "Nose down, tail up, west after Maud, one nap old."
+  expect game.say("think").lines()[0]
+    == "Four naps ago he shook hands with Maud. Then he vanished from the school."
+  expect game.say("think").contains(advice_to_sniff)
+
+  _ = game.say("east")
+  expect game.say("sniff").contains("in the very same breath Maud sets off west.")
+  expect game.say("follow maud").lines()[0] == "Nose down, tail up, west after Maud, four naps old."
+}
+
+test "nor does a refusal to follow the boots work them out" {
+  var game = Game.after(3, ["go dairy", "greet", "north"])
+  expect game.say("follow boots") == needs_a_known_trail
+  expect not game.say("think").contains("boots")
+  expect game.say("think").contains("I should have a proper sniff at the high pasture")
+}
