@@ -30,7 +30,11 @@ data Occasion { minute: Minute, place: Place }
 // Prints that carry on from where the guard's stop, as they were when she first found them.
 pub data Lead { place: Place, prints: Passing }
 
-pub type Clues { deeds: Map<Deed, Occasion>, pub readonly lift: Lead? = none, boots: Lead? = none }
+pub type Clues {
+  deeds: Map<Deed, Occasion>,
+  pub readonly lift: Lead? = none,
+  pub readonly boots: Lead? = none,
+}
 
 pub fn Clues.new() -> Clues { Clues { deeds: Map() } }
 

@@ -94,6 +94,9 @@ pub fn Game.new(seed: Int) -> Game {
   claim every who: Person { result.known.knows(who) == (who == :guard) }
   claim every place in result.familiar { place.zone == :village }
 
+  // She has worked out neither the lift nor the boots.
+  claim result.clues.lift is none and result.clues.boots is none
+
   // It's nine o'clock, at the station.
   claim result.world.now == 240 and result.place == :station
 
@@ -122,6 +125,15 @@ pub fn Game.act(edit self, command: Command) -> Reply {
 
   // She learns nobody else: no bystander, and nobody at all by reading the ground.
   claim @has_only_learned((old self).stranger_met_by(command), old self)
+
+  // She only works out the lift or the boots in a reply that tells of them.
+  claim if @clues.lift != (old @clues).lift {
+    @clues.lift is some(lead) and result.has(trail.describe_break(:lift(lead.prints), @known))
+  }
+
+  claim if @clues.boots != (old @clues).boots {
+    @clues.boots is some(lead) and result.has(trail.describe_break(:boots(lead.prints), @known))
+  }
 
   // A path is always open if she has been there before, or can smell a friend's prints on it.
   claim if not old @is_over and command is :go(way) and (old @place).neighbor(way) is some(next) {

@@ -883,8 +883,7 @@ test "the gumboots' prints are told as all rubbery, and their owner's own aren't
 fn Game.expect_to_follow(self, who: Person, onlooker: Witness) {
   name = names[Int(who)].1
   tracks = onlooker.tracks_at(@place).filter(track => track.who == who)
-  knows_of_lift = @clues.lift is not none or @place == @world.day.tale.carters_stop()
-  ride = tracks.first_where(track => knows_of_lift and @has_him_aboard(track))
+  ride = tracks.first_where(track => @clues.lift is not none and @has_him_aboard(track))
   freshest = if onlooker.people_at(@place).has(who) { none } else { tracks.first() }
 
   var game = copy self
@@ -1420,4 +1419,43 @@ test "nor does a refusal to follow the boots work them out" {
   expect game.say("follow boots") == needs_a_known_trail
   expect not game.say("think").contains("boots")
   expect game.say("think").contains("I should have a proper sniff at the high pasture")
+}
+
+test "where his prints stop, she knows how he left just if her reply has told of it" (
+  tale: Tale,
+  seed: Int,
+  friends: List<Person>,
+) {
+  set_time_limit(120s)
+  var before = Game.telling(tale, seed)
+  before.open_the_country()
+  for who in friends { before.known.learn(who) }
+  others = Idling.all.map(idling => "{idling.line}")
+    + words_for_scents().flat_map(((word, _)) => Verb.all.map(verb => "{verb.name} {word}"))
+
+  for (place, told, retold) in [
+    (tale.carters_stop(), "in the very same breath", ", just as "),
+    (tale.errand.country, "These are somebody's boots", " in the boots of "),
+  ] {
+    _ = before.say("go {place.word}")
+    revealing: List<Text> = [
+      "sniff",
+      "sniff {place.word}",
+      "follow",
+      "follow albert",
+      "follow him",
+      "follow bacon",
+    ]
+
+    for line in revealing + others {
+      var game = copy before
+      has_told = game.say(line).contains(told)
+      if revealing.has(line) { expect has_told }
+      thoughts = game.say("think")
+      expect (line, thoughts.contains(retold)) == (line, has_told)
+      if game.place == place {
+        expect (line, thoughts.contains("a proper sniff at {place.title}")) == (line, not has_told)
+      }
+    }
+  }
 }
