@@ -2,8 +2,6 @@
 
 ## Open questions
 Each is left as it's described here.
-- Should any `follow` work out the lift or the boots? Where the guard's prints stop, even `follow teapot`
-  does, silently, and `think` then tells of it. It could take a sniff, or following him or the carter.
 - Should the wind bring somebody who has just walked off upwind? For about four minutes the air that
   they left hides them, and she may say that nobody is on the wind. She could tell of them at once.
 - Do "mostly", "some" and "a little" read as strengths? They rank a mixture's notes, so "a little horse"
@@ -27,6 +25,8 @@ Each is left as it's described here.
     `follow albert` or `sniff` does.
 11. No word that the player types gets her to name a stranger, or to follow one to anywhere new in the
     country.
+12. `think` never tells of the lift or the boots as the way that he left a place before a reply has told
+    the player so.
 
 ## Other rules
 - She knows her guard's scent from the start, and nobody else's.
@@ -42,13 +42,15 @@ Each is left as it's described here.
   Other commands, and any that she refuses, take none. Sniffing the wind takes none either.
 - She can follow a stranger's trail within the village, but not out of it. Once she has been to a
   place in the country, she can go back without a trail.
-- Following takes a person's freshest prints. But once she has found where the guard got his lift, and
-  has learned the carter, following the carter keeps to that ride, in the places that it went through.
+- She works out the lift or the boots only by a bare `sniff` where the guard's prints stop, or by trying
+  to follow him there. After any other `follow`, `think` still advises a proper sniff.
+- Following takes a person's freshest prints. But once she has worked out the lift, and has learned the
+  carter, following the carter keeps to that ride, in the places that it went through.
 - A bare `follow` means whoever she has just followed. It means the guard again after any other move,
   or once she is out of the village.
 - `think` puts a hole between two of his deeds just if he left a place between them that she can't tell
   of. There's none before the first deed or after the last.
-- `think` tells of the lift and the boots by the notes that they had when she first found them.
+- `think` tells of the lift and the boots by the notes that they had when she worked them out.
 - After `sniff`, `follow` or `greet`, she skips punctuation and words that mean nothing to her. If the
   first that's left is a name or job that she has learned, it means that person whatever follows.
   Otherwise all the notes that were typed have to fit.

@@ -230,8 +230,15 @@ fn Game.ending(self) -> Reply? {
 }
 
 fn Game.obey(edit self, command: Command) -> Reply {
-  claim @has_spent((old self).minutes_for(command, @place), old self)
-  claim @has_only_learned((old self).stranger_met_by(command), old self)
+  claim @has_spent((old self).minutes_for(command, @place), old self) by { cases command }
+  claim @has_only_learned((old self).stranger_met_by(command), old self) by { cases command }
+  claim if @clues.lift != (old @clues).lift {
+    @clues.lift is some(lead) and result.has(trail.describe_break(:lift(lead.prints), @known))
+  }
+
+  claim if @clues.boots != (old @clues).boots {
+    @clues.boots is some(lead) and result.has(trail.describe_break(:boots(lead.prints), @known))
+  }
 
   match command {
     :go(direction) => @go(direction)
@@ -364,7 +371,7 @@ fn Game.sniff_ground(edit self) -> Reply {
   reply + @spend_sniffing(nose.passings(@world, @place))
 }
 
-// If the guard's trail stops here, she works out what carries on.
+// If the guard's trail stops here, she works out what carries on. The caller has to tell of it.
 fn Game.puzzle_over_break(edit self) -> Text? {
   found = try trail.break_in(nose.passings(@world, @place))
   @clues.notice_break(@place, found)
@@ -374,14 +381,15 @@ fn Game.puzzle_over_break(edit self) -> Text? {
 fn Game.follow(edit self, subject: Subject) -> Reply {
   claim @has_spent(journey(old @place, @place), old self)
 
-  thought = @puzzle_over_break()
   who = @whose_trail(subject) else return [@try_the_wind(subject)]
   passing = @prints_to_follow(who) else {
     if @world.people_at(@place).has(who) { return ["No need. {@title_for(who)} is right here."] }
     return ["There is no trail of {@known.call(who)} here."]
   }
 
-  way = passing.way else return [thought else panic("only the guard's trail ever stops")]
+  way = passing.way
+    else return [@puzzle_over_break() else panic("only the guard's trail ever stops")]
+
   name = @known.call(who, passing.trace.strength)
   age = clock.staleness(@world.now - passing.trace.laid)
   if @step(way) is some(refusal) { return [refusal] }

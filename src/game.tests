@@ -1183,7 +1183,9 @@ test "help says that sniffing a friend who is here is a greeting" {
 }
 
 test "help says that a bare follow drops the trail outside the village" {
-  game = Game.after(3, ["go coal", "greet", "go dairy", "greet cream", "go school", "f maud", "f"])
+  game = Game.after(3, [
+    "go coal", "greet", "go dairy", "greet cream", "go school", "sniff", "f maud", "f",
+  ])
   expect game.would_say("follow").starts_with("Albert comes down out of nowhere")
   expect help_for("follow (f)").contains("village")
 }
