@@ -1461,3 +1461,9 @@ test "where his prints stop, she knows how he left just if her reply has told of
     }
   }
 }
+
+test "the smoke in the churchyard doesn't seem to grow while she waits" {
+  var game = Game(4)
+  expect game.say("go churchyard").contains("run together: mostly cinnamon, with flour and smoke.")
+  expect game.say("wait").contains("run together: mostly flour, with smoke.")
+}
