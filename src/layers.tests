@@ -1,4 +1,4 @@
-import ./people { Person }
+import ./people { Note, Person }
 import ./scent { Strength, Trace }
 import ./village { Direction }
 
@@ -24,4 +24,18 @@ test "a note that several people share is the loudest in their mixture" {
   passings = [walked(:baker, :north, 0, 400_000), walked(:miller, :west, 0, 300_000)]
   expect describe_mixture(passings)
     == "The rest has run together: mostly flour, some smoke, a little horse."
+}
+
+type Smellable = Int where nose.faintest <= it <= scent.full_strength
+
+// A note rises in rank as others fade, so an amount that went by rank would seem to grow.
+test "a mixture says which note is loudest, and gives no other an amount" (
+  first: (Person, Smellable),
+  others: List<(Person, Smellable)>,
+) {
+  passings = (others + [first]).map(((who, strength)) => walked(who, :north, 0, strength))
+  sentence = describe_mixture(passings)
+  for word in sentence.trim_prefix("The rest has run together: mostly ").words() {
+    expect word is "with" | "and" or Note.from_name(word.trim_chars(ascii_set(",."))) is not none
+  }
 }

@@ -253,8 +253,8 @@ pub fn Witness.glance(self, place: Place) -> Text {
   rest = match loudness.keys().sorted_by(note => -loudness[note]) {
     [] => return told
     [only] => "mostly {only}"
-    [first, second] => "mostly {first}, some {second}"
-    [first, second, third, ..] => "mostly {first}, some {second}, a little {third}"
+    [first, second] => "mostly {first}, with {second}"
+    [first, second, third, ..] => "mostly {first}, with {second} and {third}"
   }
 
   "{told} The rest has run together: {rest}."
