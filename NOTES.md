@@ -4,8 +4,6 @@
 Each is left as it's described here.
 - Should the wind bring somebody who has just walked off upwind? For about four minutes the air that
   they left hides them, and she may say that nobody is on the wind. She could tell of them at once.
-- Do "mostly", "some" and "a little" read as strengths? They rank a mixture's notes, so "a little horse"
-  can become "some horse" as another note fades, with no new source. They could go by strength.
 - Should those who leave home on the stroke of five leave prints there? They leave none, so the porter's
   first trail begins at the cottages. Adding them would change the opening in every example.
 - Should the ending give all three notes of a caller whom she never met? It could just say "somebody".
@@ -78,6 +76,8 @@ Each is left as it's described here.
   as old as the guard's.
 - Scents that `sniff` picks out of the ground have an age and no depth. Only a bare `sniff` and the
   description of a place give depths.
+- What has run together is told by up to three notes, loudest first: "mostly cinnamon, with flour and
+  smoke". Only the first gets an amount.
 - A stranger's name or job, if the player guesses it, gets the same answer as a meaningless word, even
   with that stranger on the wind.
 - The wind changes at most every hour and a half. It carries people's scent from the air of one place

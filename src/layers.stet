@@ -9,6 +9,7 @@ import ./wording
 import ./world { World }
 
 const people_at_a_glance = 2
+const notes_in_a_mixture = 3
 
 // What she notices on arriving: the latest people and her guard, with the rest as one mixture.
 pub fn glance(world: World, known: Acquaintances, place: Place) -> List<Text> {
@@ -77,13 +78,9 @@ fn describe_passing(passing: Passing, known: Acquaintances) -> Text {
 }
 
 fn describe_mixture(passings: [Passing]) -> Text {
-  amounts = ["mostly", "some", "a little"]
-  var parts = List<Text>()
-  for rank, note in nose.mixture(passings).first_items(amounts.size) {
-    parts.push("{amounts[rank]} {note.name}")
-  }
-
-  "The rest has run together: {parts.join(", ")}."
+  notes = nose.mixture(passings).first_items(notes_in_a_mixture).map(note => "{note.name}")
+  others = if notes.size > 1 { ", with {wording.joined(notes[1..])}" } else { "" }
+  "The rest has run together: mostly {notes[0]}{others}."
 }
 
 // The scents on the wind that she tells of, strongest first.

@@ -23,8 +23,11 @@ test "passings of one age share a layer, and older ones have fewer notes" {
 test "a note that several people share is the loudest in their mixture" {
   passings = [walked(:baker, :north, 0, 400_000), walked(:miller, :west, 0, 300_000)]
   expect describe_mixture(passings)
-    == "The rest has run together: mostly flour, some smoke, a little horse."
+    == "The rest has run together: mostly flour, with smoke and horse."
 }
+
+expect describe_mixture([walked(:smith, :south, 0, 50_000)])
+  == "The rest has run together: mostly smoke."
 
 type Smellable = Int where nose.faintest <= it <= scent.full_strength
 
