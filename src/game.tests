@@ -1467,3 +1467,11 @@ test "the smoke in the churchyard doesn't seem to grow while she waits" {
   expect game.say("go churchyard").contains("run together: mostly cinnamon, with flour and smoke.")
   expect game.say("wait").contains("run together: mostly flour, with smoke.")
 }
+
+test "exit north goes north, and only exit by itself quits" {
+  var game = Game(3)
+  expect game.say("exit north").starts_with("THE COTTAGES")
+  expect game.say("exit to the mill").starts_with("THE MILL")
+  expect game.say("exit teapot").starts_with("I put my head on one side.")
+  expect game.say("exit").starts_with("I turn round three times") and game.is_over
+}
