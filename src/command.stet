@@ -110,3 +110,17 @@ test parse {
   "the"                          => :puzzling
   "chase squirrel"               => :puzzling
 }
+
+test "exit with any words after it means go, even if she skips them" {
+  words = Direction.all.map(way => "{way.name}")
+    + Place.all.map(place => "{place.word}")
+    + filler
+    + ["s", "exit", "quit", "teapot"]
+  pairs = words.flat_map(first => words.map(second => "{first} {second}"))
+  for rest in words + pairs {
+    expect parse("exit {rest}") == parse("go {rest}") and parse("exit {rest}") != :quit
+    expect parse("quit {rest}") == :quit and parse("q {rest}") == :quit
+  }
+}
+
+expect parse(each("exit", " EXIT ", "exit!", "\"exit\" .")) == :quit
