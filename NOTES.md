@@ -7,7 +7,6 @@ Each is left as it's described here.
 - Should those who leave home on the stroke of five leave prints there? They leave none, so the porter's
   first trail begins at the cottages. Adding them would change the opening in every example.
 - Should the ending give all three notes of a caller whom she never met? It could just say "somebody".
-- Should `exit north` quit? Any line that begins with `exit`, `quit` or `q` does. It could go north.
 
 ## Rules that must always hold
 1. Every scent comes from a real visit, contact or breeze.
@@ -64,6 +63,8 @@ Each is left as it's described here.
 - If several people fit the player's words, she greets a stranger first, and follows whoever is here
   or else passed last.
 - She recognizes a learned scent however few of its notes are left.
+- `exit` by itself quits. With any word after it, even "the", it means `go`. `quit` and `q` quit whatever
+  follows them.
 - An `s` by itself is south, but the ending of a word like "Albert's" is no direction.
 - If the words after `sniff` or `follow` fit nobody who is here and nothing on the ground, she says
   that the scent is only on the wind, for the first one that they fit of those that `sniff wind` would

@@ -27,7 +27,9 @@ const filler: List<Text> = ["the", "a", "an", "to", "at", "of", "and", "my", "tr
 pub fn parse(line: Str) -> Command {
   if line.is_blank() { return :blank }
   if line.trim().starts_with("?") { return :help }
-  words = meaningful_words(line)
+  var words = split_words(line)
+  ends_with_filler = words.last() is some(last) and filler.has(last)
+  words.retain(word => not filler.has(word))
   verb = words.first() else return :puzzling
   rest = words[1..]
   match verb {
@@ -40,18 +42,19 @@ pub fn parse(line: Str) -> Command {
     "wait" | "z" | "sit" => :wait
     "bark" | "woof" => :bark
     "help" | "h" => :help
-    "quit" | "q" | "exit" => :quit
+    "quit" | "q" => :quit
+    "exit" => if rest.is_empty() and not ends_with_filler { :quit } else { parse_destination(rest) }
     else => parse_destination(words)
   }
 }
 
-fn meaningful_words(line: Str) -> List<Text> {
+fn split_words(line: Str) -> List<Text> {
   lowered = line.lower_ascii().replace("’", "'")
   var words = List<Text>()
   for part in lowered.split_in(ascii_set(" \t\r,.;:!?()\"")) {
     for index, word in part.trim_chars("'").split('\'') {
       is_ending = index > 0 and word == "s"  // As in "Albert's". An s by itself is south.
-      if not (word.is_empty() or is_ending or filler.has(word)) { words.push(word) }
+      if not (word.is_empty() or is_ending) { words.push(word) }
     }
   }
 
