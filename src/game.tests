@@ -1475,3 +1475,9 @@ test "exit north goes north, and only exit by itself quits" {
   expect game.say("exit teapot").starts_with("I put my head on one side.")
   expect game.say("exit").starts_with("I turn round three times") and game.is_over
 }
+
+test "the ending doesn't give the blend of a baker whom she never met" {
+  var game = Game.at_the_pasture_knowing_bram()
+  expect game.say("follow his boots")
+    .contains("He called on somebody at the bakery, and on Bram at the forge,")
+}
