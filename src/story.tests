@@ -1,3 +1,4 @@
+import ./people { Note }
 import ./tale { Call, Carter, Walk }
 import ./witness
 
@@ -44,5 +45,18 @@ test "the ending tells each tale as it was, and names only those of its people t
     "at {tale.errand.country.title} he changed",
   ] {
     expect ending.contains(fact)
+  }
+}
+
+test "an ending only has the notes of people that she has learned" (
+  tale: Tale,
+  friends: List<Person>,
+) {
+  var known = Acquaintances()
+  for who in friends { known.learn(who) }
+  by_heart = known.learned.keys().flat_map(who => [who.top, who.heart, who.base])
+  for ending in [found(tale, known, 400), found(tale, known, 500), dusk(known)] {
+    told = ending.join(" ").replace("the flour cart", "the cart")
+    expect Note.all.filter(note => told.contains(note.name) and not by_heart.has(note)) == []
   }
 }
