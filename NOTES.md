@@ -6,7 +6,6 @@ Each is left as it's described here.
   they left hides them, and she may say that nobody is on the wind. She could tell of them at once.
 - Should those who leave home on the stroke of five leave prints there? They leave none, so the porter's
   first trail begins at the cottages. Adding them would change the opening in every example.
-- Should the ending give all three notes of a caller whom she never met? It could just say "somebody".
 
 ## Rules that must always hold
 1. Every scent comes from a real visit, contact or breeze.
@@ -81,6 +80,7 @@ Each is left as it's described here.
   smoke". Only the first gets an amount.
 - A stranger's name or job, if the player guesses it, gets the same answer as a meaningless word, even
   with that stranger on the wind.
+- In the ending, a person whom she hasn't learned is just "somebody".
 - The wind changes at most every hour and a half. It carries people's scent from the air of one place
   to the next, and never into or out of the hollow where the guard is.
 - The dog leaves no scent, and changes nothing that the villagers do.

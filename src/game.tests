@@ -273,7 +273,7 @@ fn expect_solved_in_time(tale: Tale, seed: Int) {
 
   // She has only met the two that she needs, so the ending has a stranger in it.
   expect player.game.known.learned == Set.of([Person.guard, tale.lift.person, tale.lender()])
-  expect player.reply.count("somebody of") == 1
+  expect player.reply.count("on somebody at") == 1 and not player.reply.contains("somebody of")
   expect player.reply.ends_with("I learned 2 of the 8 people in the village.")
 }
 
@@ -340,10 +340,8 @@ fn Game.in_the_wood(minute: clock.Minute) -> Game {
 test "the ending doesn't introduce her to a carter or a caller" {
   var game = Game.in_the_wood(300)
   ending = game.say("east")
-  expect ending.contains(
-    "on Hetty at the bakery, and on somebody of beeswax, paraffin and smoke at"
-  )
-  expect ending.contains("a lift on the dray from somebody of beer, soot and horse,")
+  expect ending.contains("on Hetty at the bakery, and on somebody at the churchyard,")
+  expect ending.contains("a lift on the dray from somebody,")
   expect game.known.learned == Set.of([Person.guard, :baker])
 }
 

@@ -61,6 +61,11 @@ fn discovery(errand: Errand) -> Text {
   }
 }
 
+// She only hears of the people in his story, so she has no blend to give for a stranger.
+fn by_hearsay(known: Acquaintances, who: Person) -> Text {
+  if known.knows(who) { known.call(who) } else { "somebody" }
+}
+
 pub fn found(tale: Tale, known: Acquaintances, now: Minute) -> List<Text> {
   guard = known.call(:guard)
   [first, second] = tale.walk.calls_on
@@ -71,11 +76,11 @@ pub fn found(tale: Tale, known: Acquaintances, now: Minute) -> List<Text> {
     "\"There's my girl,\" he says, and his voice wobbles. I bark until people come.",
     "",
     "He tells them his morning, but I know it already. He only wanted some {tale.errand.name} for "
-      + "the driver's birthday. He called on {known.call(first)} at {first.home.title}, and on "
-      + "{known.call(second)} at {second.home.title}, and came away from {tale.lender().home.title} "
-      + "with the gumboots. At {tale.carters_stop().title} he begged a lift on "
-      + "{tale.lift.vehicle.title} from {known.call(tale.lift.person)}, because of his knee, and at "
-      + "{tale.errand.country.title} he changed, to save his good shoes.",
+      + "the driver's birthday. He called on {by_hearsay(known, first)} at {first.home.title}, and "
+      + "on {by_hearsay(known, second)} at {second.home.title}, and came away from "
+      + "{tale.lender().home.title} with the gumboots. At {tale.carters_stop().title} he begged a "
+      + "lift on {tale.lift.vehicle.title} from {by_hearsay(known, tale.lift.person)}, because of "
+      + "his knee, and at {tale.errand.country.title} he changed, to save his good shoes.",
     "",
     if now < afternoon_train {
       "They hold the one o'clock for him, and I wait on the bridge. It comes round the bend with a "

@@ -31,7 +31,7 @@ test "the ending tells each tale as it was, and names only those of its people t
   var known = Acquaintances(), called = List<Text>()
   for who in [first, second, tale.lift.person] {
     if each(false, true) { known.learn(who) }
-    called.push(witness.call(known.learned, who))
+    called.push(if known.knows(who) { witness.call(known.learned, who) } else { "somebody" })
   }
 
   ending = found(tale, known, 400).join(" ")
