@@ -2,10 +2,11 @@
 
 ## Open questions
 Each is left as it's described here.
-- Should the wind bring somebody who has just walked off upwind? For about four minutes the air that
-  they left hides them, and she may say that nobody is on the wind. She could tell of them at once.
-- Should those who leave home on the stroke of five leave prints there? They leave none, so the porter's
-  first trail begins at the cottages. Adding them would change the opening in every example.
+- Should her advice work with the words that come before its verb? A line has to begin with `sniff` or
+  `follow`, so `I should follow his trail` puzzles her, and `have a proper sniff at the school` means
+  `go school`. She could look for the verb anywhere in the line.
+- Should `to the exit` quit? It does, since she skips "to" and "the", and no word comes after `exit`. It
+  could puzzle her.
 
 ## Rules that must always hold
 1. Every scent comes from a real visit, contact or breeze.
@@ -29,6 +30,7 @@ Each is left as it's described here.
 - A place's own smell, such as the bakery's bread, is scenery. It never changes or travels, and is no
   trail. Only people's scents are simulated.
 - The day begins at five with no scent anywhere, but for each person's own on their coat.
+- Those who leave home on the stroke of five leave no prints there.
 - Somebody who has touched a thing stays "rubbed straight on" all day, whoever brings their scent to it
   afterwards.
 - The game runs from nine until dusk at six, when the villagers find the guard without her. Finding him
@@ -83,5 +85,7 @@ Each is left as it's described here.
 - In the ending, a person whom she hasn't learned is just "somebody".
 - The wind changes at most every hour and a half. It carries people's scent from the air of one place
   to the next, and never into or out of the hollow where the guard is.
+- Somebody who has just walked off upwind isn't on the wind until the air that they left behind has
+  thinned. Their prints already say where they went.
 - The dog leaves no scent, and changes nothing that the villagers do.
 - Nothing is saved. The end of the input ends the game, and a prompt is only shown on a terminal.
