@@ -230,8 +230,8 @@ fn Game.ending(self) -> Reply? {
 }
 
 fn Game.obey(edit self, command: Command) -> Reply {
-  claim @has_spent((old self).minutes_for(command, @place), old self) by { cases command }
-  claim @has_only_learned((old self).stranger_met_by(command), old self) by { cases command }
+  claim @has_spent((old self).minutes_for(command, @place), old self)
+  claim @has_only_learned((old self).stranger_met_by(command), old self)
   claim if @clues.lift != (old @clues).lift {
     @clues.lift is some(lead) and result.has(trail.describe_break(:lift(lead.prints), @known))
   }
@@ -297,6 +297,8 @@ spec fn Game.leads_on(self, way: Direction) -> Bool {
 }
 
 fn Game.run_to(edit self, goal: Place) -> Reply {
+  claim @has_spent(journey(old @place, @place), old self)
+
   if goal == @place { return ["I am there already. Good dog."] }
   if not @familiar.has(goal) { return ["I have never been there. I need a trail."] }
   @travel_to(goal)
@@ -364,6 +366,8 @@ fn Game.could_mean(self, meaning: Meaning, who: Person, strength: Strength) -> B
 }
 
 fn Game.sniff_ground(edit self) -> Reply {
+  claim @has_spent(2, old self)
+
   found = layers.study(@world, @known, @place)
   var reply: Reply = ["I put my nose down and read."]
   reply.append(if found.is_empty() { ["Nobody has been through here."] } else { found })
@@ -420,6 +424,8 @@ fn Game.prints_to_follow(self, who: Person) -> Passing? {
 }
 
 fn Game.sniff_thing(edit self, thing: Thing) -> Reply {
+  claim @has_spent((old self).minutes_for(:sniff_thing(thing), @place), old self)
+
   if not @world.things_at(@place).has(thing) { return ["I can't smell one of those here."] }
   reply = rubbings.on_thing(@world, @known, thing)
   @clues.notice_rubbing(@world, :thing(thing))
@@ -430,6 +436,7 @@ fn Game.sniff_thing(edit self, thing: Thing) -> Reply {
 fn Game.sniff_for(edit self, subject: Subject) -> Reply {
   claim if subject != :unsaid {
     @has_spent((old self).minutes_for(:sniff(subject), @place), old self)
+      and @has_only_learned((old self).stranger_met_by(:sniff(subject)), old self)
   }
 
   if @known.understand(subject) is :places(places) {
