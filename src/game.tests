@@ -1275,6 +1275,13 @@ test "whatever she says that she should do, typing it back does it" (seed: Int) 
   })
 }
 
+fn Game.has_just_read(self, note: people.Note, track: Track) -> Bool {
+  @just_read.any(passing => {
+    (passing.who, passing.trace.laid) == (track.who, track.minute)
+      and witness.notes(passing.who, passing.trace.strength).has(note.name)
+  })
+}
+
 test "a friend fits all of their notes, and a stranger only those that are left" (seed: Int) {
   set_time_limit(120s)
   tour(seed, (game, onlooker) => {
@@ -1282,9 +1289,15 @@ test "a friend fits all of their notes, and a stranger only those that are left"
       is_in_person = onlooker.people_at(game.place)
         .any(who => { game.notes_that_fit(who, scent.full_strength).has(note.name) })
       if is_in_person { continue }
-      tracks = onlooker.tracks_at(game.place).filter(track => {
+      ground = onlooker.tracks_at(game.place)
+      var tracks = ground.filter(track => {
         game.notes_that_fit(track.who, track.strength).has(note.name)
       })
+
+      // A note that faded during her last sniff still fits, if it fits nothing else.
+      if tracks.is_empty() {
+        tracks = ground.filter(track => game.has_just_read(note, track))
+      }
 
       told = game.would_tell("sniff {note.name}")
       if tracks.is_empty() {
