@@ -1,12 +1,7 @@
 # Notes
 
 ## Open questions
-Each is left as it's described here.
-- Should her advice work with the words that come before its verb? A line has to begin with `sniff` or
-  `follow`, so `I should follow his trail` puzzles her, and `have a proper sniff at the school` means
-  `go school`. She could look for the verb anywhere in the line.
-- Should `to the exit` quit? It does, since she skips "to" and "the", and no word comes after `exit`. It
-  could puzzle her.
+None.
 
 ## Rules that must always hold
 1. Every scent comes from a real visit, contact or breeze.
@@ -18,12 +13,15 @@ Each is left as it's described here.
 7. Every command and short form that `help` offers does what `help` says.
 8. She never denies a person's scent that she has just told of, on the ground or on the wind.
 9. She never puts a scent on top when a later one lies over it.
-10. Typing back her advice to follow his trail, or to sniff at the place where she is, does just what
+10. Typing back `hint`'s advice to follow his trail, or to sniff at the place where she is, does just what
     `follow albert` or `sniff` does.
 11. No word that the player types gets her to name a stranger, or to follow one to anywhere new in the
     country.
-12. `think` never tells of the lift or the boots as the way that he left a place before a reply has told
-    the player so.
+12. Neither `think` nor `hint` tells of the lift or the boots as the way that he left a place before a
+    reply has told the player so.
+13. She has a piece just when her replies have shown all its evidence, and announces it exactly once.
+14. She never finds him without the lift and boots pieces.
+15. Every morning can be won in time with all five pieces, and also by only obeying `hint`.
 
 ## Other rules
 - She knows her guard's scent from the start, and nobody else's.
@@ -41,14 +39,34 @@ Each is left as it's described here.
 - She can follow a stranger's trail within the village, but not out of it. Once she has been to a
   place in the country, she can go back without a trail.
 - She works out the lift or the boots only by a bare `sniff` where the guard's prints stop, or by trying
-  to follow him there. After any other `follow`, `think` still advises a proper sniff.
-- Following takes a person's freshest prints. But once she has worked out the lift, and has learned the
-  carter, following the carter keeps to that ride, in the places that it went through.
+  to follow him there. After any other `follow`, `hint` still advises a proper sniff.
+- Following takes a person's freshest prints. But once she has the lift piece, following the carter
+  keeps to that ride, in the places that it went through.
 - A bare `follow` means whoever she has just followed. It means the guard again after any other move,
   or once she is out of the village.
+- His morning is in five pieces, in this order. She gets one once she has all its evidence, in any
+  order, and keeps it.
+  - The walk: she has arrived at all six places of his walk, from the cottages to where his prints stop.
+    Running through doesn't count.
+  - His two calls, in his order: she has smelled him rubbed straight on that friend's coat, and on that
+    place's own thing.
+  - The lift: she has worked it out, learned the carter and sniffed their vehicle.
+  - The boots: she has worked them out, learned their owner and sniffed the shoes.
+- The reply that completes a piece gains a line, with her count so far. Several come in the order
+  above, and only the clock, the train and an ending come after them.
+- Without the lift piece she goes nowhere new outside the village, and without the boots piece she
+  doesn't enter his hollow. She only says "Not yet." where a friend's trail would otherwise take her.
+- `think` gives the retelling, whom she has by heart, her pieces, and then the question of the first
+  missing piece, or "I have it all.", with the time left. It gives no advice.
+- `hint` gives just her advice, about the furthest point of his morning that she has reached. Once she
+  has learned the carter or the boots' owner, it sends her to the vehicle or the shoes until she has
+  that piece.
+- When she finds him, the ending counts her pieces, and she only knows his morning already with all five.
 - `think` puts a hole between two of his deeds just if he left a place between them that she can't tell
   of. There's none before the first deed or after the last.
 - `think` tells of the lift and the boots by the notes that they had when she worked them out.
+- A line has to begin with its verb, even if it's her own advice. So `I should follow his trail` puzzles
+  her, and `have a proper sniff at the school` means `go school`.
 - After `sniff`, `follow` or `greet`, she skips punctuation and words that mean nothing to her. If the
   first that's left is a name or job that she has learned, it means that person whatever follows.
   Otherwise all the notes that were typed have to fit.
@@ -65,7 +83,7 @@ Each is left as it's described here.
   or else passed last.
 - She recognizes a learned scent however few of its notes are left.
 - `exit` by itself quits. With any word after it, even "the", it means `go`. `quit` and `q` quit whatever
-  follows them.
+  follows them. `to the exit` quits too, since she skips "to" and "the", and no word comes after `exit`.
 - An `s` by itself is south, but the ending of a word like "Albert's" is no direction.
 - If the words after `sniff` or `follow` fit nobody who is here and nothing on the ground, she says
   that the scent is only on the wind, for the first one that they fit of those that `sniff wind` would
