@@ -12,6 +12,7 @@ pub type Command =
   | follow(Subject)
   | greet(Subject)
   | think
+  | hint
   | wait
   | bark
   | help
@@ -38,7 +39,8 @@ pub fn parse(line: Str) -> Command {
     "sniff" | "smell" | "x" => parse_sniff(rest)
     "follow" | "f" | "track" | "find" => :follow(parse_subject(rest))
     "greet" | "g" | "meet" | "learn" | "lick" => :greet(parse_subject(rest))
-    "think" | "t" | "remember" | "hint" => :think
+    "think" | "t" | "remember" => :think
+    "hint" => :hint
     "wait" | "z" | "sit" => :wait
     "bark" | "woof" => :bark
     "help" | "h" => :help
@@ -107,6 +109,8 @@ test parse {
   "run to the coal yard"         => :run_to(:coal_yard)
   "high pasture"                 => :run_to(:pasture)
   "look"                         => :look
+  "remember"                     => :think
+  "hint"                         => :hint
   "q"                            => :quit
   " "                            => :blank
   "go"                           => :puzzling

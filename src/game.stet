@@ -83,7 +83,8 @@ const help_lines: List<Text> = [
   "greet: learn the scent of somebody who is here. To pick one, \"greet violets\".",
   "follow NAME, or follow SMELL: take a trail one place on, as in \"follow soap horse\".",
   "follow (f): keep to the same trail. Off it, or out of the village, I look for my guard's.",
-  "think (t): piece his morning together, and work out what to do next.",
+  "think (t): piece his morning together.",
+  "hint: work out what to do next.",
   "wait: sit for a while.",
   "bark: bark.",
   "quit: go home to my basket.",
@@ -200,7 +201,7 @@ spec fn Game.minutes_for(self, command: Command, goal: Place) -> Int {
     :sniff_thing(thing) => if @world.things_at(@place).has(thing) { 2 } else { 0 }
     :greet(subject) => if @present(subject).is_empty() { 0 } else { 2 }
     :wait => 10
-    :look | :sniff_wind | :think | :bark | :help | :quit | :blank | :puzzling => 0
+    :look | :sniff_wind | :think | :hint | :bark | :help | :quit | :blank | :puzzling => 0
   }
 }
 
@@ -255,6 +256,7 @@ fn Game.obey(edit self, command: Command) -> Reply {
       company.by_heart(@known),
       "{@clues.hunch(@known)} {story.time_left(@world.now)}",
     ]
+    :hint => [@clues.hunch(@known)]
     :wait => {
       @spend(minutes_to_wait)
       ["I sit, and scratch, and let the wind do the walking."] + @describe_place()

@@ -42,6 +42,7 @@ table Idling | line: Str {
   look       | "look"
   sniff_wind | "sniff wind"
   think      | "think"
+  hint       | "hint"
   wait       | "wait"
   bark       | "bark"
   help       | "help"
@@ -386,21 +387,21 @@ test "a blend in the retelling becomes a name once she has learned it" {
   var game = Game.telling(pears_by_dray, 1)
   _ = game.follow_to_break()
   expect game.say("think").contains("the green, just as somebody of soot and horse left it")
-  expect game.say("think").contains("I must follow somebody of soot and horse")
+  expect game.say("hint").contains("I must follow somebody of soot and horse")
   game.known.learn(:coalman)
   expect game.say("think").contains("the green, just as Ned left it")
-  expect game.say("think").contains("I should follow Ned from the green.")
+  expect game.say("hint") == "I should follow Ned from the green."
 }
 
 test "her hunch is about the furthest point that she has reached" {
   var game = Game.telling(pears_by_dray, 1)
   game.known.learn(:coalman)
   _ = game.say("go green")
-  expect game.say("think").contains("a proper sniff at the green")
+  expect game.say("hint").contains("a proper sniff at the green")
   for line in ["east", "east"] { _ = game.say(line) }
-  expect game.say("think").contains("a proper sniff at the wood")
+  expect game.say("hint").contains("a proper sniff at the wood")
   _ = game.say("sniff")
-  expect game.say("think").contains("borrowed those boots in the village, from somebody of flour")
+  expect game.say("hint").contains("borrowed those boots in the village, from somebody of flour")
 }
 
 test "at the station there's no trail to follow, and barking doesn't help" {
@@ -451,6 +452,7 @@ fn meanings(offer: Str) -> List<(Text, Command)> {
     "follow SMELL" => smells.map(((note, who)) => ("follow {note}", Command.follow(who)))
     "follow" => [(offer, :follow(:unsaid))]
     "think" => [(offer, :think)]
+    "hint" => [(offer, :hint)]
     "wait" => [(offer, :wait)]
     "bark" => [(offer, :bark)]
     "quit" => [(offer, :quit)]
@@ -715,6 +717,7 @@ test "each command takes its minutes, and a refused one takes none" {
   for (line, minutes) in [
     ("look", 0),
     ("think", 0),
+    ("hint", 0),
     ("bark", 0),
     ("help", 0),
     ("sniff wind", 0),
@@ -1220,7 +1223,7 @@ test "she only leaves out a layer, or drops a trail, where help says that she ma
 
 test "she follows his trail when she has advised it, and knows him by his bacon" {
   var game = Game.after(3, ["north"])
-  expect game.say("think").contains("I should follow his trail.")
+  expect game.say("hint") == "I should follow his trail."
   expect game.say("follow his trail")
     .starts_with("Nose down, tail up, west after Albert, six naps old.\n\nTHE MILL")
   expect game.say("follow bacon")
@@ -1232,7 +1235,7 @@ test "she follows his trail when she has advised it, and knows him by his bacon"
 
 test "she sniffs at the school when she has advised it, but not at the forge from there" {
   var game = Game.after(3, ["go school"])
-  expect game.say("think").contains("I should have a proper sniff at the school")
+  expect game.say("hint").contains("I should have a proper sniff at the school")
   expect game.say("sniff at the forge") == "I can only sniff where I am."
   expect game.would_say("sniff at the school") == game.would_say("sniff")
 }
@@ -1259,7 +1262,7 @@ fn Game.expect_same(self, line: Str, plain_line: Str) {
 test "whatever she says that she should do, typing it back does it" (seed: Int) {
   set_time_limit(120s)
   tour(seed, (game, _) => {
-    hunch = game.would_tell("think")[2]
+    hunch = game.would_say("hint")
     if hunch.cut_text("I should ").1 is some(rest) {
       advice = rest.cut('.').0.trim_prefix("have a proper ")
       if advice == "follow his trail" {
@@ -1408,7 +1411,7 @@ test "following nothing doesn't work out the lift" {
   var game = Game.after(3, ["go school"])
   expect game.say("follow teapot") == no_trail
   expect game.say("think").lines()[0] == "Four naps ago he vanished from the school."
-  expect game.say("think").contains(advice_to_sniff)
+  expect game.say("hint") == advice_to_sniff
 
   expect game.say("sniff at the school").ends_with("somebody of soap and horse sets off west.")
   expect game.say("think").lines()[0]
@@ -1420,7 +1423,7 @@ test "nor does following the carter, which takes her freshest prints until a sni
   expect game.say("follow maud").lines()[0] == "Nose down, tail up, west after Maud, one nap old."
   expect game.say("think").lines()[0]
     == "Four naps ago he shook hands with Maud. Then he vanished from the school."
-  expect game.say("think").contains(advice_to_sniff)
+  expect game.say("hint") == advice_to_sniff
 
   _ = game.say("east")
   expect game.say("sniff").contains("in the very same breath Maud sets off west.")
@@ -1430,8 +1433,8 @@ test "nor does following the carter, which takes her freshest prints until a sni
 test "nor does a refusal to follow the boots work them out" {
   var game = Game.after(3, ["go dairy", "greet", "north"])
   expect game.say("follow boots") == needs_a_known_trail
-  expect not game.say("think").contains("boots")
-  expect game.say("think").contains("I should have a proper sniff at the high pasture")
+  expect not game.say(each("think", "hint")).contains("boots")
+  expect game.say("hint").contains("I should have a proper sniff at the high pasture")
 }
 
 test "where his prints stop, she knows how he left just if her reply has told of it" (
@@ -1464,10 +1467,10 @@ test "where his prints stop, she knows how he left just if her reply has told of
       var game = copy before
       has_told = game.say(line).contains(told)
       if revealing.has(line) { expect has_told }
-      thoughts = game.say("think")
-      expect (line, thoughts.contains(retold)) == (line, has_told)
+      expect (line, game.say("think").contains(retold)) == (line, has_told)
       if game.place == place {
-        expect (line, thoughts.contains("a proper sniff at {place.title}")) == (line, not has_told)
+        advice = game.say("hint")
+        expect (line, advice.contains("a proper sniff at {place.title}")) == (line, not has_told)
       }
     }
   }
@@ -1491,4 +1494,12 @@ test "the ending doesn't give the blend of a baker whom she never met" {
   var game = Game.at_the_pasture_knowing_bram()
   expect game.say("follow his boots")
     .contains("He called on somebody at the bakery, and on Bram at the forge,")
+}
+
+test "hint gives just her advice, and has its own line of help" {
+  var game = Game(3)
+  expect game.say("hint") == "He sleeps at the cottages."
+  expect game == Game(3)
+  expect game.say("help")
+    .contains("\nthink (t): piece his morning together.\nhint: work out what to do next.\nwait: ")
 }
