@@ -1,4 +1,5 @@
 // The day's time, in minutes since dawn at five o'clock.
+import ./wording
 
 pub const morning_train = 240
 pub const afternoon_train = 480
@@ -9,23 +10,11 @@ pub type Minute = Int where 0 <= it <= dusk
 // She counts time in naps, of half an hour each. This is the nearest whole number of them.
 pub fn naps(minutes: Minute) -> Int { (minutes + 15) / 30 }
 
-const number_words: List<Text> = [
-  "no", "one", "two", "three", "four", "five", "six", "seven", "eight", "nine", "ten", "eleven",
-  "twelve", "thirteen", "fourteen", "fifteen", "sixteen", "seventeen", "eighteen", "nineteen",
-  "twenty",
-]
-
-fn in_words(number: Int) -> Text {
-  require 0 <= number < 30
-
-  if number > 20 { "twenty-{number_words[number - 20]}" } else { number_words[number] }
-}
-
-pub fn hour_in_words(minute: Minute) -> Text { in_words((4 + minute / 60) % 12 + 1) }
+pub fn hour_in_words(minute: Minute) -> Text { wording.in_words((4 + minute / 60) % 12 + 1) }
 
 pub fn in_naps(minutes: Minute) -> Text {
   count = naps(minutes)
-  "{in_words(count)} {if count == 1 { "nap" } else { "naps" }}"
+  "{wording.in_words(count)} {if count == 1 { "nap" } else { "naps" }}"
 }
 
 pub fn staleness(minutes: Minute) -> Text {

@@ -4,8 +4,10 @@ import ./acquaintance { Acquaintances }
 import ./clock { Minute }
 import ./nose { Passing }
 import ./people { Person, Thing }
+import ./pieces { Piece }
 import ./rubbings
 import ./scent { Spot }
+import ./tale { Tale }
 import ./trail { Break }
 import ./village { Direction, Place }
 import ./wording
@@ -32,6 +34,7 @@ pub data Lead { place: Place, prints: Passing }
 
 pub type Clues {
   deeds: Map<Deed, Occasion>,
+  arrived_at: Set<Place> = Set(),
   pub readonly lift: Lead? = none,
   pub readonly boots: Lead? = none,
 }
@@ -39,6 +42,7 @@ pub type Clues {
 pub fn Clues.new() -> Clues { Clues { deeds: Map() } }
 
 pub fn Clues.notice_ground(edit self, world: World, place: Place) {
+  @arrived_at.add(place)
   for passing in nose.passings(world, place) {
     if passing.who != :guard { continue }
     deed: Deed = if passing.way is some(way) { :left(place, way) } else { :stopped(place) }
@@ -59,6 +63,30 @@ pub fn Clues.notice_break(edit self, place: Place, found: Break) {
     :lift(prints) => if @lift is none { @lift = Lead { place, prints } }
     :boots(prints) => if @boots is none { @boots = Lead { place, prints } }
   }
+}
+
+// The pieces that she has all the evidence for.
+pub fn Clues.pieces(self, tale: Tale, known: Acquaintances) -> List<Piece> {
+  Piece.all.filter(piece => @has_piece(piece, tale, known))
+}
+
+pub fn Clues.has_piece(self, piece: Piece, tale: Tale, known: Acquaintances) -> Bool {
+  match piece {
+    :walk =>
+      @arrived_at.has(Person.guard.home) and tale.walk.places.all(place => @arrived_at.has(place))
+    :first_call => @has_call_on(tale.walk.calls_on[0])
+    :second_call => @has_call_on(tale.walk.calls_on[1])
+    :lift => @lift is not none
+      and known.knows(tale.lift.person)
+      and @deeds.has(:handled(tale.lift.vehicle))
+    :boots => @boots is not none and known.knows(tale.lender()) and @deeds.has(:handled(:shoes))
+  }
+}
+
+fn Clues.has_call_on(self, friend: Person) -> Bool {
+  @deeds.has(:met(friend))
+    and people.fixture_at(friend.home) is some(thing)
+    and @deeds.has(:handled(thing))
 }
 
 // His morning in the order that it happened, whatever order she found it in.

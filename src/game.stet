@@ -9,6 +9,7 @@ import ./day { Day }
 import ./layers
 import ./nose { Passing }
 import ./people { Person, Thing }
+import ./pieces { Piece }
 import ./rubbings
 import ./scenery
 import ./scent { Strength }
@@ -158,7 +159,9 @@ pub fn Game.act(edit self, command: Command) -> Reply {
 
   if @is_over { return [] }
   started = @world.now
+  had = @pieces()
   var reply = @obey(command)
+  reply.append(pieces.announce(@world.day.tale, had, @pieces()))
   reply.append(story.sounds_between(started, @world.now))
   if @ending() is some(ending) {
     @is_over = true
@@ -222,6 +225,8 @@ spec fn steps_outside(place: Place) -> Int {
     :hollow => 2
   }
 }
+
+fn Game.pieces(self) -> List<Piece> { @clues.pieces(@world.day.tale, @known) }
 
 fn Game.has_found_him(self) -> Bool { @world.people_at(@place).has(:guard) }
 

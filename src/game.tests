@@ -1,3 +1,4 @@
+import ./listener { Listener }
 import ./tale { Call, Carter, Errand, Walk }
 import ./witness { Track, Witness, names }
 
@@ -767,9 +768,9 @@ fn tour(seed: Int, check: fn(Game, Witness)) {
   }
 }
 
-// The lines of her answer, without what she notices while she's busy, or the fall of dusk.
+// The lines of her answer, without what she notices while she's busy, a new piece or dusk.
 fn Game.would_tell(self, line: Str) -> List<Text> {
-  asides = ["Meanwhile, ", "The church clock ", "The train whistles "]
+  asides = ["Meanwhile, ", "That's a piece ", "The church clock ", "The train whistles "]
   whole = @would_say(line)
   reply = whole.cut_text("\n\nThe dew comes down").0
   reply.lines()
@@ -954,8 +955,7 @@ test "a dog who has sniffed it all out retells the whole morning" {
 
 // What she tells, with an age, of the ground here and of the thing that's always here.
 fn Game.dated_scents(self) -> List<Text> {
-  fixture = people.fixture_at(@place) else panic("only a hollow has no fixture")
-  rubbed = @would_tell("sniff {fixture.name}").filter(line => line.starts_with("Rubbed"))
+  rubbed = @would_tell("sniff {own_thing(@place).name}").filter(line => line.starts_with("Rubbed"))
   @would_tell("sniff") + rubbed.flat_map(line => line.split_text("; ").map(part => "{part}"))
 }
 
@@ -1502,4 +1502,115 @@ test "hint gives just her advice, and has its own line of help" {
   expect game == Game(3)
   expect game.say("help")
     .contains("\nthink (t): piece his morning together.\nhint: work out what to do next.\nwait: ")
+}
+
+// Says each of the lines, which have commas between them, and returns the last reply.
+fn Game.play(edit self, lines: Str) -> Text {
+  var reply = ""
+  for line in lines.split_text(", ") { reply = @say(line) }
+  reply
+}
+
+fn announcement(piece: Str, count: Str) -> Text {
+  "\nThat's a piece of his morning: {piece}. I have {count} of five."
+}
+
+test "she gets his calls and his walk backward, but not by running through the cottages" {
+  var game = Game(3)
+  expect game.play("go school, south, greet iron, sniff bellows")
+    .ends_with(announcement("the call at the forge", "one"))
+  expect game.play("west, west, greet cinnamon, sniff counter")
+    .ends_with(announcement("the call at the bakery", "two"))
+  expect not game.play("south, go station").contains("a piece")
+  expect game.say("north").ends_with(announcement("the walk", "three"))
+}
+
+test "following him can complete the lift, which she only announces once" {
+  var game = Game(3)
+  expect game.play("go dairy, greet, sniff float, go school, follow albert")
+    .ends_with("Maud sets off west.{announcement("the lift", "one")}")
+  expect game.say("follow albert").ends_with("Maud sets off west.")
+}
+
+test "one greeting completes a call and the boots, before the clock strikes" {
+  var game = Game(3)
+  expect game.play("go dairy, greet, sniff float, go forge, sniff bellows, north, sniff")
+    .ends_with(announcement("the lift", "one"))
+  expect game.play("west, north, sniff shoes, sniff, hint").starts_with("He borrowed those boots")
+  expect game.play("go forge, greet iron").ends_with(
+    announcement("the call at the forge", "two")
+      + announcement("the boots", "three")
+      + "\nThe church clock bangs ten."
+  )
+}
+
+test "a piece comes before the train, and before dusk" {
+  (minute, next) = each(
+    (479, "\nThe church clock bangs one.\nThe train whistles in"),
+    (779, "\nThe church clock bangs six.\n\nThe dew comes down"),
+  )
+
+  var game = Game.after(3, ["go forge", "greet iron"])
+  game.world.run_until(minute)
+  expect game.say("sniff bellows").contains(announcement("the call at the forge", "one") + next)
+}
+
+// A place, and a line that may well be evidence there. Some are about the wrong carter or country.
+fn Game.random_chore(self, edit rng: random.Rng) -> (Place, Text) {
+  (day, tale) = (@world.day, @world.day.tale)
+  other = Carter.all[rng.below(Carter.all.size)]
+  var chores: List<(Place, Text)> = [
+    (tale.carters_stop(), "follow albert"),
+    (tale.errand.country, "sniff"),
+    (tale.errand.country, "sniff shoes"),
+    (tale.errand.country, "follow boots"),
+    (Place.all[rng.below(Place.all.size)], "sniff"),
+  ]
+
+  for carter in [tale.lift, other] {
+    place = day.stance(carter.person, @world.now).place
+    chores.push((place, "greet {carter.person.top.name}"))
+    chores.push((place, "sniff {carter.vehicle.name}"))
+  }
+
+  for friend in tale.walk.calls_on {
+    chores.push((day.stance(friend, @world.now).place, "sniff {friend.top.name}"))
+    chores.push((friend.home, "sniff {own_thing(friend.home).name}"))
+  }
+
+  chores[rng.below(chores.size)]
+}
+
+fn own_thing(place: Place) -> Thing {
+  people.fixture_at(place) else panic("only a hollow has no fixture")
+}
+
+// Plays to the end with no help, coming on the evidence in any order, among random lines. `check`
+// gets each reply, and the game after it.
+fn hunt(seed: Int, check: fn(Str, Game)) {
+  var game = Game(seed), rng = random.new(seed)
+  while not game.is_over {
+    (goal, chore) = game.random_chore(edit rng)
+    var lines = List<Text>(), from = game.place
+    for next in game.place.route_to(goal) {
+      way = from.way_to(next) else panic("a route never stands still")
+      lines.push(way.name)
+      from = next
+    }
+
+    if rng.below(3) == 0 { lines = ["go {goal.word}"] }
+    for line in lines + [chore, game.random_line(edit rng)] {
+      if game.is_over { return }
+      reply = game.say(line)
+      check(reply, game)
+    }
+  }
+}
+
+test "she has a piece just when her replies have shown its evidence, and announces it once" (
+  seed: Int,
+) {
+  set_time_limit(120s)
+  var player = Listener(Game(seed).world.day.tale)
+  hunt(seed, (reply, _) => player.expect_announcements(reply))
 }

@@ -1,0 +1,29 @@
+// The five pieces of the guard's morning, and what she says of them. Clues decides which she has.
+import ./tale { Tale }
+import ./wording
+
+// She always tells of them in this order.
+pub type Piece = walk | first_call | second_call | lift | boots
+
+fn Piece.title(self, tale: Tale) -> Text {
+  [first, second] = tale.walk.calls_on
+  match self {
+    :walk => "the walk"
+    :first_call => "the call at {first.home.title}"
+    :second_call => "the call at {second.home.title}"
+    :lift => "the lift"
+    :boots => "the boots"
+  }
+}
+
+// A line for each piece that she has now and didn't have before.
+pub fn announce(tale: Tale, before: [Piece], after: [Piece]) -> List<Text> {
+  var lines = List<Text>()
+  for piece in after {
+    if before.has(piece) { continue }
+    count = wording.in_words(before.size + lines.size + 1)
+    lines.push("That's a piece of his morning: {piece.title(tale)}. I have {count} of five.")
+  }
+
+  lines
+}
