@@ -259,7 +259,8 @@ fn Game.obey(edit self, command: Command) -> Reply {
     :think => [
       @clues.retell(@known, @world.now),
       company.by_heart(@known),
-      "{@clues.hunch(@known)} {story.time_left(@world.now)}",
+      pieces.list(@world.day.tale, @pieces()),
+      "{pieces.next_question(@pieces())} {story.time_left(@world.now)}",
     ]
     :hint => [@clues.hunch(@known)]
     :wait => {

@@ -949,8 +949,10 @@ test "a dog who has sniffed it all out retells the whole morning" {
       + "left it. Then he was riding on the milk float. Then he had his hand on the trough. Then "
       + "he took off his shoes. Then he walked out of the high pasture in the boots of Bram.",
     "I have by heart: Albert (bacon, soot, wool), Maud (cream, soap, horse) and Bram (iron, soot, smoke).",
-    "I should follow Bram from the high pasture. The train is five naps away.",
+    "Pieces: the walk, the lift and the boots.",
+    "Who did he stop for, and what did he touch? The train is five naps away.",
   ]
+  expect game.say("hint") == "I should follow Bram from the high pasture."
 }
 
 // What she tells, with an age, of the ground here and of the thing that's always here.
@@ -1522,7 +1524,16 @@ test "she gets his calls and his walk backward, but not by running through the c
   expect game.play("west, west, greet cinnamon, sniff counter")
     .ends_with(announcement("the call at the bakery", "two"))
   expect not game.play("south, go station").contains("a piece")
+  expect game.say("t").lines()[2..] == [
+    "Pieces: the call at the bakery and the call at the forge.",
+    "Which way did he walk? The train is seven naps away.",
+  ]
+
   expect game.say("north").ends_with(announcement("the walk", "three"))
+  expect game.say("t").lines()[2..] == [
+    "Pieces: the walk, the call at the bakery and the call at the forge.",
+    "How did he leave, and what would still smell of him? The train is seven naps away.",
+  ]
 }
 
 test "following him can complete the lift, which she only announces once" {
@@ -1612,5 +1623,25 @@ test "she has a piece just when her replies have shown its evidence, and announc
 ) {
   set_time_limit(120s)
   var player = Listener(Game(seed).world.day.tale)
-  hunt(seed, (reply, _) => player.expect_announcements(reply))
+  hunt(seed, (reply, game) => {
+    player.expect_announcements(reply)
+    if not game.is_over {
+      expect game.would_tell("think")[2..].join("\n")
+        == "{player.thoughts()} {story.time_left(game.world.now)}"
+    }
+  })
+}
+
+test "think asks a question, and gives no step away" {
+  expect Game(3).would_say("think").lines() == [
+    "I have nothing of his morning yet.",
+    "I have by heart: Albert (bacon, soot, wool).",
+    "Pieces: none.",
+    "Which way did he walk? The train is eight naps away.",
+  ]
+
+  var game = Game(3)
+  lines = each("north", "go school, follow teapot", "go school, sniff at the school")
+  expect game.play("{lines}, think")
+    .ends_with("wool).\nPieces: none.\nWhich way did he walk? The train is eight naps away.")
 }

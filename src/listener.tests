@@ -94,3 +94,27 @@ pub fn Listener.expect_announcements(edit self, reply: Str) {
   expect told.last_items(expected.size).join("\n") == expected.join("\n")
   expect reply.count("a piece of his morning") == expected.size
 }
+
+// What "think" should say of her pieces.
+pub fn Listener.thoughts(self) -> Text {
+  held = @pieces()
+  list = match held.size {
+    0 => "none"
+    1 => held[0]
+    else => "{held[..held.size - 1].join(", ")} and {held[held.size - 1]}"
+  }
+
+  question = if not held.has("the walk") {
+    "Which way did he walk?"
+  } else if held.count(piece => piece.starts_with("the call")) < 2 {
+    "Who did he stop for, and what did he touch?"
+  } else if not held.has("the lift") {
+    "How did he leave, and what would still smell of him?"
+  } else if not held.has("the boots") {
+    "Where did he go next, and what did he leave behind?"
+  } else {
+    "I have it all."
+  }
+
+  "Pieces: {list}.\n{question}"
+}

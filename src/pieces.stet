@@ -3,7 +3,13 @@ import ./tale { Tale }
 import ./wording
 
 // She always tells of them in this order.
-pub type Piece = walk | first_call | second_call | lift | boots
+pub table Piece | question: Str {
+  walk          | "Which way did he walk?"
+  first_call    | "Who did he stop for, and what did he touch?"
+  second_call   | "Who did he stop for, and what did he touch?"
+  lift          | "How did he leave, and what would still smell of him?"
+  boots         | "Where did he go next, and what did he leave behind?"
+}
 
 fn Piece.title(self, tale: Tale) -> Text {
   [first, second] = tale.walk.calls_on
@@ -26,4 +32,14 @@ pub fn announce(tale: Tale, before: [Piece], after: [Piece]) -> List<Text> {
   }
 
   lines
+}
+
+pub fn list(tale: Tale, held: [Piece]) -> Text {
+  if held.is_empty() { return "Pieces: none." }
+  "Pieces: {wording.joined(held.map(piece => piece.title(tale)))}."
+}
+
+pub fn next_question(held: [Piece]) -> Text {
+  missing = Piece.all.first_where(piece => not held.has(piece)) else return "I have it all."
+  missing.question
 }
