@@ -131,9 +131,10 @@ fn Lead.owner(self, known: Acquaintances) -> Text {
 }
 
 // What's worth doing next, going by the furthest point of his morning that she has reached.
-pub fn Clues.hunch(self, known: Acquaintances) -> Text {
+pub fn Clues.hunch(self, tale: Tale, known: Acquaintances) -> Text {
   if @boots is some(lead) {
-    if known.knows(lead.prints.who) { return lead.advice_to_follow(known) }
+    if @has_piece(:boots, tale, known) { return lead.advice_to_follow(known) }
+    if known.knows(lead.prints.who) { return "I should sniff the shoes at {lead.place.title}." }
     return "He borrowed those boots in the village, from {lead.owner(known)}. If I greet their "
       + "owner, I can follow them."
   }
@@ -144,7 +145,11 @@ pub fn Clues.hunch(self, known: Acquaintances) -> Text {
   }
 
   if @lift is some(lead) {
-    if known.knows(lead.prints.who) { return lead.advice_to_follow(known) }
+    if @has_piece(:lift, tale, known) { return lead.advice_to_follow(known) }
+    if known.knows(lead.prints.who) {
+      return "I should find {lead.owner(known)}, and sniff {tale.lift.vehicle.title}."
+    }
+
     return "He never walks if he can ride. I must follow {lead.owner(known)} until I catch up, and "
       + "greet them."
   }

@@ -228,6 +228,8 @@ spec fn steps_outside(place: Place) -> Int {
 
 fn Game.pieces(self) -> List<Piece> { @clues.pieces(@world.day.tale, @known) }
 
+fn Game.has_piece(self, piece: Piece) -> Bool { @clues.has_piece(piece, @world.day.tale, @known) }
+
 fn Game.has_found_him(self) -> Bool { @world.people_at(@place).has(:guard) }
 
 fn Game.ending(self) -> Reply? {
@@ -262,7 +264,7 @@ fn Game.obey(edit self, command: Command) -> Reply {
       pieces.list(@world.day.tale, @pieces()),
       "{pieces.next_question(@pieces())} {story.time_left(@world.now)}",
     ]
-    :hint => [@clues.hunch(@known)]
+    :hint => [@clues.hunch(@world.day.tale, @known)]
     :wait => {
       @spend(minutes_to_wait)
       ["I sit, and scratch, and let the wind do the walking."] + @describe_place()
@@ -419,11 +421,11 @@ fn Game.whose_trail(self, subject: Subject) -> Person? {
   @present(subject).first() else @underfoot(subject).first()?.who
 }
 
-// She takes the freshest prints, which lead to their owner. But once she has the guard's carter by
-// heart, she can keep to the older ones that were made with him on board.
+// She takes the freshest prints, which lead to their owner. But once she has the lift piece, she
+// keeps to the carter's older ones, which were made with the guard on board.
 fn Game.prints_to_follow(self, who: Person) -> Passing? {
   passings = nose.passings(@world, @place)
-  if @clues.lift?.prints is some(lift) and lift.who == who and @known.knows(who) {
+  if @clues.lift?.prints is some(lift) and lift.who == who and @has_piece(:lift) {
     if trail.part_of_ride(passings, lift) is some(passing) { return passing }
   }
 

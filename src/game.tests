@@ -211,10 +211,15 @@ test "a stranger's freshest trail leads to the stranger" (tale: Tale, seed: Int)
   expect game.world.people_at(game.place).has(carter)
 }
 
-test "once she knows the carter, she follows the ride and not a later journey" {
+// As if she had found the thing and sniffed it, in no time.
+fn Game.grant_sniff(edit self, thing: Thing) { @clues.notice_rubbing(@world, :thing(thing)) }
+
+test "once she has the lift piece, she follows the ride and not a later journey" {
   var game = Game.telling(pears_by_dray, 1)
   _ = game.follow_to_break()
   game.known.learn(:coalman)
+  expect game.would_say("follow ned").starts_with("Nose down, tail up, east after Ned, still warm.")
+  game.grant_sniff(:dray)
   expect game.say("follow ned").starts_with("Nose down, tail up, east after Ned, four naps old.")
 }
 
@@ -244,10 +249,26 @@ fn Player.meet(edit self, blend: Str) -> Text {
   }
 }
 
+// Follows a carter whom she has just met, and sniffs vehicles, until one smells of him.
+fn Player.sniff_vehicle(edit self, carter: Str) {
+  var untried = Carter.all.map(each => each.vehicle)
+  loop {
+    @say("look")
+    if untried.find_where(vehicle => @reply.contains(vehicle.title)) is some(at) {
+      @say("sniff {untried.remove(at).title}")
+      if @reply.contains("He has been sitting on this!") { return }
+    } else {
+      @say("follow {carter}")
+      expect @reply.starts_with("Nose down")
+    }
+  }
+}
+
 fn Player.solve(edit self) {
   @reply = @game.follow_to_break()
   stop = @game.place
   carter = @meet(@blend_at_break())
+  @sniff_vehicle(carter)
   @say("go {stop.word}")
   while not @reply.contains("the shoes") and not @game.is_over { @say("follow {carter}") }
 
@@ -295,6 +316,7 @@ test "the trail still holds just before dusk" (tale: Tale, seed: Int) {
   game.known.learn(tale.lift.person)
   game.known.learn(tale.lender())
   game.world.run_until(dusk - 70)
+  game.grant_sniff(tale.lift.vehicle)
   _ = game.follow_to_break()
   while game.place.zone == :village and not game.is_over {
     expect game.say("follow {tale.lift.person.name}").starts_with("Nose down")
@@ -391,6 +413,8 @@ test "a blend in the retelling becomes a name once she has learned it" {
   expect game.say("hint").contains("I must follow somebody of soot and horse")
   game.known.learn(:coalman)
   expect game.say("think").contains("the green, just as Ned left it")
+  expect game.say("hint") == "I should find Ned, and sniff the dray."
+  game.grant_sniff(:dray)
   expect game.say("hint") == "I should follow Ned from the green."
 }
 
@@ -885,7 +909,7 @@ test "the gumboots' prints are told as all rubbery, and their owner's own aren't
 fn Game.expect_to_follow(self, who: Person, onlooker: Witness) {
   name = names[Int(who)].1
   tracks = onlooker.tracks_at(@place).filter(track => track.who == who)
-  ride = tracks.first_where(track => @clues.lift is not none and @has_him_aboard(track))
+  ride = tracks.first_where(track => @has_piece(:lift) and @has_him_aboard(track))
   freshest = if onlooker.people_at(@place).has(who) { none } else { tracks.first() }
 
   var game = copy self
@@ -917,6 +941,11 @@ test "she only leaves the carter's freshest prints for those of the ride" {
     _ = game.say("go {place.word}")
     onlooker.catch_up(game.world.now, game.known.learned)
     game.expect_to_follow(tale.lift.person, onlooker)
+
+    var with_lift = copy game
+    with_lift.grant_sniff(tale.lift.vehicle)
+    expect with_lift.has_piece(:lift) and not game.has_piece(:lift)
+    with_lift.expect_to_follow(tale.lift.person, onlooker)
   }
 }
 
@@ -925,6 +954,7 @@ test "the carter's way home from a short ride is no part of it" {
   var game = Game.telling(tale, 0)
   _ = game.follow_to_break()
   game.known.learn(:milkwoman)
+  game.grant_sniff(:float)
   game.spend(150)
   _ = game.say("go school")
   expect game.say("follow maud").lines()[0] == "Nose down, tail up, west after Maud, one nap old."
@@ -1079,6 +1109,7 @@ test "and once the ride has taken her into the country" {
   var game = Game.telling(pears_by_dray, 1)
   _ = game.follow_to_break()
   game.known.learn(:coalman)
+  game.grant_sniff(:dray)
   _ = game.say("follow ned")
   expect game.say("follow").contains("THE WOOD")
   expect game.say("follow").starts_with("Albert comes down out of nowhere")
@@ -1187,7 +1218,8 @@ test "help says that sniffing a friend who is here is a greeting" {
 
 test "help says that a bare follow drops the trail outside the village" {
   game = Game.after(3, [
-    "go coal", "greet", "go dairy", "greet cream", "go school", "sniff", "f maud", "f",
+    "go coal", "greet", "go dairy", "greet cream", "sniff float", "go school", "sniff", "f maud",
+    "f",
   ])
   expect game.would_say("follow").starts_with("Albert comes down out of nowhere")
   expect help_for("follow (f)").contains("village")
@@ -1261,23 +1293,33 @@ fn Game.expect_same(self, line: Str, plain_line: Str) {
   expect game == plain
 }
 
+fn Game.expect_advice_understood(self) {
+  hunch = @would_say("hint")
+  if hunch.cut_text("I should ").1 is some(rest) {
+    advice = rest.cut('.').0.trim_prefix("have a proper ")
+    if advice == "follow his trail" {
+      @expect_same(advice, "follow albert")
+    } else if advice.starts_with("follow ") {
+      @expect_same(advice, advice.cut_text(" from ").0)
+    } else if advice.cut_text(", and ") is (finding, some(sniffing)) {
+      lift = @world.day.tale.lift
+      @expect_same(advice, "follow {lift.person.name}")
+      @expect_same(finding, "follow {lift.person.name}")
+      @expect_same(sniffing, "sniff {lift.vehicle.name}")
+    } else if advice.starts_with("sniff the shoes ") {
+      @expect_same(advice, "sniff shoes")
+    } else if advice.starts_with("sniff at {@place.title}") {
+      @expect_same(advice, "sniff")
+    } else {
+      expect @would_say(advice) == "I can only sniff where I am."
+    }
+  }
+}
+
 test "whatever she says that she should do, typing it back does it" (seed: Int) {
   set_time_limit(120s)
-  tour(seed, (game, _) => {
-    hunch = game.would_say("hint")
-    if hunch.cut_text("I should ").1 is some(rest) {
-      advice = rest.cut('.').0.trim_prefix("have a proper ")
-      if advice == "follow his trail" {
-        game.expect_same(advice, "follow albert")
-      } else if advice.starts_with("follow ") {
-        game.expect_same(advice, advice.cut_text(" from ").0)
-      } else if advice.starts_with("sniff at {game.place.title}") {
-        game.expect_same(advice, "sniff")
-      } else {
-        expect game.would_say(advice) == "I can only sniff where I am."
-      }
-    }
-  })
+  tour(seed, (game, _) => game.expect_advice_understood())
+  hunt(seed, (_, game) => game.expect_advice_understood())
 }
 
 fn Game.has_just_read(self, note: people.Note, track: Track) -> Bool {
@@ -1420,7 +1462,7 @@ test "following nothing doesn't work out the lift" {
     == "Four naps ago he vanished from the school, just as somebody of soap and horse left it."
 }
 
-test "nor does following the carter, which takes her freshest prints until a sniff" {
+test "nor does following the carter, which takes her freshest prints until she has the piece" {
   var game = Game.after(3, ["go dairy", "greet", "go school"])
   expect game.say("follow maud").lines()[0] == "Nose down, tail up, west after Maud, one nap old."
   expect game.say("think").lines()[0]
@@ -1429,7 +1471,7 @@ test "nor does following the carter, which takes her freshest prints until a sni
 
   _ = game.say("east")
   expect game.say("sniff").contains("in the very same breath Maud sets off west.")
-  expect game.say("follow maud").lines()[0] == "Nose down, tail up, west after Maud, four naps old."
+  expect game.say("follow maud").lines()[0] == "Nose down, tail up, west after Maud, one nap old."
 }
 
 test "nor does a refusal to follow the boots work them out" {
@@ -1644,4 +1686,28 @@ test "think asks a question, and gives no step away" {
   lines = each("north", "go school, follow teapot", "go school, sniff at the school")
   expect game.play("{lines}, think")
     .ends_with("wool).\nPieces: none.\nWhich way did he walk? The train is eight naps away.")
+}
+
+test "she catches up with the milk float by Maud's freshest prints, and then keeps to the ride" {
+  var game = Game(3)
+  expect game.play("go dairy, greet, go school, sniff, hint")
+    == "I should find Maud, and sniff the milk float."
+  expect game.play("wait, follow maud")
+    .starts_with("Nose down, tail up, west after Maud, one nap old.")
+  expect game.say("follow").starts_with("Nose down, tail up, south after Maud, still warm.")
+  expect game.play("follow, sniff the milk float")
+    .ends_with("Meanwhile, Maud goes away.{announcement("the lift", "one")}")
+  expect game.play("go school, follow maud")
+    .starts_with("Nose down, tail up, west after Maud, five naps old.")
+}
+
+test "hint sends her to the shoes before it sends her after the boots" {
+  var game = Game(3)
+  _ = game.play("go dairy, greet, sniff float, go forge, greet iron, go school, sniff")
+  expect game.play("go dairy, north, hint")
+    == "I should have a proper sniff at the high pasture, where he stops."
+  expect game.play("sniff, hint") == "I should sniff the shoes at the high pasture."
+  expect game.say("sniff the shoes at the high pasture").ends_with(announcement("the boots", "two"))
+  expect not game.say("sniff shoes").contains("a piece")
+  expect game.say("hint") == "I should follow Bram from the high pasture."
 }

@@ -19,6 +19,7 @@ follow soap horse
 follow
 follow
 greet soap horse
+sniff float
 go school
 follow maud
 follow
