@@ -73,6 +73,10 @@ const needs_a_known_trail = "A stranger has gone that way, but in open country a
   + "pieces, and I can only put it together if I have the scent by heart. I must find them and "
   + "greet them."
 
+const needs_the_lift = "Not yet. I must be sure how he left, and on what."
+
+const needs_the_boots = "Not yet. I must be sure what he took off, and what he put on."
+
 const help_lines: List<Text> = [
   "north, east, south, west (n, e, s, w): trot that way.",
   "go PLACE: run to a place I know, as in \"go bakery\".",
@@ -137,9 +141,10 @@ pub fn Game.act(edit self, command: Command) -> Reply {
     @clues.boots is some(lead) and result.has(trail.describe_break(:boots(lead.prints), @known))
   }
 
-  // A path is always open if she has been there before, or can smell a friend's prints on it.
+  // A path is always open if she has been there before, or else can smell a friend's prints on it
+  // and has the pieces that it takes.
   claim if not old @is_over and command is :go(way) and (old @place).neighbor(way) is some(next) {
-    if (old @familiar).has(next) or (old self).leads_on(way) {
+    if (old @familiar).has(next) or ((old self).leads_on(way) and (old self).has_pieces_for(next)) {
       @place == next and @familiar.has(next)
     }
   }
@@ -293,6 +298,8 @@ fn Game.step(edit self, way: Direction) -> Text? {
     walkers = nose.walkers(@world, @place, way)
     if walkers.is_empty() { return needs_a_trail }
     if not walkers.any(who => @known.knows(who)) { return needs_a_known_trail }
+    if not @has_piece(:lift) { return needs_the_lift }
+    if next.zone == :hollow and not @has_piece(:boots) { return needs_the_boots }
     @familiar.add(next)
   }
 
@@ -304,6 +311,10 @@ spec fn Game.leads_on(self, way: Direction) -> Bool {
   any who: Person {
     @known.knows(who) and nose.has_prints(@world, @place, way, who)
   }
+}
+
+spec fn Game.has_pieces_for(self, place: Place) -> Bool {
+  @has_piece(:lift) and (place.zone != :hollow or @has_piece(:boots))
 }
 
 fn Game.run_to(edit self, goal: Place) -> Reply {

@@ -214,6 +214,18 @@ test "a stranger's freshest trail leads to the stranger" (tale: Tale, seed: Int)
 // As if she had found the thing and sniffed it, in no time.
 fn Game.grant_sniff(edit self, thing: Thing) { @clues.notice_rubbing(@world, :thing(thing)) }
 
+// As if she had worked out the lift and the boots, and sniffed the vehicle and the shoes. Each
+// piece still takes a person's scent.
+fn Game.grant_clues(edit self) {
+  tale = @world.day.tale
+  for place in [tale.carters_stop(), tale.errand.country] {
+    found = trail.break_in(nose.passings(@world, place)) else panic("his prints stop there")
+    @clues.notice_break(place, found)
+  }
+
+  for thing in [tale.lift.vehicle, :shoes] { @grant_sniff(thing) }
+}
+
 test "once she has the lift piece, she follows the ride and not a later journey" {
   var game = Game.telling(pears_by_dray, 1)
   _ = game.follow_to_break()
@@ -276,6 +288,7 @@ fn Player.solve(edit self) {
   @say("sniff")
   lender = @meet(@blend_at_break())
   @say("go {country.word}")
+  @say("sniff shoes")
   @say("follow {lender}")
 }
 
@@ -322,7 +335,8 @@ test "the trail still holds just before dusk" (tale: Tale, seed: Int) {
     expect game.say("follow {tale.lift.person.name}").starts_with("Nose down")
   }
 
-  expect game.say("follow {tale.lender().name}").contains("The train has gone without us")
+  expect game.play("sniff, sniff shoes, follow {tale.lender().name}")
+    .contains("The train has gone without us")
 }
 
 test "in every tale, she can make out the lift and the boots from nine until dusk" {
@@ -338,6 +352,7 @@ test "in every tale, she can make out the lift and the boots from nine until dus
 
 test "the way into the hollow opens only to the scent on the boots" {
   var game = Game.telling(pears_by_dray, 1)
+  game.grant_clues()
   _ = game.say("go forge")
   expect game.say("east") == needs_a_known_trail
   for who in Person.all {
@@ -351,22 +366,24 @@ test "the way into the hollow opens only to the scent on the boots" {
   expect game.say("east").contains("THE END")
 }
 
-// She is one move from him at that minute, and knows nobody but the owner of the boots.
+// She is one move from him at that minute, and knows only the carter and the boots' owner.
 fn Game.in_the_wood(minute: clock.Minute) -> Game {
   var game = Game.telling(pears_by_dray, 1)
   game.open_the_country()
+  game.grant_clues()
+  game.known.learn(:coalman)
   game.known.learn(:baker)
   _ = game.say("go wood")
   game.world.run_until(minute)
   game
 }
 
-test "the ending doesn't introduce her to a carter or a caller" {
+test "the ending doesn't introduce her to somebody he called on" {
   var game = Game.in_the_wood(300)
   ending = game.say("east")
   expect ending.contains("on Hetty at the bakery, and on somebody at the churchyard,")
-  expect ending.contains("a lift on the dray from somebody,")
-  expect game.known.learned == Set.of([Person.guard, :baker])
+  expect ending.contains("a lift on the dray from Ned,")
+  expect game.known.learned == Set.of([Person.guard, :coalman, :baker])
 }
 
 test "finding him a minute before one catches the train" {
@@ -423,7 +440,8 @@ test "her hunch is about the furthest point that she has reached" {
   game.known.learn(:coalman)
   _ = game.say("go green")
   expect game.say("hint").contains("a proper sniff at the green")
-  for line in ["east", "east"] { _ = game.say(line) }
+  game.grant_sniff(:dray)
+  _ = game.play("sniff, east, east")
   expect game.say("hint").contains("a proper sniff at the wood")
   _ = game.say("sniff")
   expect game.say("hint").contains("borrowed those boots in the village, from somebody of flour")
@@ -915,6 +933,13 @@ fn Game.expect_to_follow(self, who: Person, onlooker: Witness) {
   var game = copy self
   reply = game.say("follow {name}")
   if (ride else freshest) is some(track) and track.way is some(way) {
+    is_new = @place.neighbor(way) is some(next) and not @familiar.has(next)
+    if is_new and (not @has_piece(:lift) or (track.is_rubbery and not @has_piece(:boots))) {
+      expect reply == if @has_piece(:lift) { not_without_boots } else { not_without_lift }
+      expect game == self
+      return
+    }
+
     expect reply.lines()[0]
       == "Nose down, tail up, {way.name} after {name}, {onlooker.age(track.minute)}."
     expect game.place == @place.neighbor(way)
@@ -1066,6 +1091,7 @@ test "of several who fit, she greets a stranger first, and follows whoever is he
 
 test "she only says where a way leads once she has been there" {
   var game = Game.telling(pears_by_dray, 1)
+  game.grant_clues()
   game.known.learn(:coalman)
   expect game.say("go forge").contains(
     "north to the school, east to open country, south to the coal yard, west to the green."
@@ -1275,15 +1301,16 @@ test "she sniffs at the school when she has advised it, but not at the forge fro
 }
 
 fn Game.at_the_pasture_knowing_bram() -> Game {
-  lines = "go dairy, greet, go forge, greet iron, go school, sniff, go dairy, north, sniff"
+  lines =
+    "go dairy, greet, sniff float, go forge, greet iron, go school, sniff, go dairy, north, sniff"
   Game.after(3, lines.split_text(", "))
 }
 
 test "she can sniff and follow the boots that she has told of" {
   var game = Game.at_the_pasture_knowing_bram()
   expect game.say("sniff boots") == "Four naps old: Bram (but all rubbery) going north."
-  expect game.say("follow his boots")
-    .starts_with("Nose down, tail up, north after Bram, four naps old.\n\nTHE OLD FOLD")
+  expect game.play("sniff shoes, follow his boots")
+    .starts_with("Nose down, tail up, north after Bram, five naps old.\n\nTHE OLD FOLD")
 }
 
 // The two lines have to get the same reply, and leave the same game.
@@ -1436,6 +1463,9 @@ test "no word takes her anywhere new after a stranger" (
   var before = Game.telling(tale, seed)
   for who in friends { before.known.learn(who) }
 
+  // No missing clue holds her back, so only a scent can.
+  before.grant_clues()
+
   // These are all the places from which prints lead to somewhere new.
   for edge in [Place.mill, :dairy, :forge, tale.errand.country] {
     before.familiar.add(edge)
@@ -1475,7 +1505,7 @@ test "nor does following the carter, which takes her freshest prints until she h
 }
 
 test "nor does a refusal to follow the boots work them out" {
-  var game = Game.after(3, ["go dairy", "greet", "north"])
+  var game = Game.after(3, ["go dairy", "greet", "sniff float", "east", "sniff", "west", "north"])
   expect game.say("follow boots") == needs_a_known_trail
   expect not game.say(each("think", "hint")).contains("boots")
   expect game.say("hint").contains("I should have a proper sniff at the high pasture")
@@ -1536,7 +1566,7 @@ test "exit north goes north, and only exit by itself quits" {
 
 test "the ending doesn't give the blend of a baker whom she never met" {
   var game = Game.at_the_pasture_knowing_bram()
-  expect game.say("follow his boots")
+  expect game.play("sniff shoes, follow his boots")
     .contains("He called on somebody at the bakery, and on Bram at the forge,")
 }
 
@@ -1667,6 +1697,8 @@ test "she has a piece just when her replies have shown its evidence, and announc
   var player = Listener(Game(seed).world.day.tale)
   hunt(seed, (reply, game) => {
     player.expect_announcements(reply)
+    if game.place.zone != :village { expect player.pieces().has("the lift") }
+    if game.has_found_him() { expect player.pieces().has("the boots") }
     if not game.is_over {
       expect game.would_tell("think")[2..].join("\n")
         == "{player.thoughts()} {story.time_left(game.world.now)}"
@@ -1710,4 +1742,50 @@ test "hint sends her to the shoes before it sends her after the boots" {
   expect game.say("sniff the shoes at the high pasture").ends_with(announcement("the boots", "two"))
   expect not game.say("sniff shoes").contains("a piece")
   expect game.say("hint") == "I should follow Bram from the high pasture."
+}
+
+const not_without_lift = "Not yet. I must be sure how he left, and on what."
+const not_without_boots = "Not yet. I must be sure what he took off, and what he put on."
+
+test "she doesn't leave the village until she has the lift piece" {
+  var game = Game(3)
+  expect game.play("go dairy, north") == needs_a_known_trail
+  expect game.play("greet, north") == not_without_lift
+  expect game.play("sniff float, north") == not_without_lift
+  expect game.play("go school, follow albert, hint") == "I should follow Maud from the school."
+  expect game.play("follow maud, follow").contains("THE HIGH PASTURE")
+  expect game.say("north") == needs_a_known_trail
+}
+
+test "knowing the carter and the boots' owner is no longer enough" {
+  var game = Game(3)
+  expect game.play("go dairy, greet, go forge, greet iron, go school, sniff, go dairy, north")
+    == not_without_lift
+  expect game.play("sniff, sniff boots") == no_trail and game.say("follow his boots") == no_trail
+}
+
+test "the wrong carter's cart opens no way, but the lift opens that carter's way too" {
+  var game = Game(3)
+  expect game.play("north, west, greet onions, sniff cart, west") == not_without_lift
+  expect game.play("go dairy, sniff float, south, greet cream, go school, sniff")
+    .ends_with(announcement("the lift", "one"))
+  expect game.play("go mill, west").starts_with("THE WATER MEADOW")
+  expect game.say("west") == needs_a_trail
+}
+
+test "she doesn't enter his hollow until she has the boots piece" {
+  var game = Game.at_the_pasture_knowing_bram()
+  line = each("north", "follow bram", "follow his boots")
+  expect game.say(line) == not_without_boots
+  expect game == Game.at_the_pasture_knowing_bram()
+  expect game.play("sniff shoes, {line}").contains("THE OLD FOLD")
+}
+
+test "a dog who knows everybody, but never sniffs a thing, can't get out" (seed: Int) {
+  var game = Game(seed)
+  for who in Person.all { game.known.learn(who) }
+  _ = game.follow_to_break()
+  for lines in ["go mill, west", "go dairy, north", "go forge, east"] {
+    expect game.play(lines) == not_without_lift
+  }
 }

@@ -27,6 +27,7 @@ sniff
 go forge
 greet soot smoke
 go pasture
+sniff shoes
 follow bram
 COMMANDS
 expect_text 'So that is Maud'
