@@ -238,7 +238,10 @@ fn Game.has_piece(self, piece: Piece) -> Bool { @clues.has_piece(piece, @world.d
 fn Game.has_found_him(self) -> Bool { @world.people_at(@place).has(:guard) }
 
 fn Game.ending(self) -> Reply? {
-  if @has_found_him() { return story.found(@world.day.tale, @known, @world.now) }
+  if @has_found_him() {
+    return story.found(@world.day.tale, @known, @pieces(), @world.now)
+  }
+
   if @world.now == dusk { story.dusk(@known) } else { none }
 }
 

@@ -310,7 +310,9 @@ fn expect_solved_in_time(tale: Tale, seed: Int) {
   // She has only met the two that she needs, so the ending has a stranger in it.
   expect player.game.known.learned == Set.of([Person.guard, tale.lift.person, tale.lender()])
   expect player.reply.count("on somebody at") == 1 and not player.reply.contains("somebody of")
-  expect player.reply.ends_with("I learned 2 of the 8 people in the village.")
+  expect player.reply.ends_with(
+    "THE END. I had 3 of the 5 pieces, and learned 2 of the 8 people in the village."
+  )
 }
 
 test "every tale can be solved from the narration, in time for the train" {
@@ -1778,7 +1780,9 @@ test "she doesn't enter his hollow until she has the boots piece" {
   line = each("north", "follow bram", "follow his boots")
   expect game.say(line) == not_without_boots
   expect game == Game.at_the_pasture_knowing_bram()
-  expect game.play("sniff shoes, {line}").contains("THE OLD FOLD")
+  ending = game.play("sniff shoes, {line}")
+  expect ending.contains("THE OLD FOLD") and ending.contains("some of it is news to me")
+  expect ending.ends_with("I had 2 of the 5 pieces, and learned 2 of the 8 people in the village.")
 }
 
 test "a dog who knows everybody, but never sniffs a thing, can't get out" (seed: Int) {
@@ -1788,4 +1792,37 @@ test "a dog who knows everybody, but never sniffs a thing, can't get out" (seed:
   for lines in ["go mill, west", "go dairy, north", "go forge, east"] {
     expect game.play(lines) == not_without_lift
   }
+}
+
+test "a thorough dog gets all five pieces, and knows his morning already" {
+  var game = Game(10)
+  _ = game.play("north, sniff gate, follow albert, sniff scales, follow albert, sniff bellows")
+  expect game.play(
+    "greet iron, follow albert, sniff pump, follow albert, sniff counter, greet cinnamon"
+  ).ends_with(announcement("the call at the bakery", "one"))
+  expect game.say("follow albert").ends_with(announcement("the walk", "two"))
+  expect game.say("think").lines()[2..] == [
+    "Pieces: the walk and the call at the bakery.",
+    "Who did he stop for, and what did he touch? The train is seven naps away.",
+  ]
+
+  _ = game.play("sniff rope, sniff, follow soap horse, follow soap horse, follow soap horse")
+  expect game.play("sniff float, follow soap horse, greet cream")
+    .ends_with(announcement("the lift", "three"))
+  expect game.play("follow soot smoke, greet iron")
+    .ends_with(announcement("the call at the forge", "four"))
+  expect game.play("go churchyard, follow maud, follow maud, follow maud, think").lines()[2..] == [
+    "Pieces: the walk, the call at the forge, the call at the bakery and the lift.",
+    "Where did he go next, and what did he leave behind? The train is five naps away.",
+  ]
+
+  expect game.play("sniff, sniff shoes").ends_with(announcement("the boots", "five"))
+  expect game.say("think").lines()[2..] == [
+    "Pieces: the walk, the call at the forge, the call at the bakery, the lift and the boots.",
+    "I have it all. The train is five naps away.",
+  ]
+
+  ending = game.say("follow boots")
+  expect ending.contains("but I know it already") and ending.contains("the whole rasher")
+  expect ending.ends_with("I had 5 of the 5 pieces, and learned 3 of the 8 people in the village.")
 }

@@ -2,6 +2,7 @@
 import ./acquaintance { Acquaintances }
 import ./clock { Minute, afternoon_train }
 import ./people { Person }
+import ./pieces { Piece }
 import ./tale { Errand, Tale }
 
 pub fn opening(known: Acquaintances) -> List<Text> {
@@ -66,16 +67,18 @@ fn by_hearsay(known: Acquaintances, who: Person) -> Text {
   if known.knows(who) { known.call(who) } else { "somebody" }
 }
 
-pub fn found(tale: Tale, known: Acquaintances, now: Minute) -> List<Text> {
+pub fn found(tale: Tale, known: Acquaintances, held: [Piece], now: Minute) -> List<Text> {
   guard = known.call(:guard)
   [first, second] = tale.walk.calls_on
+  has_it_all = Piece.all.all(piece => held.has(piece))
+  news = if has_it_all { "but I know it already" } else { "and some of it is news to me" }
   [
     "And then the whole world is bacon, soot and wool, not old, not rubbed off on anything, but "
       + "warm and happening now. {guard}! {discovery(tale.errand)}",
     "",
     "\"There's my girl,\" he says, and his voice wobbles. I bark until people come.",
     "",
-    "He tells them his morning, but I know it already. He only wanted some {tale.errand.name} for "
+    "He tells them his morning, {news}. He only wanted some {tale.errand.name} for "
       + "the driver's birthday. He called on {by_hearsay(known, first)} at {first.home.title}, and "
       + "on {by_hearsay(known, second)} at {second.home.title}, and came away from "
       + "{tale.lender().home.title} with the gumboots. At {tale.carters_stop().title} he begged a "
@@ -91,7 +94,8 @@ pub fn found(tale: Tale, known: Acquaintances, now: Minute) -> List<Text> {
         + "will be a nine o'clock tomorrow. I intend to win."
     },
     "",
-    "THE END. I learned {known.learned.size - 1} of the {Person.all.size - 1} people in the village.",
+    "THE END. I had {held.size} of the {Piece.all.size} pieces, and learned "
+      + "{known.learned.size - 1} of the {Person.all.size - 1} people in the village.",
   ]
 }
 

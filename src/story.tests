@@ -4,7 +4,7 @@ import ./witness
 
 test "he catches the train at every minute before one o'clock, and at none after" (tale: Tale) {
   for minute in clock.morning_train..=clock.dusk {
-    ending = found(tale, Acquaintances(), minute).join(" ")
+    ending = found(tale, Acquaintances(), Piece.all, minute).join(" ")
     hour = 5 + minute / 60
     expect ending.contains("They hold the one o'clock") == (hour < 13)
     expect ending.contains("The train has gone without us") == (hour >= 13)
@@ -34,7 +34,7 @@ test "the ending tells each tale as it was, and names only those of its people t
     called.push(if known.knows(who) { witness.call(known.learned, who) } else { "somebody" })
   }
 
-  ending = found(tale, known, 400).join(" ")
+  ending = found(tale, known, Piece.all, 400).join(" ")
   witness.expect_no_stranger_named(known.learned, ending)
   lender = if tale.borrowed_on == :first { first } else { second }
   for fact in [
@@ -55,8 +55,28 @@ test "an ending only has the notes of people that she has learned" (
   var known = Acquaintances()
   for who in friends { known.learn(who) }
   by_heart = known.learned.keys().flat_map(who => [who.top, who.heart, who.base])
-  for ending in [found(tale, known, 400), found(tale, known, 500), dusk(known)] {
+  for ending in [
+    found(tale, known, Piece.all, 400),
+    found(tale, known, Piece.all, 500),
+    dusk(known),
+  ] {
     told = ending.join(" ").replace("the flour cart", "the cart")
     expect Note.all.filter(note => told.contains(note.name) and not by_heart.has(note)) == []
   }
+}
+
+test "she only knows his morning already with all five pieces" (tale: Tale) {
+  var held = List<Piece>()
+  for piece in Piece.all {
+    if piece is :lift | :boots or each(false, true) { held.push(piece) }
+  }
+
+  ending = found(tale, Acquaintances(), held, each(400, 500)).join("\n")
+  expect ending.contains("He tells them his morning, but I know it already. He only")
+    == (held.size == 5)
+  expect ending.contains("He tells them his morning, and some of it is news to me. He only")
+    == (held.size < 5)
+  expect ending.ends_with(
+    "\nTHE END. I had {held.size} of the 5 pieces, and learned 0 of the 8 people in the village."
+  )
 }
