@@ -247,18 +247,25 @@ fn Player.blend_at_break(self) -> Text {
   "{after}"
 }
 
-// Casts about the village until she's on the blend's trail, and follows it to its owner.
-fn Player.meet(edit self, blend: Str) -> Text {
+// Casts about the village until she's on somebody's trail, and follows it. She tries the line in
+// each place, and stops when its reply has what's wanted.
+fn Player.chase(edit self, who: Str, line: Str, wanted: Str) {
   var unsearched = Place.all.filter(place => place.zone == :village)
   loop {
-    @say("greet {blend}")
-    if @reply.cut_text("So that is ").1 is some(rest) { return rest.cut(':').0 }
-    @say("follow {blend}")
+    @say(line)
+    if @reply.contains(wanted) { return }
+    @say("follow {who}")
     if not @reply.starts_with("Nose down") {
-      next = unsearched.pop() else panic("{blend} is nowhere to be found")
+      next = unsearched.pop() else panic("{who} is nowhere to be found")
       @say("go {next.word}")
     }
   }
+}
+
+// Finds the blend's owner, and returns their name.
+fn Player.meet(edit self, blend: Str) -> Text {
+  @chase(blend, "greet {blend}", "So that is ")
+  between(@reply, "So that is ", ":") else panic("an introduction gives a name")
 }
 
 // Follows a carter whom she has just met, and sniffs vehicles, until one smells of him.
@@ -278,6 +285,10 @@ fn Player.sniff_vehicle(edit self, carter: Str) {
 
 fn Player.solve(edit self) {
   @reply = @game.follow_to_break()
+  @solve_from_break()
+}
+
+fn Player.solve_from_break(edit self) {
   stop = @game.place
   carter = @meet(@blend_at_break())
   @sniff_vehicle(carter)
@@ -1825,4 +1836,104 @@ test "a thorough dog gets all five pieces, and knows his morning already" {
   ending = game.say("follow boots")
   expect ending.contains("but I know it already") and ending.contains("the whole rasher")
   expect ending.ends_with("I had 5 of the 5 pieces, and learned 3 of the 8 people in the village.")
+}
+
+// Follows him from his gate, and sniffs each place's own thing. Where he touched it, she greets
+// everybody, waiting if need be, until she has that call.
+fn Player.retrace_calls(edit self) {
+  @say("north")
+  for _ in 0..5 {
+    @say("follow albert")
+    @say("sniff {own_thing(@game.place).name}")
+    if not listener.has_him_straight_on(@reply) { continue }
+    while not @reply.contains("the call at {@game.place.title}") and not @game.is_over {
+      @say("greet stranger")
+      if @reply.starts_with("Nobody like that") { @say("sniff") }
+    }
+  }
+
+  @say("sniff")
+}
+
+fn expect_all_five_in_time(tale: Tale, seed: Int) {
+  var player = Player { game: Game.telling(tale, seed) }
+  player.retrace_calls()
+  player.obey_hints()
+  expect player.reply.contains("the whole rasher") and player.reply.contains("I had 5 of the 5")
+}
+
+fn between(text: Str, before: Str, after: Str) -> Text? {
+  rest = try text.cut_text(before).1
+  (middle, some(_)) = rest.cut_text(after) else return none
+  "{middle}"
+}
+
+// Does what the hint says, with the names, blends, things and places that it gives.
+fn Player.obey(edit self, hint: Str) {
+  if hint == "He sleeps at the cottages." {
+    @say("go cottages")
+  } else if hint == "I should follow his trail." {
+    @say("follow his trail")
+    if not @reply.starts_with("Nose down") { @say("go cottages") }
+  } else if between(hint, "a proper sniff at ", ",") is some(place) {
+    @say("go {place}")
+    @say("sniff at {place}")
+  } else if between(hint, "I must follow ", " until") is some(blend) {
+    _ = @meet(blend)
+  } else if between(hint, "in the village, from ", ".") is some(blend) {
+    _ = @meet(blend)
+  } else if between(hint, "I should find ", ",") is some(carter) {
+    @chase(carter, between(hint, ", and ", ".") else panic("there's nothing to sniff"), "tailboard")
+  } else if between(hint, "sniff the shoes at ", ".") is some(place) {
+    @say("go {place}")
+    @say("sniff the shoes at {place}")
+  } else {
+    name = between(hint, "I should follow ", " from ") else panic("no player could obey {hint}")
+    @say("go {hint.cut_text(" from ").1 else ""}")
+    while @game.would_say("hint") == hint {
+      @say("follow {name}")
+      expect @reply.starts_with("Nose down")
+    }
+  }
+}
+
+fn Player.obey_hints(edit self) {
+  while not @game.is_over {
+    before = copy @game
+    @obey(@game.would_say("hint"))
+    expect @game != before
+  }
+}
+
+fn expect_hints_win_in_time(tale: Tale, seed: Int) {
+  var player = Player { game: Game.telling(tale, seed) }
+  player.obey_hints()
+  expect player.reply.contains("the whole rasher")
+}
+
+test "every tale can be won in time with all five pieces, and by only obeying hint" {
+  set_time_limit(120s)
+  tale = every_tale()
+  expect_all_five_in_time(tale, 1)
+  expect_hints_win_in_time(tale, 1)
+}
+
+test "both ways win whatever the wind and the villagers do" (tale: Tale, seed: Int) {
+  set_time_limit(120s)
+  expect_all_five_in_time(tale, seed)
+  expect_hints_win_in_time(tale, seed)
+}
+
+test "hint leads to him from wherever a morning's wandering has left her" (seed: Int) {
+  set_time_limit(120s)
+  var tried = Set<Text>()
+  hunt(seed, (_, game) => {
+    hint = game.would_say("hint")
+    if game.world.now < clock.afternoon_train and not tried.has(hint) {
+      tried.add(hint)
+      var player = Player { game }
+      player.obey_hints()
+      expect player.game.has_found_him()
+    }
+  })
 }

@@ -17,7 +17,7 @@ pub type Listener { tale: Tale, heard: Set<Evidence> = Set() }
 
 pub fn Listener.new(tale: Tale) -> Listener { Listener { tale } }
 
-fn has_him_straight_on(line: Str) -> Bool {
+pub fn has_him_straight_on(line: Str) -> Bool {
   line.cut_text("Rubbed straight on: ").1 is some(rest) and rest.cut('.').0.contains("Albert")
 }
 
