@@ -58,6 +58,18 @@ pub type Game {
   claim every method {
     every place in old @familiar { @familiar.has(place) }
   }
+  // She keeps every piece.
+  claim every method {
+    every piece: Piece {
+      if (old self).has_piece(piece) { @has_piece(piece) }
+    }
+  }
+  // She's never outside the village without the lift piece, or in a hollow without the boots too.
+  claim @familiar.has(@place)
+  claim every place in @familiar {
+    (place.zone == :village or @clues.has_piece(:lift, @world.day.tale, @known))
+      and (place.zone != :hollow or @clues.has_piece(:boots, @world.day.tale, @known))
+  }
 
 const minutes_to_trot = 3
 const minutes_to_cross_country = 10
@@ -103,6 +115,9 @@ pub fn Game.new(seed: Int) -> Game {
   // She has worked out neither the lift nor the boots.
   claim result.clues.lift is none and result.clues.boots is none
 
+  // She has no piece of his morning.
+  claim every piece: Piece { not result.has_piece(piece) }
+
   // It's nine o'clock, at the station.
   claim result.world.now == 240 and result.place == :station
 
@@ -139,6 +154,15 @@ pub fn Game.act(edit self, command: Command) -> Reply {
 
   claim if @clues.boots != (old @clues).boots {
     @clues.boots is some(lead) and result.has(trail.describe_break(:boots(lead.prints), @known))
+  }
+
+  // Whatever makes a piece, she can't blunder into a hollow without knowing how he got there.
+  claim if @place.zone == :hollow {
+    tale = @world.day.tale
+    @clues.lift is not none
+      and @clues.boots is not none
+      and @known.knows(tale.lift.person)
+      and @known.knows(tale.lender())
   }
 
   // A path is always open if she has been there before, or else can smell a friend's prints on it
@@ -248,6 +272,10 @@ fn Game.ending(self) -> Reply? {
 fn Game.obey(edit self, command: Command) -> Reply {
   claim @has_spent((old self).minutes_for(command, @place), old self)
   claim @has_only_learned((old self).stranger_met_by(command), old self)
+  claim if command is :greet(_) and (old self).stranger_met_by(command) is some(who) {
+    @known.knows(who)
+  }
+
   claim if @clues.lift != (old @clues).lift {
     @clues.lift is some(lead) and result.has(trail.describe_break(:lift(lead.prints), @known))
   }
@@ -330,6 +358,7 @@ fn Game.run_to(edit self, goal: Place) -> Reply {
 }
 
 fn Game.travel_to(edit self, goal: Place) {
+  proved require @familiar.has(goal)
   claim @place == goal and @has_spent(journey(old @place, goal), old self)
 
   @spend(minutes_between(@place, goal))
