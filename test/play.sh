@@ -40,6 +40,7 @@ expect_text 'lanterns'
 # Commands that take no time, two 10 MB lines, and bytes that aren't text.
 {
   yes think | head -n 20000
+  yes hint | head -n 20000
   printf 'follow '
   yes wool | head -n 2000000 | tr '\n' ' '
   printf '\nsniff '
