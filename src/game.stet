@@ -541,6 +541,7 @@ fn Game.try_the_wind(self, subject: Subject) -> Text {
 fn Game.greet(edit self, subject: Subject) -> Reply {
   claim @has_spent((old self).minutes_for(:greet(subject), @place), old self)
   claim @has_only_learned((old self).stranger_met_by(:greet(subject)), old self)
+  claim if (old self).stranger_met_by(:greet(subject)) is some(who) { @known.knows(who) }
 
   meant = @present(subject)
   anybody = meant.first() else return ["Nobody like that is here to be greeted."]
