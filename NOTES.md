@@ -1,7 +1,10 @@
 # Notes
 
 ## Open questions
-None.
+It's left as it's described here.
+- Should `hint` move on as she follows the ride? It says "I should follow Maud from the school." all the
+  way to the country, so a player who goes back to the school at each hint never gets there. Rule 15 is
+  taken to mean one who keeps following until the hint changes. It could name the place where she is.
 
 ## Rules that must always hold
 1. Every scent comes from a real visit, contact or breeze.
