@@ -2,9 +2,9 @@
 
 ## Open questions
 It's left as it's described here.
-- Should `hint` move on as she follows the ride? It says "I should follow Maud from the school." all the
-  way to the country, so a player who goes back to the school at each hint never gets there. Rule 15 is
-  taken to mean one who keeps following until the hint changes. It could name the place where she is.
+- What should she call a stranger whom she hears after a bark? The ticket gives everybody's name, which
+  rule 3 forbids, and no scent comes with a noise (rule 1). So she says "From the north I hear somebody,
+  humming."
 
 ## Rules that must always hold
 1. Every scent comes from a real visit, contact or breeze.
@@ -25,6 +25,10 @@ It's left as it's described here.
 13. She has a piece just when her replies have shown all its evidence, and announces it exactly once.
 14. She never finds him without the lift and boots pieces.
 15. Every morning can be won in time with all five pieces, and also by only obeying `hint`.
+16. When she barks and listens, she hears just those in the village who are one step away at that minute,
+    each from the right direction.
+17. With the lift piece, a player who asks for a hint before every step, and does just what it says,
+    reaches the end of the ride.
 
 ## Other rules
 - She knows her guard's scent from the start, and nobody else's.
@@ -64,6 +68,8 @@ It's left as it's described here.
 - `hint` gives just her advice, about the furthest point of his morning that she has reached. Once she
   has learned the carter or the boots' owner, it sends her to the vehicle or the shoes until she has
   that piece.
+- Where `hint` advises following the carter from a place, it names the one where she is if that's in the
+  village and the ride went through it. Anywhere else it names the place where the ride began.
 - When she finds him, the ending counts her pieces, and she only knows his morning already with all five.
 - `think` puts a hole between two of his deeds just if he left a place between them that she can't tell
   of. There's none before the first deed or after the last.
@@ -103,7 +109,12 @@ It's left as it's described here.
   smoke". Only the first gets an amount.
 - A stranger's name or job, if the player guesses it, gets the same answer as a meaningless word, even
   with that stranger on the wind.
-- In the ending, a person whom she hasn't learned is just "somebody".
+- In the ending, and when she hears them after a bark, a person whom she hasn't learned is just
+  "somebody".
+- She only listens after a bark in the village, with nobody beside her. The reply is one paragraph, with
+  a sentence for each person one step away: the direction, what she calls them and their noise. They come
+  north, east, south, west, and within a place in the order of its description. The wind makes no
+  difference. With nobody one step away, three dogs answer.
 - The wind changes at most every hour and a half. It carries people's scent from the air of one place
   to the next, and never into or out of the hollow where the guard is.
 - Somebody who has just walked off upwind isn't on the wind until the air that they left behind has
