@@ -51,6 +51,14 @@ pub fn Acquaintances.call(self, who: Person, strength: Strength = scent.full_str
   if @learned.has(who) { @name(who) } else { stranger(who, strength) }
 }
 
+// What she calls somebody whom she only hears, or hears of. She has no blend to give for a
+// stranger.
+pub fn Acquaintances.call_by_ear(self, who: Person) -> Text {
+  claim result == if @learned.has(who) { @name(who) } else { "somebody" }
+
+  if @learned.has(who) { @name(who) } else { "somebody" }
+}
+
 fn stranger(who: Person, strength: Strength) -> Text {
   notes = nose.notes(who, strength).map(note => "{note.name}")
   if notes.size > 1 { "somebody of {wording.joined(notes)}" } else { "a rumor of {who.base.name}" }
@@ -101,10 +109,12 @@ test "a stranger is only a blend until she learns it" {
   var known = Acquaintances()
   expect known.call(:milkwoman) == "somebody of cream, soap and horse"
   expect known.call(:milkwoman, 50_000) == "a rumor of horse"
+  expect known.call_by_ear(:milkwoman) == "somebody"
   expect not known.answers_to(:milkwoman, "maud")
 
   known.learn(:milkwoman)
   expect known.call(:milkwoman, 50_000) == "Maud"
+  expect known.call_by_ear(:milkwoman) == "Maud"
   expect known.answers_to(:milkwoman, "maud") and known.answers_to(:milkwoman, "milkwoman")
 }
 

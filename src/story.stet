@@ -62,11 +62,6 @@ fn discovery(errand: Errand) -> Text {
   }
 }
 
-// She only hears of the people in his story, so she has no blend to give for a stranger.
-fn by_hearsay(known: Acquaintances, who: Person) -> Text {
-  if known.knows(who) { known.call(who) } else { "somebody" }
-}
-
 pub fn found(tale: Tale, known: Acquaintances, held: [Piece], now: Minute) -> List<Text> {
   guard = known.call(:guard)
   [first, second] = tale.walk.calls_on
@@ -79,10 +74,10 @@ pub fn found(tale: Tale, known: Acquaintances, held: [Piece], now: Minute) -> Li
     "\"There's my girl,\" he says, and his voice wobbles. I bark until people come.",
     "",
     "He tells them his morning, {news}. He only wanted some {tale.errand.name} for "
-      + "the driver's birthday. He called on {by_hearsay(known, first)} at {first.home.title}, and "
-      + "on {by_hearsay(known, second)} at {second.home.title}, and came away from "
+      + "the driver's birthday. He called on {known.call_by_ear(first)} at {first.home.title}, and "
+      + "on {known.call_by_ear(second)} at {second.home.title}, and came away from "
       + "{tale.lender().home.title} with the gumboots. At {tale.carters_stop().title} he begged a "
-      + "lift on {tale.lift.vehicle.title} from {by_hearsay(known, tale.lift.person)}, because of "
+      + "lift on {tale.lift.vehicle.title} from {known.call_by_ear(tale.lift.person)}, because of "
       + "his knee, and at {tale.errand.country.title} he changed, to save his good shoes.",
     "",
     if now < afternoon_train {
