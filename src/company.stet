@@ -3,6 +3,7 @@ import ./acquaintance { Acquaintances }
 import ./people { Person }
 import ./village { Place }
 import ./wording
+import ./world { World }
 
 table noise(who: Person) -> Str {
   :guard     => "calling"
@@ -56,16 +57,21 @@ pub fn by_heart(known: Acquaintances) -> Text {
   "I have by heart: {wording.joined(blends)}."
 }
 
-pub fn answer_to_bark(known: Acquaintances, listeners: [Person], place: Place) -> Text {
-  if listeners.first() is some(who) {
+pub fn answer_to_bark(world: World, known: Acquaintances, place: Place) -> Text {
+  if world.people_at(place).first() is some(who) {
     return "I explain everything, twice. \"Hush,\" says {known.call(who)}. It's up to me, then."
   }
 
-  if place.zone == :village {
+  if place.zone != :village { return "I bark, and the country swallows it whole." }
+  heard = world.people_next_door(place).map(((way, who)) => {
+    "From the {way.name} I hear {known.call_by_ear(who)}, {noise(who)}."
+  })
+
+  if heard.is_empty() {
     return "I bark. Three dogs answer, and none of them knows anything."
   }
 
-  "I bark, and the country swallows it whole."
+  "I bark, and listen. {heard.join(" ")}"
 }
 
 pub fn comings_and_goings(known: Acquaintances, before: [Person], after: [Person]) -> List<Text> {

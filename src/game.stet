@@ -103,7 +103,7 @@ const help_lines: List<Text> = [
   "think (t): piece his morning together.",
   "hint: work out what to do next.",
   "wait: sit for a while.",
-  "bark: bark.",
+  "bark: bark, and listen for who is next door.",
   "quit: go home to my basket.",
 ]
 
@@ -305,7 +305,7 @@ fn Game.obey(edit self, command: Command) -> Reply {
       @spend(minutes_to_wait)
       ["I sit, and scratch, and let the wind do the walking."] + @describe_place()
     }
-    :bark => [company.answer_to_bark(@known, @world.people_at(@place), @place)]
+    :bark => [company.answer_to_bark(@world, @known, @place)]
     :help => help_lines
     :quit => {
       @is_over = true

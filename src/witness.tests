@@ -282,6 +282,44 @@ pub fn Witness.people_at(self, place: Place) -> List<Person> {
   Person.all.filter(who => @day.stance(who, @now).place == place)
 }
 
+// In the order of `names`.
+const noises: List<Text> = [
+  "calling",
+  "whistling flat",
+  "counting something under her breath",
+  "with a pony and a clank of cans",
+  "with a great slow horse and a cough",
+  "arguing with a cob",
+  "humming",
+  "breathing like a bull",
+  "jingling with keys",
+]
+
+// Her whole reply to a bark.
+pub fn Witness.bark(self, place: Place) -> Text {
+  if @people_at(place).first() is some(who) {
+    return "I explain everything, twice. \"Hush,\" says {call(@learned, who)}. It's up to me, then."
+  }
+
+  if place.zone != :village { return "I bark, and the country swallows it whole." }
+  var heard = ""
+  for (side, step) in [("north", (0, 1)), ("east", (1, 0)), ("south", (0, -1)), ("west", (-1, 0))] {
+    for (who, name) in names {
+      there = @day.stance(who, @now).place
+      if there.zone == :village and (there.x - place.x, there.y - place.y) == step {
+        called = if @learned.has(who) { name } else { "somebody" }
+        heard.add(" From the {side} I hear {called}, {noises[Int(who)]}.")
+      }
+    }
+  }
+
+  if heard == "" {
+    return "I bark. Three dogs answer, and none of them knows anything."
+  }
+
+  "I bark, and listen.{heard}"
+}
+
 // All that she could truly say he did, in order, each with its minute.
 fn Witness.deeds(self) -> List<(Minute, Text)> {
   var deeds = List<(Minute, Text)>()

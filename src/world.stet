@@ -4,7 +4,7 @@ import ./day { Day }
 import ./people { Person, Thing }
 import ./routine { Stance }
 import ./scent { Scents, Source, Spot }
-import ./village { Place }
+import ./village { Direction, Place }
 
 pub type World { pub readonly day: Day, pub readonly now: Minute, pub readonly scents: Scents }
   // Every scent comes from a visit, a contact or a breeze that has really happened.
@@ -84,6 +84,18 @@ pub fn World.people_at(self, place: Place) -> List<Person> {
   claim every who: Person { result.has(who) == (@day.stance(who, @now).place == place) }
 
   Person.all.filter(who => @day.stance(who, @now).place == place)
+}
+
+// Everybody in a village place one step from this one, and the way to them, clockwise from north.
+pub fn World.people_next_door(self, place: Place) -> List<(Direction, Person)> {
+  var found = List<(Direction, Person)>()
+  for way in Direction.all {
+    if place.neighbor(way) is some(next) and next.zone == :village {
+      for who in @people_at(next) { found.push((way, who)) }
+    }
+  }
+
+  found
 }
 
 // The things here that she can get her nose to, which leaves out what the guard has with him.

@@ -47,6 +47,16 @@ test "the prints into the hollow smell only of the boots' owner" (tale: Tale, se
   expect walkers(world, tale.errand.country, tale.errand.hollow) == [tale.lender()]
 }
 
+// No game reaches this, since the carters are all back in the village by nine.
+test "somebody in the country isn't next door to the village" (tale: Tale, seed: Int) {
+  var world = World.at_dawn(Day(tale, seed))
+  while world.people_at(tale.errand.country).is_empty() { world.tick() }
+  for place in Place.all.filter(place => place.zone == :village) {
+    expect world.people_next_door(place)
+      .all(((_, who)) => not world.people_at(tale.errand.country).has(who))
+  }
+}
+
 test "the porter is on the wind at the cottages only if it blows north" (tale: Tale, seed: Int) {
   world = at_train_time(tale, seed)
   trace = world.scents.trace(:air(:cottages), :porter)
