@@ -131,9 +131,10 @@ fn Lead.owner(self, known: Acquaintances) -> Text {
 }
 
 // What's worth doing next, going by the furthest point of his morning that she has reached.
-pub fn Clues.hunch(self, tale: Tale, known: Acquaintances) -> Text {
+pub fn Clues.hunch(self, world: World, known: Acquaintances, here: Place) -> Text {
+  tale = world.day.tale
   if @boots is some(lead) {
-    if @has_piece(:boots, tale, known) { return lead.advice_to_follow(known) }
+    if @has_piece(:boots, tale, known) { return lead.advice_to_follow(known, lead.place) }
     if known.knows(lead.prints.who) { return "I should sniff the shoes at {lead.place.title}." }
     return "He borrowed those boots in the village, from {lead.owner(known)}. If I greet their "
       + "owner, I can follow them."
@@ -145,7 +146,12 @@ pub fn Clues.hunch(self, tale: Tale, known: Acquaintances) -> Text {
   }
 
   if @lift is some(lead) {
-    if @has_piece(:lift, tale, known) { return lead.advice_to_follow(known) }
+    if @has_piece(:lift, tale, known) {
+      is_on_ride = here.zone == :village
+        and trail.part_of_ride(nose.passings(world, here), lead.prints) is not none
+      return lead.advice_to_follow(known, if is_on_ride { here } else { lead.place })
+    }
+
     if known.knows(lead.prints.who) {
       return "I should find {lead.owner(known)}, and sniff {tale.lift.vehicle.title}."
     }
@@ -157,6 +163,6 @@ pub fn Clues.hunch(self, tale: Tale, known: Acquaintances) -> Text {
   if @deeds.is_empty() { "He sleeps at the cottages." } else { "I should follow his trail." }
 }
 
-fn Lead.advice_to_follow(self, known: Acquaintances) -> Text {
-  "I should follow {@owner(known)} from {@place.title}."
+fn Lead.advice_to_follow(self, known: Acquaintances, from: Place) -> Text {
+  "I should follow {@owner(known)} from {from.title}."
 }

@@ -300,7 +300,7 @@ fn Game.obey(edit self, command: Command) -> Reply {
       pieces.list(@world.day.tale, @pieces()),
       "{pieces.next_question(@pieces())} {story.time_left(@world.now)}",
     ]
-    :hint => [@clues.hunch(@world.day.tale, @known)]
+    :hint => [@clues.hunch(@world, @known, @place)]
     :wait => {
       @spend(minutes_to_wait)
       ["I sit, and scratch, and let the wind do the walking."] + @describe_place()

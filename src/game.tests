@@ -1953,10 +1953,8 @@ fn Player.obey(edit self, hint: Str) {
   } else {
     name = between(hint, "I should follow ", " from ") else panic("no player could obey {hint}")
     @say("go {hint.cut_text(" from ").1 else ""}")
-    while @game.would_say("hint") == hint {
-      @say("follow {name}")
-      expect @reply.starts_with("Nose down")
-    }
+    @say(hint.trim_prefix("I should "))
+    expect @reply.starts_with("Nose down, tail up, ") and @reply.contains(" after {name}, ")
   }
 }
 
@@ -1999,4 +1997,68 @@ test "hint leads to him from wherever a morning's wandering has left her" (seed:
       expect player.game.has_found_him()
     }
   })
+}
+
+test "hint moves on along the ride, and sends her back to its start from anywhere else" {
+  var game = Game(3)
+  expect game.play("go dairy, greet, sniff float, go school, sniff, hint")
+    == "I should follow Maud from the school."
+  expect game.play("follow maud, hint") == "I should follow Maud from the dairy."
+  expect game.say("go green").contains("Maud is here")
+  expect game.say("hint") == "I should follow Maud from the school."
+  expect game.play("go dairy, hint") == "I should follow Maud from the dairy."
+  expect game.say("follow maud").starts_with("Nose down, tail up, north after Maud, four naps old.")
+  expect game.say("bark") == "I bark, and the country swallows it whole."
+  expect game.say("hint") == "I should have a proper sniff at the high pasture, where he stops."
+}
+
+// The places of the ride in order, from where he got on to where he got down.
+fn ride_in(day: Day) -> List<Place> {
+  var places: List<Place> = [day.tale.carters_stop()]
+  for minute in 0..morning_train {
+    stance = day.stance(:guard, minute)
+    if stance.footing == :riding { places.push_unique(stance.place) }
+  }
+
+  places
+}
+
+// She has the lift piece, and starts from each place that she could be in before the ride's end.
+fn expect_hints_lead_along_ride(tale: Tale, seed: Int, minutes: [Int]) {
+  var before = Game.telling(tale, seed)
+  _ = before.follow_to_break()
+  before.known.learn(tale.lift.person)
+  before.grant_sniff(tale.lift.vehicle)
+  ride = ride_in(before.world.day)
+  name = names[Int(tale.lift.person)].1
+  for minute in minutes {
+    before.world.run_until(minute)
+    for start in Place.all.filter(place => place.zone != :hollow and place != tale.errand.country) {
+      var player = Player { game: before }
+      player.game.familiar.add(start)
+      player.game.place = start
+      for place in ride[(ride.find(start) else 0)..ride.size - 1] {
+        hint = player.game.say("hint")
+        expect hint == "I should follow {name} from {place.title}."
+        player.obey(hint)
+      }
+
+      expect player.game.place == tale.errand.country
+    }
+  }
+}
+
+// The longest way back to the start of a ride and then along it takes 35 minutes.
+const last_start = dusk - 35
+
+test "in every tale, a hint before each step takes her to the end of the ride, early or late" {
+  set_time_limit(120s)
+  expect_hints_lead_along_ride(every_tale(), 1, [morning_train, last_start])
+}
+
+test "it does so at any hour, wherever the carter has been since" (tale: Tale, seed: Int) {
+  set_time_limit(120s)
+  var rng = random.new(seed)
+  minutes = List.filled_by(4, _ => rng.between(morning_train, last_start)).sorted()
+  expect_hints_lead_along_ride(tale, seed, minutes)
 }
