@@ -88,14 +88,24 @@ pub fn World.people_at(self, place: Place) -> List<Person> {
 
 // Everybody in a village place one step from this one, and the way to them, clockwise from north.
 pub fn World.people_next_door(self, place: Place) -> List<(Direction, Person)> {
-  var found = List<(Direction, Person)>()
-  for way in Direction.all {
-    if place.neighbor(way) is some(next) and next.zone == :village {
-      for who in @people_at(next) { found.push((way, who)) }
-    }
+  claim every way: Direction {
+    every who: Person { result.has((way, who)) == @is_next_door(place, way, who) }
   }
 
-  found
+  Direction.all.flat_map(way => @people_toward(place, way).map(who => (way, who)))
+}
+
+fn World.people_toward(self, place: Place, way: Direction) -> List<Person> {
+  claim every who: Person { result.has(who) == @is_next_door(place, way, who) }
+
+  next = place.neighbor(way) else return []
+  if next.zone == :village { @people_at(next) } else { [] }
+}
+
+// Whether the day's plan has them in the village at this minute, one step that way from `place`.
+spec fn World.is_next_door(self, place: Place, way: Direction, who: Person) -> Bool {
+  there = @day.stance(who, @now).place
+  there.zone == :village and there.x == place.x + way.east_by and there.y == place.y + way.north_by
 }
 
 // The things here that she can get her nose to, which leaves out what the guard has with him.
