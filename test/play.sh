@@ -50,6 +50,15 @@ expect_text 'lanterns'
 expect_text 'I put my head on one side'
 expect_text 'lie down'
 
+# Barks and hints on the ride, which take no time either.
+{
+  printf 'go dairy\ngreet\nsniff float\ngo school\nsniff\nfollow maud\n'
+  yes bark | head -n 20000
+  yes hint | head -n 20000
+} | "$PROGRAM" --seed 3 > out
+expect_text 'From the south I hear Maud, with a pony and a clank of cans.'
+expect_text 'I should follow Maud from the dairy.'
+
 code=0
 "$PROGRAM" --seed dog < /dev/null 2> out || code=$?
 [ "$code" = 2 ] || { echo "a bad seed gave exit code $code"; exit 1; }
