@@ -52,3 +52,48 @@ Albert and of "somebody of onions, flour and horse", type `follow flour/horse`, 
   about the village. `greet him` beside the porter gets "Nobody like that is here to be greeted." At the
   cottages, `follow the trail west` and `sniff again` find "no trail like that". Beside the baker,
   `follow the flour cart` says that she "is right here".
+
+## 2027-01-08, at 9da36ea
+The code is as it was for the review above, so I looked where that didn't, in the built program:
+- On 1,000 seeds, a player who goes by the narration got all five pieces in time, each announced once.
+  The ending gave the calls, the boots, the carter and the places that she had found.
+- On 600 whole days, all 8,350 chases of a villager caught up, by two notes or by a bare `follow`.
+- In 300 pairs of games, `look`, `think`, `hint`, `bark`, `help`, `sniff wind` and refused words, each
+  typed twice, gave the same reply twice and changed no later one.
+- Of 42,969 people heard after a bark, she named just those whom she had learned.
+- On a terminal: Ctrl-C, Ctrl-D, half a line, pasted lines, arrow keys, a resize, and stopping and resuming.
+  Off it: six idle minutes, a full disk, a closed input, a byte-order mark, a 300 MB line (a second), and
+  the game piped into itself. None went wrong.
+
+### Bugs
+There are two more, and neither ends the game. Both are like bug 1, but in the hint about the carter, so
+mending that one's input won't cover them. Both begin with `north`, five `follow`s and `sniff`.
+
+**4. Off the carter's trail, `hint` advises following it, and she refuses.** On `--seed 3`, go on with
+`south`, `hint`, `follow somebody of soap and horse`, `hint`.
+- It did: "He never walks if he can ride. I must follow somebody of soap and horse until I catch up, and
+  greet them.", "I cast about, but I find no trail like that here.", and the same hint again. From each
+  village place on 100 seeds, that advice was refused 450 times in 1,000, 40 of them as "Only on the wind".
+- Right: advice that can be carried out, such as to pick the trail up at the school. The reasons are those
+  of bug 1. Here `think` does name the school.
+
+**5. From about three o'clock, that hint gives notes that the trail has lost, even where it begins.** On
+`--seed 6`, go on with 34 `wait`s, `hint`, `follow somebody of flour and horse`, `hint`.
+- It did: "I must follow somebody of flour and horse", "I find no trail like that here", and the same hint
+  again. Yet a `sniff` finds that very trail, as "a rumor of horse" that "sets off south". `follow horse`
+  then goes after another carter, of soot and horse. It happened on 57 of 300 seeds.
+- Right: she takes the trail that she has just advised, or else advises something that works. NOTES.md
+  only has `think` keep to the old notes. This isn't the lead of one note above: she has both of them.
+
+### For the owner to decide
+- **Should a game be so easy to lose?** Nothing is saved, and nothing asks first. `q` is beside `w` on the
+  keyboard, and `quit following him` and `to the exit` quit too, as NOTES.md says. Ctrl-C also loses the
+  morning itself, since the seed is only printed at the end.
+- **Should her own words for the boots fit them?** On `--seed 3`, type `north`, five `follow`s, `sniff`,
+  `follow soap horse`, `follow`, `follow`, `greet cream`, `sniff float`, `go forge`, `greet iron`,
+  `go school`, `follow maud`, `follow`, `sniff shoes`, `sniff`. She says "These are somebody's boots", but
+  `follow somebody's boots` and `sniff somebody's boots` find "no trail like that", one step from the guard.
+  It keeps to the rules, since `somebody` wins over `boots`, and she has learned Bram. `follow rubbery`
+  finds nothing either.
+- **Should a line with no verb of hers move her?** Any direction or place in it does, and spends the time:
+  `is he at the school?` and `ask about the mill` run there, and `don't go north` goes north.
