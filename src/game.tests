@@ -2062,3 +2062,19 @@ test "it does so at any hour, wherever the carter has been since" (tale: Tale, s
   minutes = List.filled_by(4, _ => rng.between(morning_train, last_start)).sorted()
   expect_hints_lead_along_ride(tale, seed, minutes)
 }
+
+test "off his walk, hint sends her back to pick up his trail" {
+  var game = Game(3)
+  expect game.play("north, south, hint") == "I should go to the cottages, and pick up his trail."
+  expect game.say("go to the cottages, and pick up his trail").starts_with("THE COTTAGES")
+  expect game.say("hint") == "I should follow his trail."
+  expect game.play("follow his trail, follow, go dairy, hint")
+    == "I should go to the bakery, and pick up his trail."
+}
+
+test "it names the furthest place of his walk that she has been to, or else where he sleeps" {
+  var game = Game(3)
+  expect game.play("go dairy, greet, hint") == "He sleeps at the cottages."
+  expect game.play("go forge, go cottages, hint") == "I should follow his trail."
+  expect game.play("south, hint") == "I should go to the forge, and pick up his trail."
+}
