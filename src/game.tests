@@ -1402,6 +1402,8 @@ fn Game.expect_advice_understood(self) {
     advice = rest.cut('.').0.trim_prefix("have a proper ")
     if advice == "follow his trail" {
       @expect_same(advice, "follow albert")
+    } else if advice.starts_with("go to ") {
+      @expect_same(advice, advice.cut(',').0)
     } else if advice.starts_with("follow ") {
       @expect_same(advice, advice.cut_text(" from ").0)
     } else if advice.cut_text(", and ") is (finding, some(sniffing)) {
@@ -1935,9 +1937,12 @@ fn between(text: Str, before: Str, after: Str) -> Text? {
 fn Player.obey(edit self, hint: Str) {
   if hint == "He sleeps at the cottages." {
     @say("go cottages")
+  } else if between(hint, "I should go to ", ",") is some(place) {
+    @say(hint.trim_prefix("I should "))
+    expect @game.place.title == place
   } else if hint == "I should follow his trail." {
     @say("follow his trail")
-    if not @reply.starts_with("Nose down") { @say("go cottages") }
+    expect @reply.starts_with("Nose down")
   } else if between(hint, "a proper sniff at ", ",") is some(place) {
     @say("go {place}")
     @say("sniff at {place}")
@@ -2077,4 +2082,58 @@ test "it names the furthest place of his walk that she has been to, or else wher
   expect game.play("go dairy, greet, hint") == "He sleeps at the cottages."
   expect game.play("go forge, go cottages, hint") == "I should follow his trail."
   expect game.play("south, hint") == "I should go to the forge, and pick up his trail."
+}
+
+// The words for whoever the hint says that she should follow from where she is.
+fn Game.trail_advised(self) -> Text? {
+  hint = @would_say("hint")
+  if hint == "I should follow his trail." { return "his trail" }
+  between(hint, "I must follow ", " until")
+    else between(hint, "I should find ", ",")
+    else between(hint, "I should follow ", " from {@place.title}.")
+}
+
+// If the hint sends her to pick up a trail, it has to advise following one when she gets there.
+// Following as it advises has to take her along a trail, unless its owner is beside her.
+fn Game.expect_hint_leads_on(self) {
+  var game = copy self
+  hint = game.say("hint")
+  elsewhere = between(hint, "I should go to ", ",") else between(hint, "He sleeps at ", ".")
+  if elsewhere is some(place) {
+    expect place != @place.title
+    _ = game.say("go {place}")
+    if game.is_over { return }
+    expect game.trail_advised() is not none
+  }
+
+  words = game.trail_advised() else return
+  reply = game.say("follow {words}")
+  expect reply.starts_with("Nose down, tail up, ") or reply.starts_with("No need. ")
+}
+
+test "until she finds where he stops, hint keeps her on his walk or sends her back to it" (
+  tale: Tale,
+  seed: Int,
+) {
+  set_time_limit(120s)
+  var game = Game.telling(tale, seed), rng = random.new(seed), walk = List<Place>()
+  for minute in 0..morning_train {
+    stance = game.world.day.stance(:guard, minute)
+    if stance.footing == :on_foot and stance.walks_off is not none { walk.push(stance.place) }
+  }
+
+  var places = game.familiar.keys().filter(place => place != tale.carters_stop())
+  rng.shuffle(edit places)
+  for at, here in places {
+    game.spend(rng.below(90))
+    _ = game.play("go {here.word}, greet, sniff {own_thing(here).name}")
+    if game.is_over { return }
+    expect game.say("hint") == match walk.last_where(place => places[..at + 1].has(place)) {
+      none => "He sleeps at the cottages."
+      some(_) if walk.has(here) => "I should follow his trail."
+      some(furthest) => "I should go to {furthest.title}, and pick up his trail."
+    }
+
+    game.expect_hint_leads_on()
+  }
 }
