@@ -68,6 +68,9 @@ It's left as it's described here.
 - `hint` gives just her advice, about the furthest point of his morning that she has reached. Once she
   has learned the carter or the boots' owner, it sends her to the vehicle or the shoes until she has
   that piece.
+- Until she has been where his prints stop, `hint` only says "I should follow his trail." where they are.
+  Elsewhere it sends her to the furthest place of his walk at which she has arrived. If there's none, it
+  says "He sleeps at the cottages."
 - Where `hint` advises following the carter from a place, it names the one where she is if that's in the
   village and the ride went through it. Anywhere else it names the place where the ride began.
 - When she finds him, the ending counts her pieces, and she only knows his morning already with all five.

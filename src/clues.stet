@@ -72,8 +72,7 @@ pub fn Clues.pieces(self, tale: Tale, known: Acquaintances) -> List<Piece> {
 
 pub fn Clues.has_piece(self, piece: Piece, tale: Tale, known: Acquaintances) -> Bool {
   match piece {
-    :walk =>
-      @arrived_at.has(Person.guard.home) and tale.walk.places.all(place => @arrived_at.has(place))
+    :walk => tale.walk.route().all(place => @arrived_at.has(place))
     :first_call => @has_call_on(tale.walk.calls_on[0])
     :second_call => @has_call_on(tale.walk.calls_on[1])
     :lift => @lift is not none
@@ -160,7 +159,14 @@ pub fn Clues.hunch(self, world: World, known: Acquaintances, here: Place) -> Tex
       + "greet them."
   }
 
-  if @deeds.is_empty() { "He sleeps at the cottages." } else { "I should follow his trail." }
+  if has_passed(world, here, :guard) { return "I should follow his trail." }
+  furthest = tale.walk.route().last_where(place => @arrived_at.has(place))
+    else return "He sleeps at the cottages."
+  "I should go to {furthest.title}, and pick up his trail."
+}
+
+fn has_passed(world: World, place: Place, who: Person) -> Bool {
+  nose.passings(world, place).any(passing => passing.who == who)
 }
 
 fn Lead.advice_to_follow(self, known: Acquaintances, from: Place) -> Text {

@@ -14,6 +14,9 @@ pub table Walk | places: [Place; 5]                                 | calls_on: 
   westward     | [:coal_yard, :forge, :green, :bakery, :churchyard] | [:smith, :baker]
 }
 
+// All six places of the walk, in order.
+pub fn Walk.route(self) -> List<Place> { [Person.guard.home] + @places }
+
 pub table Errand | country: Place | hollow: Place {
   watercress     | :meadow        | :withies
   mushrooms      | :pasture       | :fold
