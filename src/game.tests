@@ -2137,3 +2137,26 @@ test "until she finds where he stops, hint keeps her on his walk or sends her ba
     game.expect_hint_leads_on()
   }
 }
+
+test "off the carter's trail, hint sends her back to where the ride began" {
+  var game = Game(3)
+  _ = game.play("north, follow, follow, follow, follow, follow, sniff")
+  advice = "go to the school, and pick up the trail of somebody of soap and horse"
+  expect game.play("south, hint") == "I should {advice}."
+  expect game.say(advice).starts_with("THE SCHOOL")
+  expect game.say("hint").contains("I must follow somebody of soap and horse until")
+  expect game.play("follow soap horse, follow, follow, greet cream, hint")
+    == "I should find Maud, and sniff the milk float."
+  expect game.play("go forge, hint") == "I should go to the school, and pick up the trail of Maud."
+}
+
+test "the carter's prints still fit the notes that hint gives, once they have lost one" {
+  var game = Game(6)
+  _ = game.play("north, follow, follow, follow, follow, follow, sniff")
+  for _ in 0..34 { _ = game.say("wait") }
+  for prints in ["a rumor of horse, sixteen naps", "somebody of flour and horse, eight naps"] {
+    expect game.say("hint").contains("I must follow somebody of flour and horse until")
+    expect game.say("follow somebody of flour and horse")
+      .starts_with("Nose down, tail up, south after {prints} old.")
+  }
+}
