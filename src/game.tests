@@ -1933,6 +1933,14 @@ fn between(text: Str, before: Str, after: Str) -> Text? {
   "{middle}"
 }
 
+// Tries the line. If its reply doesn't have what's wanted, she has to be able to follow them.
+fn Player.try_or_follow(edit self, who: Str, line: Str, wanted: Str) {
+  @say(line)
+  if @reply.contains(wanted) { return }
+  @say("follow {who}")
+  expect @reply.starts_with("Nose down")
+}
+
 // Does what the hint says, with the names, blends, things and places that it gives.
 fn Player.obey(edit self, hint: Str) {
   if hint == "He sleeps at the cottages." {
@@ -1947,11 +1955,12 @@ fn Player.obey(edit self, hint: Str) {
     @say("go {place}")
     @say("sniff at {place}")
   } else if between(hint, "I must follow ", " until") is some(blend) {
-    _ = @meet(blend)
+    @try_or_follow(blend, "greet {blend}", "So that is ")
   } else if between(hint, "in the village, from ", ".") is some(blend) {
     _ = @meet(blend)
   } else if between(hint, "I should find ", ",") is some(carter) {
-    @chase(carter, between(hint, ", and ", ".") else panic("there's nothing to sniff"), "tailboard")
+    sniffing = between(hint, ", and ", ".") else panic("there's nothing to sniff")
+    @try_or_follow(carter, sniffing, "tailboard")
   } else if between(hint, "sniff the shoes at ", ".") is some(place) {
     @say("go {place}")
     @say("sniff the shoes at {place}")
@@ -2159,4 +2168,73 @@ test "the carter's prints still fit the notes that hint gives, once they have lo
     expect game.say("follow somebody of flour and horse")
       .starts_with("Nose down, tail up, south after {prints} old.")
   }
+}
+
+// She works out the lift at one drawn minute. At a later one, `check` gets the game in each village
+// place, a witness, and the notes that she told of.
+fn after_the_lift(tale: Tale, seed: Int, check: fn(Game, Witness, List<Text>)) {
+  var game = Game.telling(tale, seed), rng = random.new(seed), onlooker = Witness(game.world.day)
+  minutes = List.filled_by(2, _ => rng.between(morning_train, last_start)).sorted()
+  game.world.run_until(minutes[0])
+  told = game.play("go {tale.carters_stop().word}, sniff").cut_text("very same breath").1
+    else panic("a sniff there works out the lift")
+  notes = people.Note.all.map(note => "{note.name}").filter(note => told.contains(note))
+  game.world.run_until(minutes[1])
+  onlooker.catch_up(game.world.now, game.known.learned)
+  for place in game.familiar.keys() {
+    game.place = place
+    game.just_read.clear()
+    check(game, onlooker, notes)
+  }
+}
+
+test "hint advises following the carter just where there's a carter or a trail, at any hour" (
+  tale: Tale,
+  seed: Int,
+) {
+  set_time_limit(120s)
+  carter = tale.lift.person
+  after_the_lift(tale, seed, (before, onlooker, notes) => {
+    can_follow = onlooker.people_at(before.place).has(carter)
+      or onlooker.tracks_at(before.place).any(track => track.who == carter)
+    var friendly = copy before
+    friendly.known.learn(carter)
+    blend = witness.call(Set(), carter, if notes.size == 2 { 100_000 } else { 20_000 })
+    for (game, name) in [(before, blend), (friendly, names[Int(carter)].1)] {
+      if can_follow {
+        expect game.trail_advised() == name
+      } else {
+        expect game.would_say("hint")
+          == "I should go to {tale.carters_stop().title}, and pick up the trail of {name}."
+      }
+
+      game.expect_hint_leads_on()
+    }
+  })
+}
+
+test "the carter's prints fit the notes that she told of at the lift, and nobody else's gain any" (
+  tale: Tale,
+  seed: Int,
+) {
+  set_time_limit(120s)
+  after_the_lift(tale, seed, (game, onlooker, notes) => {
+    for words in notes.map(note => List.filled(1, note)) + [notes] {
+      is_in_person = onlooker.people_at(game.place)
+        .any(who => words.all(word => game.notes_that_fit(who, scent.full_strength).has(word)))
+      tracks = onlooker.tracks_at(game.place).filter(track => {
+        track.who == tale.lift.person
+          or words.all(word => game.notes_that_fit(track.who, track.strength).has(word))
+      })
+
+      if is_in_person or tracks.is_empty() { continue }
+      expect game.would_tell("sniff {words.join(" ")}")
+        == onlooker.layers(tracks).map(layer => wording.capitalized(layer))
+    }
+  })
+}
+
+test "she never denies a trail that hint has just advised, from nine until dusk" (seed: Int) {
+  set_time_limit(120s)
+  hunt(seed, (_, game) => game.expect_hint_leads_on())
 }
