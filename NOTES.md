@@ -71,6 +71,8 @@ It's left as it's described here.
 - Until she has been where his prints stop, `hint` only says "I should follow his trail." where they are.
   Elsewhere it sends her to the furthest place of his walk at which she has arrived. If there's none, it
   says "He sleeps at the cottages."
+- Until she has the lift piece, `hint` only advises following or finding the carter where the carter is
+  or has prints. Elsewhere it sends her to where the ride began, to pick up the trail.
 - Where `hint` advises following the carter from a place, it names the one where she is if that's in the
   village and the ride went through it. Anywhere else it names the place where the ride began.
 - When she finds him, the ending counts her pieces, and she only knows his morning already with all five.

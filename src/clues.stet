@@ -151,7 +151,12 @@ pub fn Clues.hunch(self, world: World, known: Acquaintances, here: Place) -> Tex
       return lead.advice_to_follow(known, if is_on_ride { here } else { lead.place })
     }
 
-    if known.knows(lead.prints.who) {
+    carter = lead.prints.who
+    if not (world.people_at(here).has(carter) or has_passed(world, here, carter)) {
+      return "I should go to {lead.place.title}, and pick up the trail of {lead.owner(known)}."
+    }
+
+    if known.knows(carter) {
       return "I should find {lead.owner(known)}, and sniff {tale.lift.vehicle.title}."
     }
 
