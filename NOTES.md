@@ -29,6 +29,7 @@ It's left as it's described here.
     each from the right direction.
 17. With the lift piece, a player who asks for a hint before every step, and does just what it says,
     reaches the end of the ride.
+18. At any hour, she never denies a trail that `hint` has just advised following from where she is.
 
 ## Other rules
 - She knows her guard's scent from the start, and nobody else's.
@@ -85,7 +86,8 @@ It's left as it's described here.
   first that's left is a name or job that she has learned, it means that person whatever follows.
   Otherwise all the notes that were typed have to fit.
 - Somebody she has learned fits all three of their notes, however faded. A stranger fits only the notes
-  that are left.
+  that are left. But once she has worked out the lift, the carter's prints also fit the notes that she
+  then told of, everywhere and however faded. She still describes them by the notes that are left.
 - After `sniff` or `follow`, the words below count only if she understands no other word after that
   verb. If there are several, the first in this list wins.
   - `boots` fits prints that are all rubbery, and nothing else. Following them out takes their owner's

@@ -523,7 +523,9 @@ fn Game.underfoot(self, subject: Subject) -> List<Passing> {
 fn Game.fitting(self, subject: Subject, passings: [Passing]) -> List<Passing> {
   meaning = @known.understand(subject)
   if meaning is :boots { return passings.filter(passing => passing.is_rubbery()) }
-  passings.filter(passing => @could_mean(meaning, passing.who, passing.trace.strength))
+  passings.filter(
+    passing => @could_mean(meaning, passing.who, @clues.recognizable_strength(passing))
+  )
 }
 
 // Her answer to words that fit nobody who is here and nothing on the ground.

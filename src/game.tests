@@ -1434,7 +1434,9 @@ fn Game.has_just_read(self, note: people.Note, track: Track) -> Bool {
   })
 }
 
-test "a friend fits all of their notes, and a stranger only those that are left" (seed: Int) {
+test "a friend fits all of their notes, and a stranger those that are left or were at the lift" (
+  seed: Int,
+) {
   set_time_limit(120s)
   tour(seed, (game, onlooker) => {
     for note in people.Note.all {
@@ -1444,6 +1446,9 @@ test "a friend fits all of their notes, and a stranger only those that are left"
       ground = onlooker.tracks_at(game.place)
       var tracks = ground.filter(track => {
         game.notes_that_fit(track.who, track.strength).has(note.name)
+          or (game.clues.lift?.prints is some(lift)
+            and lift.who == track.who
+            and witness.notes(lift.who, lift.trace.strength).has(note.name))
       })
 
       // A note that faded during her last sniff still fits, if it fits nothing else.
