@@ -2243,3 +2243,30 @@ test "she never denies a trail that hint has just advised, from nine until dusk"
   set_time_limit(120s)
   hunt(seed, (_, game) => game.expect_hint_leads_on())
 }
+
+fn only_rubbed_on(holder: Str, scent: Str) -> Text {
+  "No trail here, but it was on {holder}: {scent}."
+}
+
+test "she remembers what was on a coat or a thing until she moves" {
+  var game = Game(20)
+  expect game.play("go coal, follow albert") == no_trail
+  expect game.play("greet, sniff Albert") == "No trail here, but it was on Ned's coat: Albert."
+  expect game.say("follow flour smoke")
+    == only_rubbed_on("Ned's coat", "somebody of flour and smoke")
+  expect game.say("follow teapot") == no_trail
+  expect game.play("sniff dray, wait, follow him") == only_rubbed_on("the dray", "Albert")
+  expect game.play("west, east, follow albert") == no_trail
+}
+
+test "the latest thing that had a scent on it comes before the wind, and after the ground" {
+  var game = Game(104)
+  baker = "somebody of flour and smoke"
+  expect game.play("go mill, follow flour smoke") == "Only on the wind, from the north: {baker}."
+  expect game.play("sniff sacks, follow flour smoke") == only_rubbed_on("the sacks", baker)
+  expect game.play("sniff cart, follow flour smoke") == only_rubbed_on("the flour cart", baker)
+  expect game.say("sniff paraffin smoke")
+    == only_rubbed_on("the sacks", "somebody of paraffin and smoke")
+  expect game.say("follow hetty") == no_trail
+  expect game.say("follow albert").starts_with("Nose down, tail up, north after Albert")
+}
