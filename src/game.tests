@@ -2270,3 +2270,71 @@ test "the latest thing that had a scent on it comes before the wind, and after t
   expect game.say("follow hetty") == no_trail
   expect game.say("follow albert").starts_with("Nose down, tail up, north after Albert")
 }
+
+// Sniffs a thing, greets somebody or waits, and returns her reply.
+fn Game.potter(edit self, edit rng: random.Rng) -> Text {
+  lines = @world.things_at(@place).map(thing => "sniff {thing.name}")
+    + @world.people_at(@place).map(who => "greet {who.top.name}")
+    + ["wait"]
+  @say(lines[rng.below(lines.size)])
+}
+
+test "she never denies a scent that she has just found on a thing or a coat" (seed: Int) {
+  set_time_limit(120s)
+  var rng = random.new(seed)
+  for stop in ramble(seed) {
+    var game = copy stop
+    reply = game.potter(edit rng)
+    game.expect_none_denied(reply)
+    for (_, scent) in listener.rubbings_in(reply) {
+      expect not game.would_say("follow {scent}").starts_with("Only on the wind")
+    }
+  }
+}
+
+// Whether the word fits a scent, going only by what she called it.
+fn fits_as_told(word: Str, called: Str) -> Bool {
+  (who, name) = names.first_where(((_, name)) => name == called)
+    else return word == "stranger" or called.words().has(word)
+  word == name
+    or word == who.name
+    or witness.notes(who, scent.full_strength).has(word)
+    or (who == :guard and word is "him" | "his")
+}
+
+test "a word that fits nothing here gets the first fit in her latest reply that has one" (
+  seed: Int,
+) {
+  set_time_limit(120s)
+  var game = Game(seed), rng = random.new(seed), told = List<(Text, Text)>()
+  game.open_the_country()
+  game.spend(rng.below(400))
+  for _ in 0..20 {
+    was_at = game.place
+    places = game.familiar.keys()
+    reply = match rng.below(6) {
+      0 => game.say("go {places[rng.below(places.size)].word}")
+      1 => game.say(game.random_line(edit rng))
+      else => game.potter(edit rng)
+    }
+
+    if game.is_over { return }
+    told = if game.place == was_at { listener.rubbings_in(reply) + told } else { [] }
+    before = copy game
+    wind = game.wind_as_told()
+    for (word, subject) in words_for_scents() {
+      if not (game.present(subject).is_empty() and game.underfoot(subject).is_empty()) { continue }
+      expected = if told.first_where(((_, scent)) => fits_as_told(word, scent)) is some(found) {
+        only_rubbed_on(found.0, found.1)
+      } else if wind.first_where(((_, fits)) => fits.has(word)) is some((scent, _)) {
+        "Only on the wind, {scent}."
+      } else {
+        no_trail
+      }
+
+      expect game.say("sniff {word}") == expected and game.say("follow {word}") == expected
+    }
+
+    expect game == before
+  }
+}

@@ -1,4 +1,5 @@
-// A second account of which pieces she should have. It goes only by the words of her replies.
+// A second account of what she has found, and so of which pieces she should have. It goes only by
+// the words of her replies.
 import ./people { Person, Thing }
 import ./tale { Tale }
 import ./village { Place }
@@ -19,6 +20,30 @@ pub fn Listener.new(tale: Tale) -> Listener { Listener { tale } }
 
 pub fn has_him_straight_on(line: Str) -> Bool {
   line.cut_text("Rubbed straight on: ").1 is some(rest) and rest.cut('.').0.contains("Albert")
+}
+
+// The thing or the coat that a reply is about, if any.
+fn holder_in(reply: Str) -> Text? {
+  for (_, name) in names {
+    if reply.contains("So that is {name}:") or reply.contains("into {name}'s coat") {
+      return "{name}'s coat"
+    }
+  }
+
+  thing = try Thing.all.first_where(thing => reply.lower_ascii().starts_with("{thing.title}. "))
+  "{thing.title}"
+}
+
+// What a reply says that each rubbed-off scent is on, and what it calls it, in its own order.
+pub fn rubbings_in(reply: Str) -> List<(Text, Text)> {
+  holder = holder_in(reply) else return []
+  var found = List<(Text, Text)>()
+  for heading in ["Rubbed straight on: ", "off something else: "] {
+    rest = reply.cut_text(heading).1 else continue
+    for scent in rest.cut('.').0.split_text("; ") { found.push((holder, scent.cut(',').0)) }
+  }
+
+  found
 }
 
 fn Listener.hear(edit self, lines: [Str]) {
