@@ -14,7 +14,7 @@ It's left as it's described here.
 5. The guard can always be found by nose, in time for the afternoon train.
 6. He can't be found by blundering about: it takes the trail of somebody whose scent she has learned.
 7. Every command and short form that `help` offers does what `help` says.
-8. She never denies a person's scent that she has just told of, on the ground or on the wind.
+8. She never denies a person's scent that she has just told of, on the ground, the wind, a thing or a coat.
 9. She never puts a scent on top when a later one lies over it.
 10. Typing back `hint`'s advice to follow his trail, or to sniff at the place where she is, does just what
     `follow albert` or `sniff` does.
@@ -101,9 +101,12 @@ It's left as it's described here.
 - `exit` by itself quits. With any word after it, even "the", it means `go`. `quit` and `q` quit whatever
   follows them. `to the exit` quits too, since she skips "to" and "the", and no word comes after `exit`.
 - An `s` by itself is south, but the ending of a word like "Albert's" is no direction.
-- If the words after `sniff` or `follow` fit nobody who is here and nothing on the ground, she says
-  that the scent is only on the wind, for the first one that they fit of those that `sniff wind` would
-  tell of. That takes no time, and doesn't move her or change which trail a bare `follow` means.
+- If the words after `sniff` or `follow` fit nobody who is here and nothing on the ground, she tries
+  these in turn. That takes no time, and doesn't move her or change which trail a bare `follow` means.
+  - What she has told of on things and coats since she last moved: "No trail here, but it was on the
+    sacks: Albert." The latest reply with a fit wins, and then its first fit. The scent is fitted and
+    named as she told of it, even if it has faded or she has learned it since.
+  - The scents that `sniff wind` would tell of. She says that the first which fits is only on the wind.
 - Words fit a scent on the wind as on the ground: by its notes, by a name or job that she has learned,
   or by a word for a stranger. If nothing fits, she finds no trail like that.
 - A note that fades from the ground during a sniff still fits the trail that she told of, until more

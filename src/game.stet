@@ -1,6 +1,6 @@
 // The dog, and what each command does. Nothing here reads or prints.
 import random
-import ./acquaintance { Acquaintances, Meaning }
+import ./acquaintance { Acquaintances }
 import ./clock { dusk, morning_train }
 import ./clues { Clues }
 import ./command { Command, Subject }
@@ -10,9 +10,9 @@ import ./layers
 import ./nose { Passing }
 import ./people { Person, Thing }
 import ./pieces { Piece }
-import ./rubbings
+import ./rubbings { Recollection }
 import ./scenery
-import ./scent { Strength }
+import ./scent { Spot }
 import ./story
 import ./tale { Tale }
 import ./trail
@@ -29,8 +29,9 @@ pub type Game {
   clues: Clues,
   pub readonly place: Place = :station,
   familiar: Set<Place>,
-  quarry: Person = :guard,        // Whose trail a bare "follow" means.
+  quarry: Person = :guard,  // Whose trail a bare "follow" means.
   just_read: List<Passing> = [],  // The ground as her last sniff found it, until more time passes.
+  rubbed_off: List<Recollection> = [],  // The things and coats sniffed since she last moved.
   pub readonly is_over: Bool = false,
 }
   // All that she can do to the world is let time pass.
@@ -365,6 +366,7 @@ fn Game.travel_to(edit self, goal: Place) {
   @place = goal
   @clues.notice_ground(@world, goal)
   @quarry = :guard
+  @rubbed_off.clear()
 }
 
 fn minutes_between(start: Place, goal: Place) -> Size {
@@ -404,20 +406,6 @@ fn Game.spend_sniffing(edit self, take passings_read: List<Passing> = []) -> Rep
   company.comings_and_goings(@known, before, @world.people_at(@place))
 }
 
-// Whether the player could mean this person, given how much of their scent she can smell.
-fn Game.could_mean(self, meaning: Meaning, who: Person, strength: Strength) -> Bool {
-  match meaning {
-    :anybody => true
-    :friend(friend) => friend == who
-    :stranger => not @known.knows(who)
-    :notes(notes) => {
-      blend = nose.notes(who, if @known.knows(who) { scent.full_strength } else { strength })
-      notes.all(note => blend.has(note))
-    }
-    :boots | :places(_) | :nobody => false
-  }
-}
-
 fn Game.sniff_ground(edit self) -> Reply {
   claim @has_spent(2, old self)
 
@@ -438,7 +426,7 @@ fn Game.puzzle_over_break(edit self) -> Text? {
 fn Game.follow(edit self, subject: Subject) -> Reply {
   claim @has_spent(journey(old @place, @place), old self)
 
-  who = @whose_trail(subject) else return [@try_the_wind(subject)]
+  who = @whose_trail(subject) else return [@cast_about(subject)]
   passing = @prints_to_follow(who) else {
     if @world.people_at(@place).has(who) { return ["No need. {@title_for(who)} is right here."] }
     return ["There is no trail of {@known.call(who)} here."]
@@ -481,8 +469,13 @@ fn Game.sniff_thing(edit self, thing: Thing) -> Reply {
 
   if not @world.things_at(@place).has(thing) { return ["I can't smell one of those here."] }
   reply = rubbings.on_thing(@world, @known, thing)
-  @clues.notice_rubbing(@world, :thing(thing))
+  @notice_rubbings(:thing(thing), thing.title)
   reply + @spend_sniffing()
+}
+
+fn Game.notice_rubbings(edit self, spot: Spot, holder: Str) {
+  @clues.notice_rubbing(@world, spot)
+  @rubbed_off.push(Recollection(@world, @known, spot, holder))
 }
 
 // Sniffing somebody who is here is how a dog greets them. Otherwise she looks for them underfoot.
@@ -498,14 +491,14 @@ fn Game.sniff_for(edit self, subject: Subject) -> Reply {
 
   if not @present(subject).is_empty() { return @greet(subject) }
   found = @underfoot(subject)
-  if found.is_empty() { return [@try_the_wind(subject)] }
+  if found.is_empty() { return [@cast_about(subject)] }
   reply = layers.pick_out(found, @known, @world.now)
   reply + @spend_sniffing(found)
 }
 
 fn Game.present(self, subject: Subject) -> List<Person> {
   meaning = @known.understand(subject)
-  @world.people_at(@place).filter(who => @could_mean(meaning, who, scent.full_strength))
+  @world.people_at(@place).filter(who => @known.could_mean(meaning, who, scent.full_strength))
 }
 
 fn Game.underfoot(self, subject: Subject) -> List<Passing> {
@@ -524,15 +517,19 @@ fn Game.fitting(self, subject: Subject, passings: [Passing]) -> List<Passing> {
   meaning = @known.understand(subject)
   if meaning is :boots { return passings.filter(passing => passing.is_rubbery()) }
   passings.filter(
-    passing => @could_mean(meaning, passing.who, @clues.recognizable_strength(passing))
+    passing => @known.could_mean(meaning, passing.who, @clues.recognizable_strength(passing))
   )
 }
 
 // Her answer to words that fit nobody who is here and nothing on the ground.
-fn Game.try_the_wind(self, subject: Subject) -> Text {
+fn Game.cast_about(self, subject: Subject) -> Text {
   meaning = @known.understand(subject)
+  for recollection in reverse @rubbed_off {
+    if recollection.answer(meaning) is some(answer) { return answer }
+  }
+
   for (who, trace) in layers.clear_on_the_wind(@world, @place) {
-    if @could_mean(meaning, who, trace.strength) {
+    if @known.could_mean(meaning, who, trace.strength) {
       return layers.only_on_the_wind(@world, @known, who, trace)
     }
   }
@@ -552,7 +549,7 @@ fn Game.greet(edit self, subject: Subject) -> Reply {
   @known.learn(who)
   hello = if is_new { company.introduction(@known, who) } else { company.reunion(@known, who) }
   coat = rubbings.on_coat(@world, @known, who).join(" ")
-  @clues.notice_rubbing(@world, :coat(who))
+  @notice_rubbings(:coat(who), "{@known.call(who)}'s coat")
   [hello, coat] + @spend_sniffing()
 }
 

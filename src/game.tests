@@ -1458,7 +1458,9 @@ test "a friend fits all of their notes, and a stranger those that are left or we
 
       told = game.would_tell("sniff {note.name}")
       if tracks.is_empty() {
-        expect told == [no_trail] or told[0].starts_with("Only on the wind")
+        expect told == [no_trail]
+          or told[0].starts_with("Only on the wind")
+          or (not game.rubbed_off.is_empty() and told[0].starts_with("No trail here, but it was"))
       } else {
         expect told == onlooker.layers(tracks).map(layer => wording.capitalized(layer))
       }
@@ -2269,6 +2271,15 @@ test "the latest thing that had a scent on it comes before the wind, and after t
     == only_rubbed_on("the sacks", "somebody of paraffin and smoke")
   expect game.say("follow hetty") == no_trail
   expect game.say("follow albert").starts_with("Nose down, tail up, north after Albert")
+}
+
+test "a scent that was rubbed off is named as she told of it, even once she has learned it" {
+  var game = Game.after(104, ["go mill", "sniff sacks"])
+  game.known.learn(:baker)
+  expect game.say("follow flour smoke")
+    == only_rubbed_on("the sacks", "somebody of flour and smoke")
+  expect not game.say("follow cinnamon").contains("the sacks")
+  expect game.play("sniff sacks, follow cinnamon") == only_rubbed_on("the sacks", "Hetty")
 }
 
 // Sniffs a thing, greets somebody or waits, and returns her reply.

@@ -1,5 +1,5 @@
 // Describes what has rubbed off on a thing or a coat.
-import ./acquaintance { Acquaintances }
+import ./acquaintance { Acquaintances, Meaning }
 import ./nose
 import ./people { Person, Thing }
 import ./scent { Spot, Trace }
@@ -52,24 +52,58 @@ pub fn guards_touch(world: World, spot: Spot) -> Trace? {
   if trace.cause.is_touch_of(:guard) { trace } else { none }
 }
 
-fn describe(world: World, known: Acquaintances, spot: Spot) -> List<Text> {
-  var direct = List<Text>(), carried = List<Text>()
+// The scents on a spot that she tells of, in the order that she does: all that were rubbed straight
+// on, and then the strongest at second hand that she can tell apart.
+fn clear_on(world: World, known: Acquaintances, spot: Spot) -> List<(Person, Trace)> {
+  var direct = List<(Person, Trace)>(), carried = Map<Text, (Person, Trace)>()
   for (who, trace) in nose.scents_on(world, spot) {
     if spot == :coat(who) { continue }
+    if trace.cause.is_touch_of(who) {
+      direct.push((who, trace))
+    } else {
+      _ = carried.get_or_insert(known.call(who, trace.strength), (who, trace))
+    }
+  }
+
+  direct + carried.values().first_items(most_at_second_hand)
+}
+
+fn describe(world: World, known: Acquaintances, spot: Spot) -> List<Text> {
+  var direct = List<Text>(), carried = List<Text>()
+  for (who, trace) in clear_on(world, known, spot) {
     name = known.call(who, trace.strength)
     if trace.cause.is_touch_of(who) {
       direct.push("{name}, {clock.staleness(world.now - trace.laid)}")
     } else {
-      carried.push_unique(name)
+      carried.push(name)
     }
   }
 
   var sentences = List<Text>()
   if not direct.is_empty() { sentences.push("Rubbed straight on: {direct.join("; ")}.") }
   if not carried.is_empty() {
-    strongest = carried.first_items(most_at_second_hand)
-    sentences.push("Only at second hand, off something else: {strongest.join("; ")}.")
+    sentences.push("Only at second hand, off something else: {carried.join("; ")}.")
   }
 
   sentences
+}
+
+// What one reply told of a thing or a coat. It keeps whom she knew at the time, so that each scent
+// is fitted and named as she told of it.
+pub type Recollection { holder: Text, scents: List<(Person, Trace)>, known: Acquaintances }
+
+pub fn Recollection.new(
+  world: World,
+  known: Acquaintances,
+  spot: Spot,
+  holder: Str,
+) -> Recollection {
+  Recollection { holder, scents: clear_on(world, known, spot), known }
+}
+
+// Her answer, if the player could mean one of these scents.
+pub fn Recollection.answer(self, meaning: Meaning) -> Text? {
+  (who, trace) =
+    try @scents.first_where(((who, trace)) => @known.could_mean(meaning, who, trace.strength))
+  "No trail here, but it was on {@holder}: {@known.call(who, trace.strength)}."
 }
