@@ -2349,3 +2349,17 @@ test "a word that fits nothing here gets the first fit in her latest reply that 
     expect game == before
   }
 }
+
+test "brackets, curly quotes, slashes and dashes don't hide a word" {
+  var game = Game.after(3, ["north"])
+  expect game.say("sniff [albert]") == "Six naps old: Albert going west."
+  expect game.say("sniff flour&horse")
+    == "One nap old: somebody of onions, flour and horse going west."
+  expect game.say("sniff ‘Albert’") == "Six naps old: Albert going west."
+  expect game.say("follow flour/horse").starts_with("Nose down, tail up, west after somebody of on")
+  expect game.say("follow “Albert”").starts_with("Nose down, tail up, north after Albert")
+  expect game.say("follow albert…").starts_with("Nose down, tail up, east after Albert")
+  expect game.say("go [south]").starts_with("THE COTTAGES")
+  expect game.say("follow flour-and-horse")
+    == "No need. Somebody of onions, flour and horse is right here."
+}
