@@ -1,4 +1,5 @@
 // Reads what the player types.
+import unicode
 import ./people { Thing }
 import ./village { Direction, Place }
 
@@ -131,3 +132,24 @@ test "exit with any words after it means go, even if she skips them" {
 }
 
 expect parse(each("exit", " EXIT ", "exit!", "\"exit\" .")) == :quit
+
+test "every punctuation mark but an apostrophe counts as a space, wherever it is in a line" {
+  ranges = unicode.category_ranges("P") else panic("P is Unicode's punctuation")
+  var marks = "$+<=>^`|~".char_list()  // Unicode counts these of the keyboard's marks as symbols.
+  for range in ranges.chunks(2) {
+    for code in range[0]..=range[1] { marks.push(Char.of(u32(code)) else panic("it's assigned")) }
+  }
+
+  expect "-/&[_“”‘…—«¿。".chars.all(mark => marks.has(mark))
+  lines = ["follow flour_horse", "sniff _gate_", "go_s", "_north", "greet_", "exit_", "exit_the"]
+  for mark in marks.filter(mark => mark is not '\'' | '’') {
+    for line in lines.map(line => " {line}") {
+      typed = line.replace("_", "{mark}")
+      meant = if typed.starts_with(" ?") { Command.help } else { parse(line.replace("_", " ")) }
+      expect (typed, parse(typed)) == (typed, meant)
+    }
+  }
+}
+
+// Letters, digits and bytes that weren't text are part of a word.
+expect parse(each("quité", "q2", "q\u{FFFD}")) == :puzzling
