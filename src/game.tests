@@ -2183,7 +2183,7 @@ fn after_the_lift(tale: Tale, seed: Int, check: fn(Game, Witness, List<Text>)) {
   var game = Game.telling(tale, seed), rng = random.new(seed), onlooker = Witness(game.world.day)
   minutes = List.filled_by(2, _ => rng.between(morning_train, last_start)).sorted()
   game.world.run_until(minutes[0])
-  told = game.play("go {tale.carters_stop().word}, sniff").cut_text("very same breath").1
+  told = between(game.play("go {tale.carters_stop().word}, sniff"), "same breath ", " sets off")
     else panic("a sniff there works out the lift")
   notes = people.Note.all.map(note => "{note.name}").filter(note => told.contains(note))
   game.world.run_until(minutes[1])
