@@ -82,9 +82,12 @@ It's left as it's described here.
 - `think` tells of the lift and the boots by the notes that they had when she worked them out.
 - A line has to begin with its verb, even if it's her own advice. So `I should follow his trail` puzzles
   her, and `have a proper sniff at the school` means `go school`.
-- After `sniff`, `follow` or `greet`, she skips punctuation and words that mean nothing to her. If the
-  first that's left is a name or job that she has learned, it means that person whatever follows.
-  Otherwise all the notes that were typed have to fit.
+- In any line, every punctuation mark counts as a space, but for apostrophes and a leading `?`, which
+  means `help`. That's all of ASCII's marks, such as `+`, and whatever Unicode calls punctuation. Other
+  symbols, such as emoji, are part of a word.
+- After `sniff`, `follow` or `greet`, she skips words that mean nothing to her. If the first that's left
+  is a name or job that she has learned, it means that person whatever follows. Otherwise all the notes
+  that were typed have to fit.
 - Somebody she has learned fits all three of their notes, however faded. A stranger fits only the notes
   that are left. But once she has worked out the lift, the carter's prints also fit the notes that she
   then told of, everywhere and however faded. She still describes them by the notes that are left.

@@ -54,7 +54,7 @@ pub fn parse(line: Str) -> Command {
 fn split_words(line: Str) -> List<Text> {
   lowered = line.lower_ascii().replace("’", "'")
   var words = List<Text>()
-  for part in lowered.split_in(ascii_set(" \t\r,.;:!?()\"")) {
+  for part in unicode.split_where(lowered, is_between_words) {
     for index, word in part.trim_chars("'").split('\'') {
       is_ending = index > 0 and word == "s"  // As in "Albert's". An s by itself is south.
       if not (word.is_empty() or is_ending) { words.push(word) }
@@ -62,6 +62,17 @@ fn split_words(line: Str) -> List<Text> {
   }
 
   words
+}
+
+// Blanks, and every punctuation mark but the apostrophe. Unicode counts some of the keyboard's
+// marks, such as + and |, as symbols.
+fn is_between_words(c: Char) -> Bool {
+  match c {
+    '\'' => false
+    ' ' | '\t' | '\r' => true
+    '!'..='~' => unicode.is_punctuation_or_symbol(c)
+    else => unicode.category(c).label.starts_with("P")
+  }
 }
 
 fn parse_destination(words: [Text]) -> Command {
