@@ -2363,3 +2363,13 @@ test "brackets, curly quotes, slashes and dashes don't hide a word" {
   expect game.say("follow flour-and-horse")
     == "No need. Somebody of onions, flour and horse is right here."
 }
+
+test "her own words for the boots fit them, once she has learned their owner" {
+  var game = Game(3)
+  _ = game.play("go dairy, greet, sniff float, go forge, greet iron, go school, sniff")
+  expect game.play("follow maud, follow, sniff shoes, sniff").contains("These are somebody's boots")
+  expect game.say("sniff somebody's boots") == "Four naps old: Bram (but all rubbery) going north."
+  expect game.say("sniff rubbery") == "Five naps old: Bram (but all rubbery) going north."
+  expect game.say("follow somebody's boots")
+    .starts_with("Nose down, tail up, north after Bram, five naps old.\n\nTHE OLD FOLD")
+}
