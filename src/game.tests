@@ -23,7 +23,7 @@ test "the names that these tests look for are the real ones" {
 
 type Verb = sniff | follow | greet
 
-type Hint = boots | him | his
+type Hint = boots | rubbery | him | his
 
 type Whim =
   | by_name(Verb, Person)
@@ -2372,4 +2372,41 @@ test "her own words for the boots fit them, once she has learned their owner" {
   expect game.say("sniff rubbery") == "Five naps old: Bram (but all rubbery) going north."
   expect game.say("follow somebody's boots")
     .starts_with("Nose down, tail up, north after Bram, five naps old.\n\nTHE OLD FOLD")
+}
+
+test "whatever she calls the rubbery prints picks them out, whoever she knows and at any hour" (
+  tale: Tale,
+  seed: Int,
+  friends: List<Person>,
+) {
+  set_time_limit(120s)
+  var game = Game.telling(tale, seed), rng = random.new(seed)
+  for who in friends { game.known.learn(who) }
+  game.open_the_country()
+  game.spend(rng.below(480))
+  told = game.play("go {tale.errand.country.word}, sniff")
+  owner = between(told, "where he stops, ", " sets off") else panic("a sniff tells of the boots")
+  boots = between(told, "These are ", ".") else panic("she says what they are")
+  aside = between(told, "{owner} (", ")") else panic("she says that they're rubbery")
+  for words in [boots, aside, "{owner} ({aside})", "{owner}'s boots"] {
+    expect game.would_say("sniff {words}").contains("(but all rubbery) going")
+    game.expect_same("follow {words}", "follow boots")
+  }
+}
+
+test "beside boots or rubbery, a word for a stranger counts for nothing" (seed: Int) {
+  set_time_limit(120s)
+  var rng = random.new(seed)
+  others = words_for_scents().map(((word, _)) => word).filter(word => word != "stranger")
+  tour(seed, (game, _) => {
+    verb = Verb.all[rng.below(Verb.all.size)].name
+    for stranger in ["somebody", "someone", "stranger", "them", "rumor"] {
+      var words: List<Text> = [["boots", "rubbery"][rng.below(2)]]
+      for _ in 0..rng.below(3) { words.push(others[rng.below(others.size)]) }
+      rng.shuffle(edit words)
+      plain = words.join(" ").replace("rubbery", "boots")
+      words.insert(rng.below(words.size + 1), stranger)
+      game.expect_same("{verb} {words.join(" ")}", "{verb} {plain}")
+    }
+  })
 }
