@@ -93,8 +93,9 @@ It's left as it's described here.
   then told of, everywhere and however faded. She still describes them by the notes that are left.
 - After `sniff` or `follow`, the words below count only if she understands no other word after that
   verb. If there are several, the first in this list wins.
-  - `boots` fits prints that are all rubbery, and nothing else. Following them out takes their owner's
-    scent.
+  - `boots` and `rubbery` fit prints that are all rubbery, and nothing else. Following them out takes
+    their owner's scent. In a line with either, a word for a stranger counts for nothing, even after
+    `greet`.
   - `him` and `his` mean the guard.
   - After `sniff` only, the word for the place where she is means a bare `sniff`.
   - After `sniff` only, any other place's word gets "I can only sniff where I am.", and takes no time.

@@ -79,19 +79,22 @@ pub fn Acquaintances.understand(self, subject: Subject) -> Meaning {
 
   :words(words) = subject else return :anybody
   notes = words.filter_map(word => Note.from_name(word))
+  is_about_boots = words.any(word => word is "boots" | "rubbery")
   for word in words {
     for who in @learned {
       if @answers_to(who, word) { return :friend(who) }
     }
 
-    is_for_stranger = word is "somebody" | "someone" | "stranger" | "them" | "rumor"
+    // She says "somebody's boots" whether or not she knows whose they are.
+    is_for_stranger =
+      not is_about_boots and word is "somebody" | "someone" | "stranger" | "them" | "rumor"
     if is_for_stranger or Note.from_name(word) is not none {
       return if notes.is_empty() { :stranger } else { :notes(notes) }
     }
   }
 
   // These words give way to those above, so that "Albert at the bakery" means Albert.
-  if words.has("boots") { return :boots }
+  if is_about_boots { return :boots }
   if words.any(word => word is "him" | "his") { return :friend(:guard) }
   places = Place.all.filter(place => words.has(place.word))
   if places.is_empty() { :nobody } else { :places(places) }

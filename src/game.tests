@@ -1512,19 +1512,17 @@ test "she can sniff at the place where she is, and at no other" (seed: Int) {
   }
 }
 
-test "any other word that she knows wins over boots, then him, then here, then elsewhere" (
-  seed: Int,
-) {
+test "a name, a note or a thing wins over boots, then him, then here, then elsewhere" (seed: Int) {
   set_time_limit(120s)
   var rng = random.new(seed)
   tour(seed, (game, _) => {
     verb = ["sniff", "follow"][rng.below(2)]
-    var others = game.known.learned.map(who => "{who.name}") + ["stranger", "horse", "violets"]
+    var others = game.known.learned.map(who => "{who.name}") + ["horse", "violets"]
     if verb == "sniff" { others.append(["wind", "ground", "gate"]) }
     elsewhere = Place.all.filter(place => place != game.place)
     ranked: List<Text> = [
       others[rng.below(others.size)],
-      "boots",
+      ["boots", "rubbery"][rng.below(2)],
       ["him", "his"][rng.below(2)],
       game.place.word,
       elsewhere[rng.below(elsewhere.size)].word,
@@ -1536,6 +1534,11 @@ test "any other word that she knows wins over boots, then him, then here, then e
       rng.shuffle(edit words)
       game.expect_same("{verb} {words.join(" ")}", "{verb} {winner}")
     }
+
+    // A word for a stranger wins over all that come after boots.
+    var words = ranked[2..] + ["stranger"]
+    rng.shuffle(edit words)
+    game.expect_same("{verb} {words.join(" ")}", "{verb} stranger")
   })
 }
 
