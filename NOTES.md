@@ -1,10 +1,7 @@
 # Notes
 
 ## Open questions
-It's left as it's described here.
-- What should she call a stranger whom she hears after a bark? The ticket gives everybody's name, which
-  rule 3 forbids, and no scent comes with a noise (rule 1). So she says "From the north I hear somebody,
-  humming."
+None.
 
 ## Rules that must always hold
 1. Every scent comes from a real visit, contact or breeze.
@@ -76,6 +73,9 @@ It's left as it's described here.
   or has prints. Elsewhere it sends her to where the ride began, to pick up the trail.
 - Where `hint` advises following the carter from a place, it names the one where she is if that's in the
   village and the ride went through it. Anywhere else it names the place where the ride began.
+- A hint that names another place means going there first. From anywhere else, `follow Maud from the
+  school` only means `follow Maud`.
+- A lead that has faded to one note when she finds it may fit three people, and `hint` doesn't say which.
 - When she finds him, the ending counts her pieces, and she only knows his morning already with all five.
 - `think` puts a hole between two of his deeds just if he left a place between them that she can't tell
   of. There's none before the first deed or after the last.
@@ -85,6 +85,7 @@ It's left as it's described here.
 - In any line, every punctuation mark counts as a space, but for apostrophes and a leading `?`, which
   means `help`. That's all of ASCII's marks, such as `+`, and whatever Unicode calls punctuation. Other
   symbols, such as emoji, are part of a word.
+- After `sniff`, a word for a thing, the wind or the ground wins over a name, wherever it is in the line.
 - After `sniff`, `follow` or `greet`, she skips words that mean nothing to her. If the first that's left
   is a name or job that she has learned, it means that person whatever follows. Otherwise all the notes
   that were typed have to fit.

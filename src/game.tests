@@ -2413,3 +2413,18 @@ test "beside boots or rubbery, a word for a stranger counts for nothing" (seed: 
     }
   })
 }
+
+test "after sniff, a word for a thing, the wind or the ground wins over a name" {
+  game = Game.after(3, ["north"])
+  word = each("gate", "wind", "air", "breeze", "ground", "here", "around")
+  game.expect_same(each("sniff albert {word}", "sniff {word} albert"), "sniff {word}")
+}
+
+test "a lead of one note fits all three people who have it" {
+  var game = Game(3)
+  game.world.run_until(620)
+  expect game.play("go school, sniff, hint").contains("I must follow a rumor of horse until")
+  meaning = game.known.understand(:words(["rumor", "horse"]))
+  expect Person.all.filter(who => game.known.could_mean(meaning, who, scent.full_strength))
+    == [:milkwoman, :coalman, :miller]
+}
