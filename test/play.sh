@@ -59,6 +59,17 @@ expect_text 'lie down'
 expect_text 'From the south I hear Maud, with a pony and a clank of cans.'
 expect_text 'I should follow Maud from the dairy.'
 
+# A whole day's sniffs in one place to recall, and a 10 MB line that's mostly punctuation.
+{
+  printf 'go coal\ngreet\n'
+  yes 'sniff scales' | head -n 260
+  yes 'follow bacon cream' | head -n 20000
+  printf 'follow '
+  yes '[blah]…' | head -n 1100000 | tr -d '\n'
+  printf '“Albert”\n'
+} | "$PROGRAM" --seed 20 > out
+expect_text 'No trail here, but it was on the scales: Albert.'
+
 code=0
 "$PROGRAM" --seed dog < /dev/null 2> out || code=$?
 [ "$code" = 2 ] || { echo "a bad seed gave exit code $code"; exit 1; }
