@@ -101,14 +101,14 @@ fn Game.open_the_country(edit self) {
 }
 
 // Generated lists of whims are short, so this one wanders until the game ends.
-test "nor does a whole day of wandering" (seed: Int, is_country_open: Bool) {
+test "she names no stranger in a whole day of wandering" (seed: Int, is_country_open: Bool) {
   set_time_limit(120s)
   var game = Game(seed), rng = random.new(seed)
   if is_country_open { game.open_the_country() }
   while not game.is_over { _ = game.say(game.random_line(edit rng)) }
 }
 
-test "nor does any command in any place, while she knows nobody" (seed: Int) {
+test "while she knows nobody, no command in any place names a stranger" (seed: Int) {
   set_time_limit(120s)
   var game = Game(seed)
   game.open_the_country()
@@ -141,7 +141,7 @@ test "a bark tells her who is next door, and they're still there when she goes" 
   expect game.say("north").contains("Hetty is here, humming.")
 }
 
-test "she hears them clockwise from the north, whatever the wind" {
+test "after a bark she hears people clockwise from the north, whatever the wind" {
   var game = Game(2)
   expect game.play("greet peppermint, go mill, greet onions, go coal, greet cream, go cottages")
     .contains("The wind is from the south")
@@ -150,7 +150,7 @@ test "she hears them clockwise from the north, whatever the wind" {
       + "south I hear Wilf, whistling flat. From the west I hear Jonas, arguing with a cob."
 }
 
-test "she hears two in one place, one of whom has only just left her" {
+test "after a bark she hears two in one place, one of whom has only just left her" {
   var game = Game(3)
   _ = game.play("go mill, greet onions, greet cinnamon, go forge, greet iron, go green")
   expect game.say("greet cream").ends_with("Meanwhile, Maud goes away.")
@@ -160,7 +160,7 @@ test "she hears two in one place, one of whom has only just left her" {
       + "From the west I hear Hetty, humming."
 }
 
-test "she doesn't listen while somebody is beside her" {
+test "she doesn't listen after a bark while somebody is beside her" {
   var game = Game(3)
   expect game.play("go coal, greet beer, go forge, greet iron, bark")
     == "I explain everything, twice. \"Hush,\" says Bram. It's up to me, then."
@@ -394,7 +394,10 @@ test "every tale can be solved from the narration, in time for the train" {
   expect_solved_in_time(every_tale(), 1)
 }
 
-test "it can be solved whatever the wind and the villagers do" (tale: Tale, seed: Int) {
+test "a tale can be solved from the narration whatever the wind and the villagers do" (
+  tale: Tale,
+  seed: Int,
+) {
   set_time_limit(120s)
   expect_solved_in_time(tale, seed)
 }
@@ -468,7 +471,7 @@ test "finding him a minute before one catches the train" {
   expect ending.contains("They hold the one o'clock") and not ending.contains("bangs one")
 }
 
-test "finding him on the stroke of one misses it" {
+test "finding him on the stroke of one misses the train" {
   var game = Game.in_the_wood(470)
   ending = game.say(each("east", "follow hetty"))
   expect ending.contains("The church clock bangs one.\nThe train whistles in")
@@ -511,7 +514,7 @@ test "a blend in the retelling becomes a name once she has learned it" {
   expect game.say("hint") == "I should follow Ned from the green."
 }
 
-test "her hunch is about the furthest point that she has reached" {
+test "hint is about the furthest point that she has reached" {
   var game = Game.telling(pears_by_dray, 1)
   game.known.learn(:coalman)
   _ = game.say("go green")
@@ -692,13 +695,13 @@ fn Game.expect_none_denied(self, reply: Str) {
   }
 }
 
-test "she never denies a scent that she has just told of" (seed: Int) {
+test "she never denies a scent that she has just told of in describing a place" (seed: Int) {
   set_time_limit(120s)
   for game in ramble(seed) { game.expect_none_denied(game.would_say("look")) }
 }
 
 // Eighty minutes is long enough for every fresh trail to lose its top note.
-test "nor one that she has just sniffed out, however it's fading" (seed: Int) {
+test "she never denies a scent that she has just sniffed out, however it's fading" (seed: Int) {
   set_time_limit(120s)
   var game = copy ramble(seed)[0]
   for _ in 0..40 {
@@ -745,7 +748,7 @@ fn Game.wind_as_told(self) -> List<(Text, List<Text>)> {
   scents
 }
 
-test "a word that fits nothing here gets the first scent on the wind that it fits, or else a refusal" (
+test "if she has sniffed nothing, a word that fits nothing here gets the wind or a refusal" (
   seed: Int,
 ) {
   set_time_limit(120s)
@@ -1207,7 +1210,7 @@ test "a bare follow means the guard again once she leaves a trail" {
   expect game.say("follow").contains("west after Albert")
 }
 
-test "and once the ride has taken her into the country" {
+test "a bare follow means the guard again once the ride has taken her into the country" {
   var game = Game.telling(pears_by_dray, 1)
   _ = game.follow_to_break()
   game.known.learn(:coalman)
@@ -1226,7 +1229,7 @@ test "she remembers the boots by the notes that they had when she found them" {
   expect game.say("think").contains("in the boots of somebody of flour and smoke")
 }
 
-test "and the lift likewise" {
+test "she remembers the lift by the notes that it had when she found it" {
   var game = Game.telling(pears_by_dray, 1)
   _ = game.follow_to_break()
   game.world.run_until(740)
@@ -1580,7 +1583,7 @@ test "following nothing doesn't work out the lift" {
     == "Four naps ago he vanished from the school, just as somebody of soap and horse left it."
 }
 
-test "nor does following the carter, which takes her freshest prints until she has the piece" {
+test "without the lift piece, following the carter takes the freshest prints and works nothing out" {
   var game = Game.after(3, ["go dairy", "greet", "go school"])
   expect game.say("follow maud").lines()[0] == "Nose down, tail up, west after Maud, one nap old."
   expect game.say("think").lines()[0]
@@ -1592,7 +1595,7 @@ test "nor does following the carter, which takes her freshest prints until she h
   expect game.say("follow maud").lines()[0] == "Nose down, tail up, west after Maud, one nap old."
 }
 
-test "nor does a refusal to follow the boots work them out" {
+test "a refusal to follow the boots doesn't work them out" {
   var game = Game.after(3, ["go dairy", "greet", "sniff float", "east", "sniff", "west", "north"])
   expect game.say("follow boots") == needs_a_known_trail
   expect not game.say(each("think", "hint")).contains("boots")
@@ -1845,7 +1848,7 @@ test "she doesn't leave the village until she has the lift piece" {
   expect game.say("north") == needs_a_known_trail
 }
 
-test "knowing the carter and the boots' owner is no longer enough" {
+test "knowing the carter and the boots' owner isn't enough to leave the village" {
   var game = Game(3)
   expect game.play("go dairy, greet, go forge, greet iron, go school, sniff, go dairy, north")
     == not_without_lift
@@ -2003,7 +2006,10 @@ test "every tale can be won in time with all five pieces, and by only obeying hi
   expect_hints_win_in_time(tale, 1)
 }
 
-test "both ways win whatever the wind and the villagers do" (tale: Tale, seed: Int) {
+test "gathering all five pieces and obeying hint both win, whatever the wind and the villagers do" (
+  tale: Tale,
+  seed: Int,
+) {
   set_time_limit(120s)
   expect_all_five_in_time(tale, seed)
   expect_hints_win_in_time(tale, seed)
@@ -2080,7 +2086,10 @@ test "in every tale, a hint before each step takes her to the end of the ride, e
   expect_hints_lead_along_ride(every_tale(), 1, [morning_train, last_start])
 }
 
-test "it does so at any hour, wherever the carter has been since" (tale: Tale, seed: Int) {
+test "hints take her to the end of the ride at any hour, wherever the carter has been since" (
+  tale: Tale,
+  seed: Int,
+) {
   set_time_limit(120s)
   var rng = random.new(seed)
   minutes = List.filled_by(4, _ => rng.between(morning_train, last_start)).sorted()
@@ -2096,7 +2105,7 @@ test "off his walk, hint sends her back to pick up his trail" {
     == "I should go to the bakery, and pick up his trail."
 }
 
-test "it names the furthest place of his walk that she has been to, or else where he sleeps" {
+test "hint names the furthest place of his walk that she has been to, or else where he sleeps" {
   var game = Game(3)
   expect game.play("go dairy, greet, hint") == "He sleeps at the cottages."
   expect game.play("go forge, go cottages, hint") == "I should follow his trail."
@@ -2316,7 +2325,7 @@ fn fits_as_told(word: Str, called: Str) -> Bool {
     or (who == :guard and word is "him" | "his")
 }
 
-test "a word that fits nothing here gets the first fit in her latest reply that has one" (
+test "a word that fits nothing here gets the latest thing or coat that had it, before the wind" (
   seed: Int,
 ) {
   set_time_limit(120s)
