@@ -25,6 +25,7 @@ fn quoted_words(line: Str) -> List<Text> {
 test "no other module writes out the name or the job of anybody who could be a stranger" {
   modules = sources.filter(((path, _)) => path.ends_with(".stet") and path != "acquaintance.stet")
   expect modules.any(((path, _)) => path == "story.stet")
+  expect modules.any(((path, _)) => path == "game/hint.stet")
   secrets = names
     .filter(((who, _)) => who != :guard)
     .flat_map(((who, name)) => [name.lower_ascii(), "{who.name}"])

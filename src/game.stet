@@ -20,6 +20,8 @@ import ./village { Direction, Place }
 import ./wording
 import ./world { World }
 
+part game/hint
+
 // What she says in answer to a command, as paragraphs.
 pub type Reply = List<Text>
 
@@ -301,7 +303,7 @@ fn Game.obey(edit self, command: Command) -> Reply {
       pieces.list(@world.day.tale, @pieces()),
       "{pieces.next_question(@pieces())} {story.time_left(@world.now)}",
     ]
-    :hint => [@clues.hunch(@world, @known, @place)]
+    :hint => @hint()
     :wait => {
       @spend(minutes_to_wait)
       ["I sit, and scratch, and let the wind do the walking."] + @describe_place()
