@@ -20,6 +20,8 @@ import ./village { Direction, Place }
 import ./wording
 import ./world { World }
 
+part game/bark
+part game/help
 part game/hint
 
 // What she says in answer to a command, as paragraphs.
@@ -91,24 +93,6 @@ const needs_a_known_trail = "A stranger has gone that way, but in open country a
 const needs_the_lift = "Not yet. I must be sure how he left, and on what."
 
 const needs_the_boots = "Not yet. I must be sure what he took off, and what he put on."
-
-const help_lines: List<Text> = [
-  "north, east, south, west (n, e, s, w): trot that way.",
-  "go PLACE: run to a place I know, as in \"go bakery\".",
-  "look: take in this place again.",
-  "sniff: put my nose down and read everybody's latest passing here.",
-  "sniff THING: find out who has touched it, as in \"sniff bench\".",
-  "sniff NAME: pick out every time that somebody I know came through here, or greet them if they "
-    + "are here now.",
-  "greet: learn the scent of somebody who is here. To pick one, \"greet violets\".",
-  "follow NAME, or follow SMELL: take a trail one place on, as in \"follow soap horse\".",
-  "follow (f): keep to the same trail. Off it, or out of the village, I look for my guard's.",
-  "think (t): piece his morning together.",
-  "hint: work out what to do next.",
-  "wait: sit for a while.",
-  "bark: bark, and listen for who is next door.",
-  "quit: go home to my basket.",
-]
 
 pub fn Game.new(seed: Int) -> Game {
   // She starts out knowing nobody but her guard, and nowhere outside the village.
@@ -308,7 +292,7 @@ fn Game.obey(edit self, command: Command) -> Reply {
       @spend(minutes_to_wait)
       ["I sit, and scratch, and let the wind do the walking."] + @describe_place()
     }
-    :bark => [company.answer_to_bark(@world, @known, @place)]
+    :bark => @bark()
     :help => help_lines
     :quit => {
       @is_over = true

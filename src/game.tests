@@ -121,81 +121,6 @@ test "while she knows nobody, no command in any place names a stranger" (seed: I
   }
 }
 
-test "a bark is answered by whoever is here, or by the village's dogs, or by nothing" {
-  var game = Game(3)
-  game.open_the_country()
-  _ = game.say("greet")
-  expect game.say("bark")
-    == "I explain everything, twice. \"Hush,\" says Wilf. It's up to me, then."
-  expect Game.after(0, ["go bakery", "go coal"]).would_say("bark")
-    == "I bark. Three dogs answer, and none of them knows anything."
-  _ = game.say("go {each("meadow", "pasture", "wood")}")
-  expect game.say("bark") == "I bark, and the country swallows it whole."
-}
-
-test "a bark tells her who is next door, and they're still there when she goes" {
-  var game = Game(1)
-  expect game.play("go bakery, greet cinnamon, go mill, bark")
-    == "I bark, and listen. From the north I hear Hetty, humming."
-  expect game.say("woof") == "I bark, and listen. From the north I hear Hetty, humming."
-  expect game.say("north").contains("Hetty is here, humming.")
-}
-
-test "after a bark she hears people clockwise from the north, whatever the wind" {
-  var game = Game(2)
-  expect game.play("greet peppermint, go mill, greet onions, go coal, greet cream, go cottages")
-    .contains("The wind is from the south")
-  expect game.say("bark")
-    == "I bark, and listen. From the east I hear Maud, with a pony and a clank of cans. From the "
-      + "south I hear Wilf, whistling flat. From the west I hear Jonas, arguing with a cob."
-}
-
-test "after a bark she hears two in one place, one of whom has only just left her" {
-  var game = Game(3)
-  _ = game.play("go mill, greet onions, greet cinnamon, go forge, greet iron, go green")
-  expect game.say("greet cream").ends_with("Meanwhile, Maud goes away.")
-  expect game.say("bark")
-    == "I bark, and listen. From the east I hear Bram, breathing like a bull. From the south I hear "
-      + "Jonas, arguing with a cob. From the west I hear Maud, with a pony and a clank of cans. "
-      + "From the west I hear Hetty, humming."
-}
-
-test "she doesn't listen after a bark while somebody is beside her" {
-  var game = Game(3)
-  expect game.play("go coal, greet beer, go forge, greet iron, bark")
-    == "I explain everything, twice. \"Hush,\" says Bram. It's up to me, then."
-  expect not game.world.people_next_door(:forge).is_empty()
-}
-
-test "a stranger next door is a noise, with no name and no scent" {
-  var game = Game(1)
-  expect game.play("go bakery, sniff counter, go mill, bark")
-    == "I bark, and listen. From the north I hear somebody, humming."
-}
-
-test "a bark is answered truly at every minute and in every place" (
-  seed: Int,
-  friends: List<Person>,
-) {
-  set_time_limit(120s)
-  var game = Game(seed), onlooker = Witness(game.world.day)
-  for who in friends { game.known.learn(who) }
-  game.open_the_country()
-  while game.world.now < dusk {
-    onlooker.catch_up(game.world.now, game.known.learned)
-    for place in game.familiar.keys() {
-      game.place = place
-      expect game.act(:bark) == [onlooker.bark(place)]
-    }
-
-    game.spend(1)
-  }
-}
-
-test "help says that a bark listens" {
-  expect help_for("bark") == "bark: bark, and listen for who is next door."
-}
-
 test "greeting the porter turns his blend into a name" {
   var game = Game(1)
   expect game.say("look").contains("Somebody of peppermint, paraffin and wool is here")
@@ -540,50 +465,6 @@ test "the ending of a name is no direction" {
   expect game.say("go to Hetty's bakery").starts_with("THE BAKERY")
   expect game.say("follow Albert's trail").starts_with("Nose down, tail up, east after Albert")
   expect game.say("go s").starts_with("THE COTTAGES")
-}
-
-// What help's words mean, with each word in capitals filled in with everything that it stands for.
-fn meanings(offer: Str) -> List<(Text, Command)> {
-  if Direction.from_name(offer) is some(way) {
-    return [(offer, :go(way)), ("go {offer}", :go(way))]
-  }
-
-  called = names.map(((_, name)) => (name, Subject.words([name.lower_ascii()])))
-  smells = people.Note.all.map(note => (note.name, Subject.words([note.name])))
-  match offer {
-    "go PLACE" => Place.all.map(place => ("go {place.title}", Command.run_to(place)))
-    "look" => [(offer, :look)]
-    "sniff" => [(offer, :sniff(:unsaid))]
-    "sniff THING" => Thing.all.map(thing => ("sniff {thing.title}", Command.sniff_thing(thing)))
-    "sniff NAME" => called.map(((name, who)) => ("sniff {name}", Command.sniff(who)))
-    "greet" => [("greet", Command.greet(:unsaid))]
-      + smells.map(((note, who)) => ("greet {note}", Command.greet(who)))
-    "follow NAME" => called.map(((name, who)) => ("follow {name}", Command.follow(who)))
-    "follow SMELL" => smells.map(((note, who)) => ("follow {note}", Command.follow(who)))
-    "follow" => [(offer, :follow(:unsaid))]
-    "think" => [(offer, :think)]
-    "hint" => [(offer, :hint)]
-    "wait" => [(offer, :wait)]
-    "bark" => [(offer, :bark)]
-    "quit" => [(offer, :quit)]
-    else => panic("help offers \"{offer}\", so say here what it means")
-  }
-}
-
-// A line of help begins with its commands, and then has their short forms in brackets.
-test "every command and short form that help offers is understood as help says" {
-  (heading, _) = each(help_lines).cut(':')
-  (offers, brackets) = heading.cut_text(" (")
-  short_forms = brackets.map(forms => forms.trim_suffix(")").split_text(", "))
-  for index, offer in offers.replace(", or ", ", ").split_text(", ") {
-    for (line, meant) in meanings(offer) {
-      expect command.parse(line) == meant and command.parse(line.upper_ascii()) == meant
-      if short_forms is some(forms) {
-        short = line.replace(offer, forms[index])
-        expect command.parse(short) == meant and command.parse(short.upper_ascii()) == meant
-      }
-    }
-  }
 }
 
 test "a name means the same with its ending, and the ending is never a command" {
@@ -1167,11 +1048,6 @@ test "she only says where a way leads once she has been there" {
   expect game.say("west").contains("east to the wood")
 }
 
-test "help gives every line of help" {
-  var game = Game(3)
-  expect game.say(each("help", "h", "?")) == help_lines.join("\n")
-}
-
 test "whoever hushes her, comes along or goes away really does" (seed: Int) {
   set_time_limit(120s)
   tour(seed, (before, onlooker) => {
@@ -1290,62 +1166,6 @@ test "a friend's name means that friend, whatever comes after it" (seed: Int) {
       expect "{line}: {game.would_say(line)}" == "{line}: {game.would_say(plain)}"
     }
   }
-}
-
-fn help_for(command: Str) -> Text {
-  help_lines.first_where(line => line.starts_with("{command}: "))
-    else panic("no help for {command}")
-}
-
-test "help doesn't promise the layers that a sniff leaves out" {
-  game = Game.after(3, ["north"])
-  expect game.would_say("sniff wool").contains("Eight naps old")
-  expect not game.would_say("sniff").contains("eight naps old")
-  expect not help_for("sniff").contains("every layer")
-}
-
-test "help says that sniffing a friend who is here is a greeting" {
-  expect Game.after(3, ["greet"]).would_say("sniff wilf").starts_with("I push my nose into")
-  expect help_for("sniff NAME").contains("greet")
-}
-
-test "help says that a bare follow drops the trail outside the village" {
-  game = Game.after(3, [
-    "go coal", "greet", "go dairy", "greet cream", "sniff float", "go school", "sniff", "f maud",
-    "f",
-  ])
-  expect game.would_say("follow").starts_with("Albert comes down out of nowhere")
-  expect help_for("follow (f)").contains("village")
-}
-
-test "she only leaves out a layer, or drops a trail, where help says that she may" (seed: Int) {
-  set_time_limit(120s)
-  tour(seed, (game, onlooker) => {
-    tracks = onlooker.tracks_at(game.place)
-    studied = game.would_tell("sniff")
-    for track in tracks {
-      layer = onlooker.layers([track]).join("")
-      (age, some(passing)) = layer.trim_suffix(".").cut_text(": ") else panic("a layer has an age")
-      is_older = tracks.any(other => other.who == track.who and other.minute > track.minute)
-      expect studied.any(line => line.contains(", {age}: ") and line.contains(passing))
-        or (is_older and help_for("sniff").contains("latest"))
-    }
-
-    for who in game.known.learned {
-      name = names[Int(who)].1
-      theirs = onlooker.layers(tracks.filter(track => track.who == who))
-      if theirs.is_empty() { continue }
-      expect game.would_tell("sniff {name}") == theirs.map(layer => wording.capitalized(layer))
-        or (onlooker.people_at(game.place).has(who) and help_for("sniff NAME").contains("greet"))
-
-      var follower = copy game
-      _ = follower.say("follow {name}")
-      if follower.place == game.place { continue }
-      is_let_off = follower.place.zone != :village and help_for("follow (f)").contains("village")
-      expect follower.would_say("follow")
-        == follower.would_say(if is_let_off { "follow guard" } else { "follow {name}" })
-    }
-  })
 }
 
 fn Game.at_the_pasture_knowing_bram() -> Game {

@@ -1,11 +1,9 @@
 import ../witness { names }
 
-test "hint gives just her advice, and has its own line of help" {
+test "hint gives just her advice, and changes nothing" {
   var game = Game(3)
   expect game.say("hint") == "He sleeps at the cottages."
   expect game == Game(3)
-  expect game.say("help")
-    .contains("\nthink (t): piece his morning together.\nhint: work out what to do next.\nwait: ")
 }
 
 test "hint is about the furthest point that she has reached" {
