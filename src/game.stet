@@ -22,8 +22,11 @@ import ./world { World }
 
 part game/bark
 part game/fitting
+part game/greet
 part game/help
 part game/hint
+part game/look
+part game/sniff
 
 // What she says in answer to a command, as paragraphs.
 pub type Reply = List<Text>
@@ -382,24 +385,6 @@ fn Game.spend(edit self, minutes: Size) {
   @just_read.clear()
 }
 
-// Returns who came and went while her nose was busy.
-fn Game.spend_sniffing(edit self, take passings_read: List<Passing> = []) -> Reply {
-  before = @world.people_at(@place)
-  @spend(minutes_to_sniff)
-  @just_read = passings_read
-  company.comings_and_goings(@known, before, @world.people_at(@place))
-}
-
-fn Game.sniff_ground(edit self) -> Reply {
-  claim @has_spent(2, old self)
-
-  found = layers.study(@world, @known, @place)
-  var reply: Reply = ["I put my nose down and read."]
-  reply.append(if found.is_empty() { ["Nobody has been through here."] } else { found })
-  if @puzzle_over_break() is some(thought) { reply.push(thought) }
-  reply + @spend_sniffing(nose.passings(@world, @place))
-}
-
 // If the guard's trail stops here, she works out what carries on. The caller has to tell of it.
 fn Game.puzzle_over_break(edit self) -> Text? {
   found = try trail.break_in(nose.passings(@world, @place))
@@ -446,65 +431,4 @@ fn Game.prints_to_follow(self, who: Person) -> Passing? {
 
   if @world.people_at(@place).has(who) { return none }
   passings.first_where(passing => passing.who == who)
-}
-
-fn Game.sniff_thing(edit self, thing: Thing) -> Reply {
-  claim @has_spent((old self).minutes_for(:sniff_thing(thing), @place), old self)
-
-  if not @world.things_at(@place).has(thing) { return ["I can't smell one of those here."] }
-  reply = rubbings.on_thing(@world, @known, thing)
-  @notice_rubbings(:thing(thing), thing.title)
-  reply + @spend_sniffing()
-}
-
-fn Game.notice_rubbings(edit self, spot: Spot, holder: Str) {
-  @clues.notice_rubbing(@world, spot)
-  @rubbed_off.push(Recollection(@world, @known, spot, holder))
-}
-
-// Sniffing somebody who is here is how a dog greets them. Otherwise she looks for them underfoot.
-fn Game.sniff_for(edit self, subject: Subject) -> Reply {
-  claim if subject != :unsaid {
-    @has_spent((old self).minutes_for(:sniff(subject), @place), old self)
-      and @has_only_learned((old self).stranger_met_by(:sniff(subject)), old self)
-  }
-
-  if @known.understand(subject) is :places(places) {
-    return if places.has(@place) { @sniff_ground() } else { ["I can only sniff where I am."] }
-  }
-
-  if not @present(subject).is_empty() { return @greet(subject) }
-  found = @underfoot(subject)
-  if found.is_empty() { return [@cast_about(subject)] }
-  reply = layers.pick_out(found, @known, @world.now)
-  reply + @spend_sniffing(found)
-}
-
-fn Game.greet(edit self, subject: Subject) -> Reply {
-  claim @has_spent((old self).minutes_for(:greet(subject), @place), old self)
-  claim @has_only_learned((old self).stranger_met_by(:greet(subject)), old self)
-  claim if (old self).stranger_met_by(:greet(subject)) is some(who) { @known.knows(who) }
-
-  meant = @present(subject)
-  anybody = meant.first() else return ["Nobody like that is here to be greeted."]
-  who = meant.first_where(who => not @known.knows(who)) else anybody
-  is_new = not @known.knows(who)
-  @known.learn(who)
-  hello = if is_new { company.introduction(@known, who) } else { company.reunion(@known, who) }
-  coat = rubbings.on_coat(@world, @known, who).join(" ")
-  @notice_rubbings(:coat(who), "{@known.call(who)}'s coat")
-  [hello, coat] + @spend_sniffing()
-}
-
-fn Game.describe_place(self) -> Reply {
-  var reply: Reply = [@place.title.upper_ascii(), scenery.backdrop(@place)]
-  if @has_found_him() { return reply }
-  ground = layers.glance(@world, @known, @place)
-  if not ground.is_empty() { reply.push(ground.join(" ")) }
-  reply.push(layers.wind(@world, @known, @place))
-  for who in @world.people_at(@place) { reply.push(company.presence(@known, who)) }
-  things = @world.things_at(@place).map(thing => "{thing.title}")
-  if not things.is_empty() { reply.push("Worth a sniff: {wording.joined(things)}.") }
-  reply.push(scenery.ways_out(@place, @familiar))
-  reply
 }

@@ -9,18 +9,6 @@ fn Game.say(edit self, line: Str) -> Text {
   reply
 }
 
-test "the opening names no stranger" (seed: Int) {
-  game = Game(seed)
-  witness.expect_no_stranger_named(game.known.learned, game.opening().join("\n"))
-}
-
-test "the names that these tests look for are the real ones" {
-  (who, name) = each(names)
-  var known = Acquaintances()
-  known.learn(who)
-  expect known.call(who) == name and names.size == Person.all.size
-}
-
 type Verb = sniff | follow | greet
 
 type Hint = boots | rubbery | him | his
@@ -68,11 +56,6 @@ fn line_for(whim: Whim) -> Text {
   }
 }
 
-test "no whim of the player's makes her name a stranger" (seed: Int, whims: List<Whim>) {
-  var game = Game(seed)
-  for whim in whims { _ = game.say(line_for(whim)) }
-}
-
 // Anything that a player might type here, short of quitting.
 fn Game.random_line(self, edit rng: random.Rng) -> Text {
   verb = Verb.all[rng.below(Verb.all.size)]
@@ -100,74 +83,7 @@ fn Game.open_the_country(edit self) {
   @familiar.extend(Place.all.filter(place => place.zone == :country))
 }
 
-// Generated lists of whims are short, so this one wanders until the game ends.
-test "she names no stranger in a whole day of wandering" (seed: Int, is_country_open: Bool) {
-  set_time_limit(120s)
-  var game = Game(seed), rng = random.new(seed)
-  if is_country_open { game.open_the_country() }
-  while not game.is_over { _ = game.say(game.random_line(edit rng)) }
-}
-
-test "while she knows nobody, no command in any place names a stranger" (seed: Int) {
-  set_time_limit(120s)
-  var game = Game(seed)
-  game.open_the_country()
-  for place in game.familiar.keys() {
-    _ = game.say("go {place.word}")
-    for idling in Idling.all { _ = game.say(idling.line) }
-    for thing in Thing.all { _ = game.say("sniff {thing.name}") }
-    for line in ["sniff", "follow", "greet", "quit"] { _ = game.would_say(line) }
-    expect game.place == place and game.known.learned.size == 1
-  }
-}
-
-test "greeting the porter turns his blend into a name" {
-  var game = Game(1)
-  expect game.say("look").contains("Somebody of peppermint, paraffin and wool is here")
-  expect game.say("greet peppermint").contains("So that is Wilf")
-  expect game.say("look").contains("Wilf is here")
-  expect game.say("greet wilf").contains("Wilf's coat")
-}
-
-test "guessing a stranger's name or job gets the same answer as nonsense" {
-  var game = Game(1)
-  expect game.say(each("greet wilf", "greet porter")) == game.say("greet teapot")
-  expect not game.known.knows(:porter)
-}
-
-test "the guard left his cottage six naps ago, and never came to the station" (seed: Int) {
-  var game = Game(seed)
-  expect not game.say("sniff").contains("Albert")
-  expect game.say("north").contains("Albert going")
-  expect game.say("sniff")
-    .lines()
-    .any(line => line.contains("six naps") and line.contains("Albert"))
-}
-
 const pears_by_dray = Tale { walk: :west_side, borrowed_on: :first, lift: :coalman, errand: :pears }
-
-test "things and coats say who has touched them" {
-  var game = Game.telling(pears_by_dray, 1)
-  expect game.say("sniff gate") == "I can't smell one of those here."
-  expect game.say("north").contains("Worth a sniff: the gate")
-  expect game.say("sniff gate").contains("Albert, six naps old")
-
-  while not game.world.things_at(game.place).has(:dray) { _ = game.say(command_toward_dray(game)) }
-  expect game.say("sniff dray").contains("Albert is all over the tailboard")
-  expect game.say("sniff beer").contains("Rubbed straight on: Albert")
-}
-
-fn command_toward_dray(game: Game) -> Text {
-  place = game.world.day.place_of(:dray, game.world.now)
-  if place.zone == :village { "go {place.word}" } else { "wait" }
-}
-
-test "she can pick one person out of the layers" {
-  var game = Game.telling(pears_by_dray, 1)
-  _ = game.say("north")
-  expect game.say("sniff albert") == "Six naps old: Albert going west."
-  expect game.say("sniff ned") == game.say("sniff teapot")
-}
 
 // Follows the guard from his gate until his prints stop, and returns what she says there.
 fn Game.follow_to_break(edit self) -> Text {
@@ -445,13 +361,6 @@ test "at the station there's no trail to follow, and barking doesn't help" {
   expect game.say("bark").contains("\"Hush,\" says somebody of peppermint")
 }
 
-test "she notices the porter leave and come back while she's sniffing" {
-  var game = Game(1), heard = game.say("greet")
-  while not game.is_over { heard.add(game.say("sniff bench")) }
-  (_, later) = heard.cut_text("Meanwhile, Wilf goes away.")
-  expect later is some(rest) and rest.contains("Meanwhile, Wilf comes along, whistling flat.")
-}
-
 test "s goes south" {
   var game = Game(3), spelled_out = Game(3)
   expect game.say("n") == spelled_out.say("north")
@@ -508,50 +417,6 @@ test "a scent on the wind doesn't change which trail a bare follow means" {
   expect game.say("follow soot horse").starts_with("Only on the wind")
   expect game.say("follow").starts_with("Nose down, tail up, west after somebody of violets")
 }
-
-test "scents that she picks out have an age and no depth" {
-  var game = Game.after(3, ["north"])
-  expect game.would_say("sniff wool").lines() == [
-    "Still warm: somebody of violets, soap and wool going west.",
-    "Six naps old: Albert going west.",
-    "Seven naps old: somebody of paraffin and wool going south, tangled with somebody of soap and wool going north.",
-    "Eight naps old: somebody of soap and wool going south, tangled with somebody of paraffin and wool going north.",
-  ]
-  expect game.say("sniff albert") == "Six naps old: Albert going west."
-  expect game.say("sniff").lines() == [
-    "I put my nose down and read.",
-    "On top, still warm: somebody of violets, soap and wool going west.",
-    "Under that, one nap old: somebody of onions, flour and horse going west.",
-    "Below that, six naps old: Albert going west.",
-    "Deep down, seven naps old: somebody of paraffin and wool going south.",
-  ]
-}
-
-test "only the latest layer is ever on top, and what she picks out begins with its age" (
-  seed: Int,
-) {
-  set_time_limit(120s)
-  for game in ramble(seed) {
-    latest =
-      nose.passings(game.world, game.place).max_by(passing => passing.trace.laid) else continue
-    on_top = "{game.age_of(latest)}: {game.known.call(latest.who, latest.trace.strength)}"
-    for line in ["look", "sniff"] {
-      reply = game.would_say(line)
-      expect reply.count("On top") == 1 and reply.contains("On top, {on_top}")
-    }
-
-    for (word, subject) in words_for_scents() {
-      if not game.present(subject).is_empty() { continue }
-      var ages = game.underfoot(subject).map(passing => wording.capitalized(game.age_of(passing)))
-      ages.dedup()
-      reply = game.would_say("sniff {word}")
-      expect reply.lines().first_items(ages.size).map(line => "{line.cut(':').0}") == ages
-      expect not reply.contains("On top")
-    }
-  }
-}
-
-fn Game.age_of(self, passing: Passing) -> Text { clock.staleness(@world.now - passing.trace.laid) }
 
 fn Game.minutes_taken(edit self, line: Str) -> Int {
   before = @world.now
@@ -625,107 +490,9 @@ fn Game.would_tell(self, line: Str) -> List<Text> {
     .map(told => "{told}")
 }
 
-test "a thing smells of who really touched it and when, and of what they carried" (seed: Int) {
-  set_time_limit(120s)
-  tour(seed, (game, onlooker) => {
-    for thing in game.world.things_at(game.place) {
-      var expected = onlooker.rubbed_on(:thing(thing))
-      if expected.is_empty() { expected.push("Nobody has touched it today.") }
-      if thing == game.world.day.tale.lift.vehicle {
-        expected.push("Albert is all over the tailboard. He has been sitting on this!")
-      }
-
-      expect game.would_tell("sniff {thing.name}")[1..] == expected
-    }
-  })
-}
-
-test "a greeting teaches her that person's own blend, and what's really on their coat" (seed: Int) {
-  set_time_limit(120s)
-  tour(seed, (game, onlooker) => {
-    for who in game.world.people_at(game.place) {
-      told = game.would_tell("greet {who.top.name}")
-      name = names[Int(who)].1
-      blend = witness.notes(who, scent.full_strength).join(" over ")
-      expect told[0].contains(
-        if game.known.knows(who) { "{name}'s coat" } else { "So that is {name}: {blend}." }
-      )
-
-      marks = onlooker.rubbed_on(:person(who)).join(" ")
-      expect told[1]
-        == if marks == "" {
-          "There is nobody else on the coat."
-        } else {
-          "There is more on the coat. {marks}"
-        }
-    }
-  })
-}
-
-test "a place is told as it is: its ground, its wind and who is there" (seed: Int) {
-  set_time_limit(120s)
-  tour(seed, (game, onlooker) => {
-    var expected: List<Text> = [onlooker.glance(game.place), onlooker.wind(game.place)]
-    expected.retain(line => line != "")
-    for who in onlooker.people_at(game.place) {
-      expected.push(wording.capitalized(witness.call(game.known.learned, who)))
-    }
-
-    // The title and the backdrop come first, and the things and the ways out last.
-    told = game.would_tell("look").map(line => "{line.cut_text(" is here, ").0}")
-    expect told[2..told.size - 2] == expected
-    expect game.would_say("sniff wind") == onlooker.wind(game.place)
-  })
-}
-
-test "a sniff reads who really passed, when and which way" (seed: Int) {
-  set_time_limit(120s)
-  tour(seed, (game, onlooker) => {
-    tracks = onlooker.tracks_at(game.place)
-    var told = game.would_tell("sniff")
-    if tracks.any(track => track.way is none) {
-      tale = game.world.day.tale
-      next = if game.place == tale.carters_stop() {
-        tracks.first_where(track => game.has_him_aboard(track))
-      } else {
-        tracks.first_where(track => track.is_rubbery)
-      }
-
-      some(Track { who, strength, way: some(way), is_rubbery, .. }) =
-        next else panic("nothing took him")
-      thought = told.pop() else ""
-      expect thought.contains(
-        "{witness.call(game.known.learned, who, strength)} sets off {way.name}."
-      )
-      expect thought.contains("somebody's boots") == is_rubbery
-    }
-
-    expect told[1..] == onlooker.study(game.place)
-
-    // Every blend has one of these bases, so between them they pick out every track.
-    for base in [people.Note.wool, :horse, :smoke] {
-      picked = tracks.filter(track => track.who.base == base)
-      if picked.is_empty() or onlooker.people_at(game.place).any(who => who.base == base) {
-        continue
-      }
-
-      expect game.would_tell("sniff {base.name}")
-        == onlooker.layers(picked).map(layer => wording.capitalized(layer))
-    }
-  })
-}
-
 fn Game.has_him_aboard(self, track: Track) -> Bool {
   track.who == @world.day.tale.lift.person
     and @world.day.stance(:guard, track.minute + 1).footing == :riding
-}
-
-test "the gumboots' prints are told as all rubbery, and their owner's own aren't" {
-  var game = Game.in_the_wood(300)
-  line = each("look", "sniff", "sniff hetty")
-  expect game.say(line).contains("Hetty (but all rubbery) going east")
-  _ = game.say("go bakery")
-  expect game.say("sniff").contains("Hetty going")
 }
 
 // Follows somebody whom she knows, and expects her to take the track that NOTES.md says.
@@ -815,103 +582,6 @@ test "a dog who has sniffed it all out retells the whole morning" {
   expect game.say("hint") == "I should follow Bram from the high pasture."
 }
 
-// What she tells, with an age, of the ground here and of the thing that's always here.
-fn Game.dated_scents(self) -> List<Text> {
-  rubbed = @would_tell("sniff {own_thing(@place).name}").filter(line => line.starts_with("Rubbed"))
-  @would_tell("sniff") + rubbed.flat_map(line => line.split_text("; ").map(part => "{part}"))
-}
-
-// The fewest naps old that she says a word is, or more than a day's if she doesn't say.
-fn fewest_naps(dated_scents: [Text], word: Str) -> Int {
-  ages = List.filled_by(27, naps => clock.staleness(naps * 30))
-  mentions = dated_scents.filter(told => told.contains(word))
-  mentions.filter_map(told => ages.find_last_where(age => told.contains(age))).min() else ages.size
-}
-
-// This goes by her words and by who was there, so it shares no arithmetic with the code.
-test "no note comes back or gets fresher unless somebody who has it came by" (
-  seed: Int,
-  place: Place,
-) {
-  set_time_limit(120s)
-  var game = Game(seed)
-  game.open_the_country()
-  _ = game.say("go {place.word}")
-  while game.world.now < dusk - minutes_to_wait {
-    (since, before) = (game.world.now, game.dated_scents())
-    _ = game.say("wait")
-    after = game.dated_scents()
-    var brought = Set<Text>()
-    for minute in since..=game.world.now {
-      for who in Person.all {
-        if game.world.day.stance(who, minute).place == game.place {
-          brought.extend(witness.notes(who, scent.full_strength))
-        }
-      }
-    }
-
-    for word in people.Note.all.map(note => "{note.name}") + ["Albert"] {
-      if not brought.has(word) { expect fewest_naps(after, word) >= fewest_naps(before, word) }
-    }
-  }
-}
-
-test "a place is described as it is when she gets there, or has finished waiting" (seed: Int) {
-  set_time_limit(120s)
-  for before in ramble(seed) {
-    for line in ["north", "east", "south", "west", "go green", "follow", "wait"] {
-      var game = copy before
-      reply = game.say(line)
-      if game.world.now > before.world.now { expect reply.contains(game.say("look")) }
-    }
-  }
-}
-
-test "a stranger's name or job is nonsense to her, wherever she is and whatever the verb" (
-  seed: Int,
-) {
-  set_time_limit(120s)
-  for game in ramble(seed) {
-    for verb in ["sniff", "follow", "greet", "go"] {
-      refusal = game.would_say("{verb} teapot")
-      for (who, name) in names.filter(((who, _)) => not game.known.knows(who)) {
-        expect game.would_say("{verb} {name}") == refusal
-        expect game.would_say("{verb} {who.name}") == refusal
-      }
-    }
-  }
-}
-
-test "she only says where a way leads once she has been there" {
-  var game = Game.telling(pears_by_dray, 1)
-  game.grant_clues()
-  game.known.learn(:coalman)
-  expect game.say("go forge").contains(
-    "north to the school, east to open country, south to the coal yard, west to the green."
-  )
-  expect game.say("east").contains("I can go east to open country, west to the forge.")
-  expect game.say("west").contains("east to the wood")
-}
-
-test "whoever hushes her, comes along or goes away really does" (seed: Int) {
-  set_time_limit(120s)
-  tour(seed, (before, onlooker) => {
-    var game = copy before
-    present = onlooker.people_at(game.place)
-    if present.first() is some(who) {
-      expect game.say("bark").contains("says {witness.call(game.known.learned, who)}.")
-    }
-
-    reply = game.say("sniff")
-    for who in Person.all {
-      is_here = game.world.day.stance(who, game.world.now).place == game.place
-      meanwhile = "Meanwhile, {witness.call(game.known.learned, who)}"
-      expect reply.contains("{meanwhile} goes away") == (present.has(who) and not is_here)
-      expect reply.contains("{meanwhile} comes along") == (is_here and not present.has(who))
-    }
-  })
-}
-
 test "a bare follow means the guard again once she leaves a trail" {
   var game = Game.after(3, ["north", "follow violets"])
   expect game.would_say("follow").contains("north after somebody of violets")
@@ -946,21 +616,6 @@ test "she remembers the lift by the notes that it had when she found it" {
   expect game.say("think").contains("just as somebody of soot and horse left it")
 }
 
-test "a touch in the day's first minute rubs off" {
-  var game = Game.after(3, ["go coal"])
-  expect game.world.day.stance(:coalman, 1).touching == :thing(:scales)
-  expect game.say("sniff scales").lines()[1]
-    == "Rubbed straight on: somebody of soot and horse, eight naps old."
-}
-
-test "an old touch is still first hand after somebody else brings the same scent" {
-  var game = Game.after(9, ["go green"])
-  game.known.learn(:coalman)
-  expect game.world.day.stance(:coalman, 65).touching == :thing(:pump)
-  game.world.run_until(each(729, 730))
-  expect game.say("sniff pump").contains("Ned, twenty-two naps old")
-}
-
 test "a hole in the morning comes before all that he did on the far side of it" {
   var game = Game.after(3, ["north", "go forge", "sniff bellows"])
   expect game.say("think").lines()[0]
@@ -979,24 +634,6 @@ fn Game.expect_same(self, line: Str, plain_line: Str) {
   var game = copy self, plain = copy self
   expect "{line}: {game.say(line)}" == "{line}: {plain.say(plain_line)}"
   expect game == plain
-}
-
-test "she can sniff at the place where she is, and at no other" (seed: Int) {
-  set_time_limit(120s)
-  var game = Game(seed)
-  game.open_the_country()
-  for here in game.familiar.keys() {
-    _ = game.say("go {here.word}")
-    game.expect_same("sniff at {here.title}", "sniff")
-    for verb in ["follow", "greet"] { game.expect_same("{verb} {here.title}", "{verb} teapot") }
-
-    before = copy game
-    for there in Place.all.filter(place => place != here) {
-      expect game.say("sniff at {there.title}") == "I can only sniff where I am."
-    }
-
-    expect game == before
-  }
 }
 
 test "no word takes her anywhere new after a stranger" (
@@ -1093,12 +730,6 @@ test "where his prints stop, she knows how he left just if her reply has told of
       }
     }
   }
-}
-
-test "the smoke in the churchyard doesn't seem to grow while she waits" {
-  var game = Game(4)
-  expect game.say("go churchyard").contains("run together: mostly cinnamon, with flour and smoke.")
-  expect game.say("wait").contains("run together: mostly flour, with smoke.")
 }
 
 test "exit north goes north, and only exit by itself quits" {
