@@ -22,11 +22,14 @@ import ./world { World }
 
 part game/bark
 part game/fitting
+part game/follow
 part game/greet
 part game/help
 part game/hint
 part game/look
+part game/move
 part game/sniff
+part game/time
 
 // What she says in answer to a command, as paragraphs.
 pub type Reply = List<Text>
@@ -79,21 +82,6 @@ pub type Game {
     (place.zone == :village or @clues.has_piece(:lift, @world.day.tale, @known))
       and (place.zone != :hollow or @clues.has_piece(:boots, @world.day.tale, @known))
   }
-
-const minutes_to_trot = 3
-const minutes_to_cross_country = 10
-const minutes_to_sniff = 2
-const minutes_to_wait = 10
-
-const needs_a_trail = "Out there the world is enormous, and all of it smells. I need a trail."
-
-const needs_a_known_trail = "A stranger has gone that way, but in open country a trail comes to "
-  + "pieces, and I can only put it together if I have the scent by heart. I must find them and "
-  + "greet them."
-
-const needs_the_lift = "Not yet. I must be sure how he left, and on what."
-
-const needs_the_boots = "Not yet. I must be sure what he took off, and what he put on."
 
 pub fn Game.new(seed: Int) -> Game {
   // She starts out knowing nobody but her guard, and nowhere outside the village.
@@ -289,10 +277,7 @@ fn Game.obey(edit self, command: Command) -> Reply {
       "{pieces.next_question(@pieces())} {story.time_left(@world.now)}",
     ]
     :hint => @hint()
-    :wait => {
-      @spend(minutes_to_wait)
-      ["I sit, and scratch, and let the wind do the walking."] + @describe_place()
-    }
+    :wait => @wait()
     :bark => @bark()
     :help => help_lines
     :quit => {
@@ -302,28 +287,6 @@ fn Game.obey(edit self, command: Command) -> Reply {
     :blank => []
     :puzzling => ["I put my head on one side. (Type \"help\" for the words I know.)"]
   }
-}
-
-fn Game.go(edit self, way: Direction) -> Reply {
-  if @step(way) is some(refusal) { [refusal] } else { @describe_place() }
-}
-
-// Takes her one place that way, or else returns why not. It's the only way to anywhere new.
-fn Game.step(edit self, way: Direction) -> Text? {
-  claim @has_spent(journey(old @place, @place), old self)
-
-  next = @place.neighbor(way) else return "Nothing that way but hedge."
-  if not @familiar.has(next) {
-    walkers = nose.walkers(@world, @place, way)
-    if walkers.is_empty() { return needs_a_trail }
-    if not walkers.any(who => @known.knows(who)) { return needs_a_known_trail }
-    if not @has_piece(:lift) { return needs_the_lift }
-    if next.zone == :hollow and not @has_piece(:boots) { return needs_the_boots }
-    @familiar.add(next)
-  }
-
-  @travel_to(next)
-  none
 }
 
 spec fn Game.leads_on(self, way: Direction) -> Bool {
@@ -336,99 +299,9 @@ spec fn Game.has_pieces_for(self, place: Place) -> Bool {
   @has_piece(:lift) and (place.zone != :hollow or @has_piece(:boots))
 }
 
-fn Game.run_to(edit self, goal: Place) -> Reply {
-  claim @has_spent(journey(old @place, @place), old self)
-
-  if goal == @place { return ["I am there already. Good dog."] }
-  if not @familiar.has(goal) { return ["I have never been there. I need a trail."] }
-  @travel_to(goal)
-  @describe_place()
-}
-
-fn Game.travel_to(edit self, goal: Place) {
-  proved require @familiar.has(goal)
-  claim @place == goal and @has_spent(journey(old @place, goal), old self)
-
-  @spend(minutes_between(@place, goal))
-  @place = goal
-  @clues.notice_ground(@world, goal)
-  @quarry = :guard
-  @rubbed_off.clear()
-}
-
-fn minutes_between(start: Place, goal: Place) -> Size {
-  claim result == journey(start, goal)
-
-  var minutes = 0, from = start
-  for at, next in start.route_to(goal) {
-    invariant from == if at == 0 { start } else { start.route_to(goal)[at - 1] }
-    invariant minutes + journey(from, goal) == journey(start, goal)
-
-    proof one_step_nearer(from, next, goal)
-    is_lane = from.zone == :village and next.zone == :village
-    minutes += if is_lane { minutes_to_trot } else { minutes_to_cross_country }
-    from = next
-  }
-
-  minutes
-}
-
-proof fn one_step_nearer(from: Place, next: Place, goal: Place) {
-  require from.steps_toward(next, goal)
-  claim journey(from, goal)
-    == journey(next, goal) + if from.zone == :village and next.zone == :village { 3 } else { 10 }
-}
-
-// The day stops at dusk, whatever she's in the middle of.
-fn Game.spend(edit self, minutes: Size) {
-  @world.run_until(min(@world.now + minutes, dusk))
-  @just_read.clear()
-}
-
 // If the guard's trail stops here, she works out what carries on. The caller has to tell of it.
 fn Game.puzzle_over_break(edit self) -> Text? {
   found = try trail.break_in(nose.passings(@world, @place))
   @clues.notice_break(@place, found)
   trail.describe_break(found, @known)
-}
-
-fn Game.follow(edit self, subject: Subject) -> Reply {
-  claim @has_spent(journey(old @place, @place), old self)
-
-  who = @whose_trail(subject) else return [@cast_about(subject)]
-  passing = @prints_to_follow(who) else {
-    if @world.people_at(@place).has(who) { return ["No need. {@title_for(who)} is right here."] }
-    return ["There is no trail of {@known.call(who)} here."]
-  }
-
-  way = passing.way
-    else return [@puzzle_over_break() else panic("only the guard's trail ever stops")]
-
-  name = @known.call(who, passing.trace.strength)
-  age = clock.staleness(@world.now - passing.trace.laid)
-  if @step(way) is some(refusal) { return [refusal] }
-
-  // The ride ends in the country, and there it's the guard that she wants again.
-  if @place.zone == :village { @quarry = who }
-  ["Nose down, tail up, {way.name} after {name}, {age}.", ""] + @describe_place()
-}
-
-fn Game.title_for(self, who: Person) -> Text { wording.capitalized(@known.call(who)) }
-
-// If several people fit the player's words, she goes after the freshest.
-fn Game.whose_trail(self, subject: Subject) -> Person? {
-  if subject == :unsaid { return @quarry }
-  @present(subject).first() else @underfoot(subject).first()?.who
-}
-
-// She takes the freshest prints, which lead to their owner. But once she has the lift piece, she
-// keeps to the carter's older ones, which were made with the guard on board.
-fn Game.prints_to_follow(self, who: Person) -> Passing? {
-  passings = nose.passings(@world, @place)
-  if @clues.lift?.prints is some(lift) and lift.who == who and @has_piece(:lift) {
-    if trail.part_of_ride(passings, lift) is some(passing) { return passing }
-  }
-
-  if @world.people_at(@place).has(who) { return none }
-  passings.first_where(passing => passing.who == who)
 }

@@ -92,29 +92,6 @@ fn Game.follow_to_break(edit self) -> Text {
   @say("follow")
 }
 
-test "the guard's trail leads to the carters' stop, where only his lift leaves with him" (
-  tale: Tale,
-  seed: Int,
-) {
-  var game = Game.telling(tale, seed)
-  carter = tale.lift.person
-  expect game.follow_to_break().contains("of {carter.heart.name} and {carter.base.name} sets off")
-  expect game.place == tale.carters_stop() and game.clues.lift?.prints.who == carter
-}
-
-test "a stranger's freshest trail leads to the stranger" (tale: Tale, seed: Int) {
-  var game = Game.telling(tale, seed)
-  carter = tale.lift.person
-  _ = game.follow_to_break()
-  _ = game.say("follow {carter.heart.name} {carter.base.name}")
-  for _ in 0..12 {
-    if game.world.people_at(game.place).has(carter) { break }
-    _ = game.say("follow")
-  }
-
-  expect game.world.people_at(game.place).has(carter)
-}
-
 // As if she had found the thing and sniffed it, in no time.
 fn Game.grant_sniff(edit self, thing: Thing) { @clues.notice_rubbing(@world, :thing(thing)) }
 
@@ -128,15 +105,6 @@ fn Game.grant_clues(edit self) {
   }
 
   for thing in [tale.lift.vehicle, :shoes] { @grant_sniff(thing) }
-}
-
-test "once she has the lift piece, she follows the ride and not a later journey" {
-  var game = Game.telling(pears_by_dray, 1)
-  _ = game.follow_to_break()
-  game.known.learn(:coalman)
-  expect game.would_say("follow ned").starts_with("Nose down, tail up, east after Ned, still warm.")
-  game.grant_sniff(:dray)
-  expect game.say("follow ned").starts_with("Nose down, tail up, east after Ned, four naps old.")
 }
 
 // A player who goes by nothing but what she says. The reply that's kept is the latest.
@@ -270,22 +238,6 @@ test "in every tale, she can make out the lift and the boots from nine until dus
   }
 }
 
-test "the way into the hollow opens only to the scent on the boots" {
-  var game = Game.telling(pears_by_dray, 1)
-  game.grant_clues()
-  _ = game.say("go forge")
-  expect game.say("east") == needs_a_known_trail
-  for who in Person.all {
-    if who != :baker { game.known.learn(who) }
-  }
-
-  expect game.say("east").starts_with("THE WOOD")
-  expect game.say(each("east", "follow flour smoke")) == needs_a_known_trail
-  expect game.say("go orchard") == "I have never been there. I need a trail."
-  game.known.learn(:baker)
-  expect game.say("east").contains("THE END")
-}
-
 // She is one move from him at that minute, and knows only the carter and the boots' owner.
 fn Game.in_the_wood(minute: clock.Minute) -> Game {
   var game = Game.telling(pears_by_dray, 1)
@@ -326,14 +278,6 @@ test "a last move that dusk cuts short still finds him" {
   expect game.is_over and game.world.now == 780
 }
 
-test "a dog who only waits hears the train go, and is beaten by lanterns" {
-  var game = Game(1), heard = ""
-  while not game.is_over { heard.add(game.say("wait")) }
-  expect heard.count("The church clock bangs") == 9 and heard.count("goes on without him") == 1
-  expect heard.contains("lanterns") and game.world.now == dusk
-  expect game.say("north") == ""
-}
-
 test "she retells his morning in its own order, with its holes" {
   var game = Game.telling(pears_by_dray, 1)
   expect game.say("think").starts_with("I have nothing of his morning yet.")
@@ -353,20 +297,6 @@ test "a blend in the retelling becomes a name once she has learned it" {
   expect game.say("hint") == "I should find Ned, and sniff the dray."
   game.grant_sniff(:dray)
   expect game.say("hint") == "I should follow Ned from the green."
-}
-
-test "at the station there's no trail to follow, and barking doesn't help" {
-  var game = Game(1)
-  expect game.say("follow") == "There is no trail of Albert here."
-  expect game.say("bark").contains("\"Hush,\" says somebody of peppermint")
-}
-
-test "s goes south" {
-  var game = Game(3), spelled_out = Game(3)
-  expect game.say("n") == spelled_out.say("north")
-  expect game.say(each("s", "S", "go s")) == spelled_out.say("south")
-  expect game.place == :station and game.world.now == spelled_out.world.now
-  expect game.say("S") == "Nothing that way but hedge."
 }
 
 const no_trail = "I cast about, but I find no trail like that here."
@@ -412,55 +342,6 @@ fn words_for_scents() -> List<(Text, Subject)> {
   })
 }
 
-test "a scent on the wind doesn't change which trail a bare follow means" {
-  var game = Game.after(3, ["north", "east", "follow violets"])
-  expect game.say("follow soot horse").starts_with("Only on the wind")
-  expect game.say("follow").starts_with("Nose down, tail up, west after somebody of violets")
-}
-
-fn Game.minutes_taken(edit self, line: Str) -> Int {
-  before = @world.now
-  _ = @say(line)
-  @world.now - before
-}
-
-test "each command takes its minutes, and a refused one takes none" {
-  var game = Game(3)
-  game.open_the_country()
-  for (line, minutes) in [
-    ("look", 0),
-    ("think", 0),
-    ("hint", 0),
-    ("bark", 0),
-    ("help", 0),
-    ("sniff wind", 0),
-    ("dig", 0),
-    ("south", 0),
-    ("go station", 0),
-    ("go fold", 0),
-    ("follow", 0),
-    ("sniff gate", 0),
-    ("sniff teapot", 0),
-    ("greet violets", 0),
-    ("sniff", 2),
-    ("sniff bench", 2),
-    ("sniff soap", 2),
-    ("greet", 2),
-    ("sniff wilf", 2),
-    ("wait", 10),
-    ("north", 3),
-    ("follow", 3),
-    ("west", 10),
-    ("west", 0),
-    ("east", 10),
-    ("go school", 12),
-    ("go wood", 13),
-    ("go meadow", 29),
-  ] {
-    expect (line, game.minutes_taken(line)) == (line, minutes)
-  }
-}
-
 // Plays at random to the end, all over the village and the country. At each stop, `check` gets the
 // game and a witness who has kept up with it.
 fn tour(seed: Int, check: fn(Game, Witness)) {
@@ -495,68 +376,6 @@ fn Game.has_him_aboard(self, track: Track) -> Bool {
     and @world.day.stance(:guard, track.minute + 1).footing == :riding
 }
 
-// Follows somebody whom she knows, and expects her to take the track that NOTES.md says.
-fn Game.expect_to_follow(self, who: Person, onlooker: Witness) {
-  name = names[Int(who)].1
-  tracks = onlooker.tracks_at(@place).filter(track => track.who == who)
-  ride = tracks.first_where(track => @has_piece(:lift) and @has_him_aboard(track))
-  freshest = if onlooker.people_at(@place).has(who) { none } else { tracks.first() }
-
-  var game = copy self
-  reply = game.say("follow {name}")
-  if (ride else freshest) is some(track) and track.way is some(way) {
-    is_new = @place.neighbor(way) is some(next) and not @familiar.has(next)
-    if is_new and (not @has_piece(:lift) or (track.is_rubbery and not @has_piece(:boots))) {
-      expect reply == if @has_piece(:lift) { not_without_boots } else { not_without_lift }
-      expect game == self
-      return
-    }
-
-    expect reply.lines()[0]
-      == "Nose down, tail up, {way.name} after {name}, {onlooker.age(track.minute)}."
-    expect game.place == @place.neighbor(way)
-  } else {
-    expect game.place == @place and not reply.starts_with("Nose down")
-  }
-}
-
-test "she follows a friend's freshest prints, the way that they really went" (seed: Int) {
-  set_time_limit(120s)
-  tour(seed, (game, onlooker) => {
-    for who in game.known.learned { game.expect_to_follow(who, onlooker) }
-  })
-}
-
-test "she only leaves the carter's freshest prints for those of the ride" {
-  set_time_limit(120s)
-  tale = every_tale()
-  var game = Game.telling(tale, 0), onlooker = Witness(Day(tale, 0))
-  _ = game.follow_to_break()
-  game.known.learn(tale.lift.person)
-  game.spend(120)
-  for place in game.familiar.keys() {
-    _ = game.say("go {place.word}")
-    onlooker.catch_up(game.world.now, game.known.learned)
-    game.expect_to_follow(tale.lift.person, onlooker)
-
-    var with_lift = copy game
-    with_lift.grant_sniff(tale.lift.vehicle)
-    expect with_lift.has_piece(:lift) and not game.has_piece(:lift)
-    with_lift.expect_to_follow(tale.lift.person, onlooker)
-  }
-}
-
-test "the carter's way home from a short ride is no part of it" {
-  tale = Tale { walk: :east_side, borrowed_on: :first, lift: :milkwoman, errand: :pears }
-  var game = Game.telling(tale, 0)
-  _ = game.follow_to_break()
-  game.known.learn(:milkwoman)
-  game.grant_sniff(:float)
-  game.spend(150)
-  _ = game.say("go school")
-  expect game.say("follow maud").lines()[0] == "Nose down, tail up, west after Maud, one nap old."
-}
-
 test "she only retells what he really did, in order, with holes where they are" (seed: Int) {
   set_time_limit(120s)
   tour(seed, (game, onlooker) => onlooker.expect_true_retelling(game.would_tell("think")[0]))
@@ -580,23 +399,6 @@ test "a dog who has sniffed it all out retells the whole morning" {
     "Who did he stop for, and what did he touch? The train is five naps away.",
   ]
   expect game.say("hint") == "I should follow Bram from the high pasture."
-}
-
-test "a bare follow means the guard again once she leaves a trail" {
-  var game = Game.after(3, ["north", "follow violets"])
-  expect game.would_say("follow").contains("north after somebody of violets")
-  _ = game.say(each("east", "go cottages"))
-  expect game.say("follow").contains("west after Albert")
-}
-
-test "a bare follow means the guard again once the ride has taken her into the country" {
-  var game = Game.telling(pears_by_dray, 1)
-  _ = game.follow_to_break()
-  game.known.learn(:coalman)
-  game.grant_sniff(:dray)
-  _ = game.say("follow ned")
-  expect game.say("follow").contains("THE WOOD")
-  expect game.say("follow").starts_with("Albert comes down out of nowhere")
 }
 
 test "she remembers the boots by the notes that they had when she found them" {
@@ -634,31 +436,6 @@ fn Game.expect_same(self, line: Str, plain_line: Str) {
   var game = copy self, plain = copy self
   expect "{line}: {game.say(line)}" == "{line}: {plain.say(plain_line)}"
   expect game == plain
-}
-
-test "no word takes her anywhere new after a stranger" (
-  tale: Tale,
-  seed: Int,
-  friends: List<Person>,
-) {
-  set_time_limit(120s)
-  var before = Game.telling(tale, seed)
-  for who in friends { before.known.learn(who) }
-
-  // No missing clue holds her back, so only a scent can.
-  before.grant_clues()
-
-  // These are all the places from which prints lead to somewhere new.
-  for edge in [Place.mill, :dairy, :forge, tale.errand.country] {
-    before.familiar.add(edge)
-    _ = before.say("go {edge.word}")
-    for (word, _) in words_for_scents() {
-      var game = copy before
-      reply = game.say("follow {word}")
-      if before.familiar.has(game.place) { continue }
-      expect friends.any(who => reply.lines()[0].contains(" after {names[Int(who)].1}, "))
-    }
-  }
 }
 
 const advice_to_sniff = "I should have a proper sniff at the school, where he stops."
@@ -730,14 +507,6 @@ test "where his prints stop, she knows how he left just if her reply has told of
       }
     }
   }
-}
-
-test "exit north goes north, and only exit by itself quits" {
-  var game = Game(3)
-  expect game.say("exit north").starts_with("THE COTTAGES")
-  expect game.say("exit to the mill").starts_with("THE MILL")
-  expect game.say("exit teapot").starts_with("I put my head on one side.")
-  expect game.say("exit").starts_with("I turn round three times") and game.is_over
 }
 
 test "the ending doesn't give the blend of a baker whom she never met" {
@@ -888,66 +657,8 @@ test "think asks a question, and gives no step away" {
     .ends_with("wool).\nPieces: none.\nWhich way did he walk? The train is eight naps away.")
 }
 
-test "she catches up with the milk float by Maud's freshest prints, and then keeps to the ride" {
-  var game = Game(3)
-  expect game.play("go dairy, greet, go school, sniff, hint")
-    == "I should find Maud, and sniff the milk float."
-  expect game.play("wait, follow maud")
-    .starts_with("Nose down, tail up, west after Maud, one nap old.")
-  expect game.say("follow").starts_with("Nose down, tail up, south after Maud, still warm.")
-  expect game.play("follow, sniff the milk float")
-    .ends_with("Meanwhile, Maud goes away.{announcement("the lift", "one")}")
-  expect game.play("go school, follow maud")
-    .starts_with("Nose down, tail up, west after Maud, five naps old.")
-}
-
 const not_without_lift = "Not yet. I must be sure how he left, and on what."
 const not_without_boots = "Not yet. I must be sure what he took off, and what he put on."
-
-test "she doesn't leave the village until she has the lift piece" {
-  var game = Game(3)
-  expect game.play("go dairy, north") == needs_a_known_trail
-  expect game.play("greet, north") == not_without_lift
-  expect game.play("sniff float, north") == not_without_lift
-  expect game.play("go school, follow albert, hint") == "I should follow Maud from the school."
-  expect game.play("follow maud, follow").contains("THE HIGH PASTURE")
-  expect game.say("north") == needs_a_known_trail
-}
-
-test "knowing the carter and the boots' owner isn't enough to leave the village" {
-  var game = Game(3)
-  expect game.play("go dairy, greet, go forge, greet iron, go school, sniff, go dairy, north")
-    == not_without_lift
-  expect game.play("sniff, sniff boots") == no_trail and game.say("follow his boots") == no_trail
-}
-
-test "the wrong carter's cart opens no way, but the lift opens that carter's way too" {
-  var game = Game(3)
-  expect game.play("north, west, greet onions, sniff cart, west") == not_without_lift
-  expect game.play("go dairy, sniff float, south, greet cream, go school, sniff")
-    .ends_with(announcement("the lift", "one"))
-  expect game.play("go mill, west").starts_with("THE WATER MEADOW")
-  expect game.say("west") == needs_a_trail
-}
-
-test "she doesn't enter his hollow until she has the boots piece" {
-  var game = Game.at_the_pasture_knowing_bram()
-  line = each("north", "follow bram", "follow his boots")
-  expect game.say(line) == not_without_boots
-  expect game == Game.at_the_pasture_knowing_bram()
-  ending = game.play("sniff shoes, {line}")
-  expect ending.contains("THE OLD FOLD") and ending.contains("some of it is news to me")
-  expect ending.ends_with("I had 2 of the 5 pieces, and learned 2 of the 8 people in the village.")
-}
-
-test "a dog who knows everybody, but never sniffs a thing, can't get out" (seed: Int) {
-  var game = Game(seed)
-  for who in Person.all { game.known.learn(who) }
-  _ = game.follow_to_break()
-  for lines in ["go mill, west", "go dairy, north", "go forge, east"] {
-    expect game.play(lines) == not_without_lift
-  }
-}
 
 test "a thorough dog gets all five pieces, and knows his morning already" {
   var game = Game(10)
