@@ -28,7 +28,9 @@ part game/help
 part game/hint
 part game/look
 part game/move
+part game/progress
 part game/sniff
+part game/think
 part game/time
 
 // What she says in answer to a command, as paragraphs.
@@ -231,10 +233,6 @@ spec fn steps_outside(place: Place) -> Int {
   }
 }
 
-fn Game.pieces(self) -> List<Piece> { @clues.pieces(@world.day.tale, @known) }
-
-fn Game.has_piece(self, piece: Piece) -> Bool { @clues.has_piece(piece, @world.day.tale, @known) }
-
 fn Game.has_found_him(self) -> Bool { @world.people_at(@place).has(:guard) }
 
 fn Game.ending(self) -> Reply? {
@@ -270,12 +268,7 @@ fn Game.obey(edit self, command: Command) -> Reply {
     :sniff_wind => [layers.wind(@world, @known, @place)]
     :follow(subject) => @follow(subject)
     :greet(subject) => @greet(subject)
-    :think => [
-      @clues.retell(@known, @world.now),
-      company.by_heart(@known),
-      pieces.list(@world.day.tale, @pieces()),
-      "{pieces.next_question(@pieces())} {story.time_left(@world.now)}",
-    ]
+    :think => @think()
     :hint => @hint()
     :wait => @wait()
     :bark => @bark()
@@ -297,11 +290,4 @@ spec fn Game.leads_on(self, way: Direction) -> Bool {
 
 spec fn Game.has_pieces_for(self, place: Place) -> Bool {
   @has_piece(:lift) and (place.zone != :hollow or @has_piece(:boots))
-}
-
-// If the guard's trail stops here, she works out what carries on. The caller has to tell of it.
-fn Game.puzzle_over_break(edit self) -> Text? {
-  found = try trail.break_in(nose.passings(@world, @place))
-  @clues.notice_break(@place, found)
-  trail.describe_break(found, @known)
 }

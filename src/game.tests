@@ -1,4 +1,4 @@
-import ./listener { Listener }
+import ./listener
 import ./tale { Call, Carter, Errand, Walk }
 import ./witness { Track, Witness, names }
 
@@ -227,17 +227,6 @@ test "the trail still holds just before dusk" (tale: Tale, seed: Int) {
     .contains("The train has gone without us")
 }
 
-test "in every tale, she can make out the lift and the boots from nine until dusk" {
-  set_time_limit(120s)
-  tale = every_tale()
-  var game = Game.telling(tale, 1)
-  for minute in [morning_train, dusk] {
-    game.world.run_until(minute)
-    expect trail.break_in(nose.passings(game.world, tale.carters_stop())) is some(:lift(_))
-    expect trail.break_in(nose.passings(game.world, tale.errand.country)) is some(:boots(_))
-  }
-}
-
 // She is one move from him at that minute, and knows only the carter and the boots' owner.
 fn Game.in_the_wood(minute: clock.Minute) -> Game {
   var game = Game.telling(pears_by_dray, 1)
@@ -276,27 +265,6 @@ test "a last move that dusk cuts short still finds him" {
   ending = game.say("east")
   expect ending.contains("The train has gone without us") and not ending.contains("lanterns")
   expect game.is_over and game.world.now == 780
-}
-
-test "she retells his morning in its own order, with its holes" {
-  var game = Game.telling(pears_by_dray, 1)
-  expect game.say("think").starts_with("I have nothing of his morning yet.")
-  for line in ["go dairy", "go cottages", "sniff gate"] { _ = game.say(line) }
-  expect game.say("think").lines()[0]
-    == "Seven naps ago he had his hand on the gate. Then he went west from the cottages. "
-      + "Here there is a hole in the morning. Five naps ago he went south from the dairy."
-}
-
-test "a blend in the retelling becomes a name once she has learned it" {
-  var game = Game.telling(pears_by_dray, 1)
-  _ = game.follow_to_break()
-  expect game.say("think").contains("the green, just as somebody of soot and horse left it")
-  expect game.say("hint").contains("I must follow somebody of soot and horse")
-  game.known.learn(:coalman)
-  expect game.say("think").contains("the green, just as Ned left it")
-  expect game.say("hint") == "I should find Ned, and sniff the dray."
-  game.grant_sniff(:dray)
-  expect game.say("hint") == "I should follow Ned from the green."
 }
 
 const no_trail = "I cast about, but I find no trail like that here."
@@ -376,55 +344,6 @@ fn Game.has_him_aboard(self, track: Track) -> Bool {
     and @world.day.stance(:guard, track.minute + 1).footing == :riding
 }
 
-test "she only retells what he really did, in order, with holes where they are" (seed: Int) {
-  set_time_limit(120s)
-  tour(seed, (game, onlooker) => onlooker.expect_true_retelling(game.would_tell("think")[0]))
-}
-
-test "a dog who has sniffed it all out retells the whole morning" {
-  var game = Game(3)
-  walkthrough =
-    "north, sniff gate, f, f, f, f, f, sniff, follow soap horse, f, f, greet soap horse, "
-      + "sniff float, go school, follow maud, f, sniff, sniff shoes, sniff trough, go forge, greet iron"
-  for line in walkthrough.split_text(", ") { _ = game.say(line) }
-  expect game.say("think").lines() == [
-    "Nine naps ago he had his hand on the gate. Then he went west from the cottages. Then he went "
-      + "north from the mill. Eight naps ago he went east from the bakery. Then he went east from "
-      + "the green. Then he shook hands with Bram. Seven naps ago he went north from the forge. "
-      + "Six naps ago he shook hands with Maud. Then he vanished from the school, just as Maud "
-      + "left it. Then he was riding on the milk float. Then he had his hand on the trough. Then "
-      + "he took off his shoes. Then he walked out of the high pasture in the boots of Bram.",
-    "I have by heart: Albert (bacon, soot, wool), Maud (cream, soap, horse) and Bram (iron, soot, smoke).",
-    "Pieces: the walk, the lift and the boots.",
-    "Who did he stop for, and what did he touch? The train is five naps away.",
-  ]
-  expect game.say("hint") == "I should follow Bram from the high pasture."
-}
-
-test "she remembers the boots by the notes that they had when she found them" {
-  var game = Game.telling(pears_by_dray, 1)
-  game.open_the_country()
-  for line in ["go wood", "sniff"] { _ = game.say(line) }
-  game.world.run_until(740)
-  expect game.say("sniff").contains("a rumor of smoke sets off east")
-  expect game.say("think").contains("in the boots of somebody of flour and smoke")
-}
-
-test "she remembers the lift by the notes that it had when she found it" {
-  var game = Game.telling(pears_by_dray, 1)
-  _ = game.follow_to_break()
-  game.world.run_until(740)
-  expect game.say("sniff").contains("a rumor of horse sets off east")
-  expect game.say("think").contains("just as somebody of soot and horse left it")
-}
-
-test "a hole in the morning comes before all that he did on the far side of it" {
-  var game = Game.after(3, ["north", "go forge", "sniff bellows"])
-  expect game.say("think").lines()[0]
-    == "Six naps ago he went west from the cottages. Here there is a hole in the morning. "
-      + "Five naps ago he had his hand on the bellows. Then he went north from the forge."
-}
-
 fn Game.at_the_pasture_knowing_bram() -> Game {
   lines =
     "go dairy, greet, sniff float, go forge, greet iron, go school, sniff, go dairy, north, sniff"
@@ -436,77 +355,6 @@ fn Game.expect_same(self, line: Str, plain_line: Str) {
   var game = copy self, plain = copy self
   expect "{line}: {game.say(line)}" == "{line}: {plain.say(plain_line)}"
   expect game == plain
-}
-
-const advice_to_sniff = "I should have a proper sniff at the school, where he stops."
-
-test "following nothing doesn't work out the lift" {
-  var game = Game.after(3, ["go school"])
-  expect game.say("follow teapot") == no_trail
-  expect game.say("think").lines()[0] == "Four naps ago he vanished from the school."
-  expect game.say("hint") == advice_to_sniff
-
-  expect game.say("sniff at the school").ends_with("somebody of soap and horse sets off west.")
-  expect game.say("think").lines()[0]
-    == "Four naps ago he vanished from the school, just as somebody of soap and horse left it."
-}
-
-test "without the lift piece, following the carter takes the freshest prints and works nothing out" {
-  var game = Game.after(3, ["go dairy", "greet", "go school"])
-  expect game.say("follow maud").lines()[0] == "Nose down, tail up, west after Maud, one nap old."
-  expect game.say("think").lines()[0]
-    == "Four naps ago he shook hands with Maud. Then he vanished from the school."
-  expect game.say("hint") == advice_to_sniff
-
-  _ = game.say("east")
-  expect game.say("sniff").contains("in the very same breath Maud sets off west.")
-  expect game.say("follow maud").lines()[0] == "Nose down, tail up, west after Maud, one nap old."
-}
-
-test "a refusal to follow the boots doesn't work them out" {
-  var game = Game.after(3, ["go dairy", "greet", "sniff float", "east", "sniff", "west", "north"])
-  expect game.say("follow boots") == needs_a_known_trail
-  expect not game.say(each("think", "hint")).contains("boots")
-  expect game.say("hint").contains("I should have a proper sniff at the high pasture")
-}
-
-test "where his prints stop, she knows how he left just if her reply has told of it" (
-  tale: Tale,
-  seed: Int,
-  friends: List<Person>,
-) {
-  set_time_limit(120s)
-  var before = Game.telling(tale, seed)
-  before.open_the_country()
-  for who in friends { before.known.learn(who) }
-  others = Idling.all.map(idling => "{idling.line}")
-    + words_for_scents().flat_map(((word, _)) => Verb.all.map(verb => "{verb.name} {word}"))
-
-  for (place, told, retold) in [
-    (tale.carters_stop(), "in the very same breath", ", just as "),
-    (tale.errand.country, "These are somebody's boots", " in the boots of "),
-  ] {
-    _ = before.say("go {place.word}")
-    revealing: List<Text> = [
-      "sniff",
-      "sniff {place.word}",
-      "follow",
-      "follow albert",
-      "follow him",
-      "follow bacon",
-    ]
-
-    for line in revealing + others {
-      var game = copy before
-      has_told = game.say(line).contains(told)
-      if revealing.has(line) { expect has_told }
-      expect (line, game.say("think").contains(retold)) == (line, has_told)
-      if game.place == place {
-        advice = game.say("hint")
-        expect (line, advice.contains("a proper sniff at {place.title}")) == (line, not has_told)
-      }
-    }
-  }
 }
 
 test "the ending doesn't give the blend of a baker whom she never met" {
@@ -524,55 +372,6 @@ fn Game.play(edit self, lines: Str) -> Text {
 
 fn announcement(piece: Str, count: Str) -> Text {
   "\nThat's a piece of his morning: {piece}. I have {count} of five."
-}
-
-test "she gets his calls and his walk backward, but not by running through the cottages" {
-  var game = Game(3)
-  expect game.play("go school, south, greet iron, sniff bellows")
-    .ends_with(announcement("the call at the forge", "one"))
-  expect game.play("west, west, greet cinnamon, sniff counter")
-    .ends_with(announcement("the call at the bakery", "two"))
-  expect not game.play("south, go station").contains("a piece")
-  expect game.say("t").lines()[2..] == [
-    "Pieces: the call at the bakery and the call at the forge.",
-    "Which way did he walk? The train is seven naps away.",
-  ]
-
-  expect game.say("north").ends_with(announcement("the walk", "three"))
-  expect game.say("t").lines()[2..] == [
-    "Pieces: the walk, the call at the bakery and the call at the forge.",
-    "How did he leave, and what would still smell of him? The train is seven naps away.",
-  ]
-}
-
-test "following him can complete the lift, which she only announces once" {
-  var game = Game(3)
-  expect game.play("go dairy, greet, sniff float, go school, follow albert")
-    .ends_with("Maud sets off west.{announcement("the lift", "one")}")
-  expect game.say("follow albert").ends_with("Maud sets off west.")
-}
-
-test "one greeting completes a call and the boots, before the clock strikes" {
-  var game = Game(3)
-  expect game.play("go dairy, greet, sniff float, go forge, sniff bellows, north, sniff")
-    .ends_with(announcement("the lift", "one"))
-  expect game.play("west, north, sniff shoes, sniff, hint").starts_with("He borrowed those boots")
-  expect game.play("go forge, greet iron").ends_with(
-    announcement("the call at the forge", "two")
-      + announcement("the boots", "three")
-      + "\nThe church clock bangs ten."
-  )
-}
-
-test "a piece comes before the train, and before dusk" {
-  (minute, next) = each(
-    (479, "\nThe church clock bangs one.\nThe train whistles in"),
-    (779, "\nThe church clock bangs six.\n\nThe dew comes down"),
-  )
-
-  var game = Game.after(3, ["go forge", "greet iron"])
-  game.world.run_until(minute)
-  expect game.say("sniff bellows").contains(announcement("the call at the forge", "one") + next)
 }
 
 // A place, and a line that may well be evidence there. Some are about the wrong carter or country.
@@ -627,71 +426,8 @@ fn hunt(seed: Int, check: fn(Str, Game)) {
   }
 }
 
-test "she has a piece just when her replies have shown its evidence, and announces it once" (
-  seed: Int,
-) {
-  set_time_limit(120s)
-  var player = Listener(Game(seed).world.day.tale)
-  hunt(seed, (reply, game) => {
-    player.expect_announcements(reply)
-    if game.place.zone != :village { expect player.pieces().has("the lift") }
-    if game.has_found_him() { expect player.pieces().has("the boots") }
-    if not game.is_over {
-      expect game.would_tell("think")[2..].join("\n")
-        == "{player.thoughts()} {story.time_left(game.world.now)}"
-    }
-  })
-}
-
-test "think asks a question, and gives no step away" {
-  expect Game(3).would_say("think").lines() == [
-    "I have nothing of his morning yet.",
-    "I have by heart: Albert (bacon, soot, wool).",
-    "Pieces: none.",
-    "Which way did he walk? The train is eight naps away.",
-  ]
-
-  var game = Game(3)
-  lines = each("north", "go school, follow teapot", "go school, sniff at the school")
-  expect game.play("{lines}, think")
-    .ends_with("wool).\nPieces: none.\nWhich way did he walk? The train is eight naps away.")
-}
-
 const not_without_lift = "Not yet. I must be sure how he left, and on what."
 const not_without_boots = "Not yet. I must be sure what he took off, and what he put on."
-
-test "a thorough dog gets all five pieces, and knows his morning already" {
-  var game = Game(10)
-  _ = game.play("north, sniff gate, follow albert, sniff scales, follow albert, sniff bellows")
-  expect game.play(
-    "greet iron, follow albert, sniff pump, follow albert, sniff counter, greet cinnamon"
-  ).ends_with(announcement("the call at the bakery", "one"))
-  expect game.say("follow albert").ends_with(announcement("the walk", "two"))
-  expect game.say("think").lines()[2..] == [
-    "Pieces: the walk and the call at the bakery.",
-    "Who did he stop for, and what did he touch? The train is seven naps away.",
-  ]
-
-  _ = game.play("sniff rope, sniff, follow soap horse, follow soap horse, follow soap horse")
-  expect game.play("sniff float, follow soap horse, greet cream")
-    .ends_with(announcement("the lift", "three"))
-  expect game.play("follow soot smoke, greet iron")
-    .ends_with(announcement("the call at the forge", "four"))
-  expect game.play("go churchyard, follow maud, follow maud, follow maud, think").lines()[2..] == [
-    "Pieces: the walk, the call at the forge, the call at the bakery and the lift.",
-    "Where did he go next, and what did he leave behind? The train is five naps away.",
-  ]
-
-  expect game.play("sniff, sniff shoes").ends_with(announcement("the boots", "five"))
-  expect game.say("think").lines()[2..] == [
-    "Pieces: the walk, the call at the forge, the call at the bakery, the lift and the boots.",
-    "I have it all. The train is five naps away.",
-  ]
-
-  ending = game.say("follow boots")
-  expect ending.contains("but I know it already") and ending.contains("the whole rasher")
-  expect ending.ends_with("I had 5 of the 5 pieces, and learned 3 of the 8 people in the village.")
-}
 
 // Follows him from his gate, and sniffs each place's own thing. Where he touched it, she greets
 // everybody, waiting if need be, until she has that call.

@@ -1,0 +1,13 @@
+// What she has worked out: how he left where his prints stop, and the pieces of his morning.
+part of game
+
+// If the guard's trail stops here, she works out what carries on. The caller has to tell of it.
+fn Game.puzzle_over_break(edit self) -> Text? {
+  found = try trail.break_in(nose.passings(@world, @place))
+  @clues.notice_break(@place, found)
+  trail.describe_break(found, @known)
+}
+
+fn Game.pieces(self) -> List<Piece> { @clues.pieces(@world.day.tale, @known) }
+
+fn Game.has_piece(self, piece: Piece) -> Bool { @clues.has_piece(piece, @world.day.tale, @known) }

@@ -1,0 +1,11 @@
+// `think`: his morning so far, whom she has by heart, her pieces and the next question.
+part of game
+
+fn Game.think(self) -> Reply {
+  [
+    @clues.retell(@known, @world.now),
+    company.by_heart(@known),
+    pieces.list(@world.day.tale, @pieces()),
+    "{pieces.next_question(@pieces())} {story.time_left(@world.now)}",
+  ]
+}
