@@ -21,6 +21,7 @@ import ./wording
 import ./world { World }
 
 part game/bark
+part game/ending
 part game/fitting
 part game/follow
 part game/greet
@@ -231,16 +232,6 @@ spec fn steps_outside(place: Place) -> Int {
     :country => 1
     :hollow => 2
   }
-}
-
-fn Game.has_found_him(self) -> Bool { @world.people_at(@place).has(:guard) }
-
-fn Game.ending(self) -> Reply? {
-  if @has_found_him() {
-    return story.found(@world.day.tale, @known, @pieces(), @world.now)
-  }
-
-  if @world.now == dusk { story.dusk(@known) } else { none }
 }
 
 fn Game.obey(edit self, command: Command) -> Reply {
