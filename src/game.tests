@@ -1,13 +1,14 @@
-import ./listener
 import ./tale { Call, Carter, Errand, Walk }
 import ./witness { Track, Witness, names }
 
-// Every reply in every test here is checked for the name or the job of a stranger.
-fn Game.say(edit self, line: Str) -> Text {
-  reply = @act(command.parse(line)).join("\n")
-  witness.expect_no_stranger_named(@known.learned, reply)
+// Every reply in every test of the game is checked for the name or the job of a stranger.
+pub fn checked_reply(edit game: Game, line: Str) -> Text {
+  reply = game.act(command.parse(line)).join("\n")
+  witness.expect_no_stranger_named(game.known.learned, reply)
   reply
 }
+
+fn Game.say(edit self, line: Str) -> Text { checked_reply(edit self, line) }
 
 type Verb = sniff | follow | greet
 
@@ -105,74 +106,6 @@ fn Game.grant_clues(edit self) {
   }
 
   for thing in [tale.lift.vehicle, :shoes] { @grant_sniff(thing) }
-}
-
-// A player who goes by nothing but what she says. The reply that's kept is the latest.
-type Player { game: Game, reply: Text = "" }
-
-fn Player.say(edit self, line: Str) { @reply = @game.say(line) }
-
-// The notes of the stranger who "sets off" where the guard stops.
-fn Player.blend_at_break(self) -> Text {
-  (before, _) = @reply.cut_text(" sets off")
-  after = before.split_text("somebody of ").last() else panic("nobody sets off")
-  "{after}"
-}
-
-// Casts about the village until she's on somebody's trail, and follows it. She tries the line in
-// each place, and stops when its reply has what's wanted.
-fn Player.chase(edit self, who: Str, line: Str, wanted: Str) {
-  var unsearched = Place.all.filter(place => place.zone == :village)
-  loop {
-    @say(line)
-    if @reply.contains(wanted) { return }
-    @say("follow {who}")
-    if not @reply.starts_with("Nose down") {
-      next = unsearched.pop() else panic("{who} is nowhere to be found")
-      @say("go {next.word}")
-    }
-  }
-}
-
-// Finds the blend's owner, and returns their name.
-fn Player.meet(edit self, blend: Str) -> Text {
-  @chase(blend, "greet {blend}", "So that is ")
-  between(@reply, "So that is ", ":") else panic("an introduction gives a name")
-}
-
-// Follows a carter whom she has just met, and sniffs vehicles, until one smells of him.
-fn Player.sniff_vehicle(edit self, carter: Str) {
-  var untried = Carter.all.map(each => each.vehicle)
-  loop {
-    @say("look")
-    if untried.find_where(vehicle => @reply.contains(vehicle.title)) is some(at) {
-      @say("sniff {untried.remove(at).title}")
-      if @reply.contains("He has been sitting on this!") { return }
-    } else {
-      @say("follow {carter}")
-      expect @reply.starts_with("Nose down")
-    }
-  }
-}
-
-fn Player.solve(edit self) {
-  @reply = @game.follow_to_break()
-  @solve_from_break()
-}
-
-fn Player.solve_from_break(edit self) {
-  stop = @game.place
-  carter = @meet(@blend_at_break())
-  @sniff_vehicle(carter)
-  @say("go {stop.word}")
-  while not @reply.contains("the shoes") and not @game.is_over { @say("follow {carter}") }
-
-  country = @game.place
-  @say("sniff")
-  lender = @meet(@blend_at_break())
-  @say("go {country.word}")
-  @say("sniff shoes")
-  @say("follow {lender}")
 }
 
 fn every_tale() -> Tale {
@@ -323,7 +256,7 @@ fn Game.random_chore(self, edit rng: random.Rng) -> (Place, Text) {
   chores[rng.below(chores.size)]
 }
 
-fn own_thing(place: Place) -> Thing {
+pub fn own_thing(place: Place) -> Thing {
   people.fixture_at(place) else panic("only a hollow has no fixture")
 }
 
@@ -352,74 +285,10 @@ fn hunt(seed: Int, check: fn(Str, Game)) {
 const not_without_lift = "Not yet. I must be sure how he left, and on what."
 const not_without_boots = "Not yet. I must be sure what he took off, and what he put on."
 
-// Follows him from his gate, and sniffs each place's own thing. Where he touched it, she greets
-// everybody, waiting if need be, until she has that call.
-fn Player.retrace_calls(edit self) {
-  @say("north")
-  for _ in 0..5 {
-    @say("follow albert")
-    @say("sniff {own_thing(@game.place).name}")
-    if not listener.has_him_straight_on(@reply) { continue }
-    while not @reply.contains("the call at {@game.place.title}") and not @game.is_over {
-      @say("greet stranger")
-      if @reply.starts_with("Nobody like that") { @say("sniff") }
-    }
-  }
-
-  @say("sniff")
-}
-
-fn between(text: Str, before: Str, after: Str) -> Text? {
+pub fn between(text: Str, before: Str, after: Str) -> Text? {
   rest = try text.cut_text(before).1
   (middle, some(_)) = rest.cut_text(after) else return none
   "{middle}"
-}
-
-// Tries the line. If its reply doesn't have what's wanted, she has to be able to follow them.
-fn Player.try_or_follow(edit self, who: Str, line: Str, wanted: Str) {
-  @say(line)
-  if @reply.contains(wanted) { return }
-  @say("follow {who}")
-  expect @reply.starts_with("Nose down")
-}
-
-// Does what the hint says, with the names, blends, things and places that it gives.
-fn Player.obey(edit self, hint: Str) {
-  if hint == "He sleeps at the cottages." {
-    @say("go cottages")
-  } else if between(hint, "I should go to ", ",") is some(place) {
-    @say(hint.trim_prefix("I should "))
-    expect @game.place.title == place
-  } else if hint == "I should follow his trail." {
-    @say("follow his trail")
-    expect @reply.starts_with("Nose down")
-  } else if between(hint, "a proper sniff at ", ",") is some(place) {
-    @say("go {place}")
-    @say("sniff at {place}")
-  } else if between(hint, "I must follow ", " until") is some(blend) {
-    @try_or_follow(blend, "greet {blend}", "So that is ")
-  } else if between(hint, "in the village, from ", ".") is some(blend) {
-    _ = @meet(blend)
-  } else if between(hint, "I should find ", ",") is some(carter) {
-    sniffing = between(hint, ", and ", ".") else panic("there's nothing to sniff")
-    @try_or_follow(carter, sniffing, "tailboard")
-  } else if between(hint, "sniff the shoes at ", ".") is some(place) {
-    @say("go {place}")
-    @say("sniff the shoes at {place}")
-  } else {
-    name = between(hint, "I should follow ", " from ") else panic("no player could obey {hint}")
-    @say("go {hint.cut_text(" from ").1 else ""}")
-    @say(hint.trim_prefix("I should "))
-    expect @reply.starts_with("Nose down, tail up, ") and @reply.contains(" after {name}, ")
-  }
-}
-
-fn Player.obey_hints(edit self) {
-  while not @game.is_over {
-    before = copy @game
-    @obey(@game.would_say("hint"))
-    expect @game != before
-  }
 }
 
 // The longest way back to the start of a ride and then along it takes 35 minutes.

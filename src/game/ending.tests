@@ -1,3 +1,5 @@
+import ../player { Player }
+
 test "the ending doesn't introduce her to somebody he called on" {
   var game = Game.in_the_wood(300)
   ending = game.say("east")
@@ -36,7 +38,8 @@ test "a last move that dusk cuts short still finds him" {
 
 fn expect_solved_in_time(tale: Tale, seed: Int) {
   var player = Player { game: Game.telling(tale, seed) }
-  player.solve()
+  player.reply = player.game.follow_to_break()
+  player.solve_from_break()
   expect player.game.is_over and player.game.place == tale.errand.hollow
   expect player.reply.contains("the whole rasher")
 

@@ -1,3 +1,4 @@
+import ../player { Player }
 import ../witness { names }
 
 test "hint gives just her advice, and changes nothing" {
