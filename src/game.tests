@@ -1,5 +1,8 @@
+// The helpers that the game's tests share. The tests are in game/, beside the part that they try.
 import ./tale { Call, Carter, Errand, Walk }
 import ./witness { Track, Witness, names }
+
+// ## Playing
 
 // Every reply in every test of the game is checked for the name or the job of a stranger.
 pub fn checked_reply(edit game: Game, line: Str) -> Text {
@@ -10,9 +13,147 @@ pub fn checked_reply(edit game: Game, line: Str) -> Text {
 
 fn Game.say(edit self, line: Str) -> Text { checked_reply(edit self, line) }
 
+// Says each of the lines, which have commas between them, and returns the last reply.
+fn Game.play(edit self, lines: Str) -> Text {
+  var reply = ""
+  for line in lines.split_text(", ") { reply = @say(line) }
+  reply
+}
+
+fn Game.after(seed: Int, lines: [Str]) -> Game {
+  var game = Game(seed)
+  for line in lines { _ = game.say(line) }
+  game
+}
+
+// What she would say, without changing this game.
+fn Game.would_say(self, line: Str) -> Text {
+  var game = copy self
+  game.say(line)
+}
+
+// The lines of her answer, without what she notices while she's busy, a new piece or dusk.
+fn Game.would_tell(self, line: Str) -> List<Text> {
+  asides = ["Meanwhile, ", "That's a piece ", "The church clock ", "The train whistles "]
+  whole = @would_say(line)
+  reply = whole.cut_text("\n\nThe dew comes down").0
+  reply.lines()
+    .filter(told => not asides.any(aside => told.starts_with(aside)))
+    .map(told => "{told}")
+}
+
+// The two lines have to get the same reply, and leave the same game.
+fn Game.expect_same(self, line: Str, plain_line: Str) {
+  var game = copy self, plain = copy self
+  expect "{line}: {game.say(line)}" == "{line}: {plain.say(plain_line)}"
+  expect game == plain
+}
+
+// ## Her sentences, written out again so that a slip in the code is caught
+
+const no_trail = "I cast about, but I find no trail like that here."
+const not_without_lift = "Not yet. I must be sure how he left, and on what."
+const not_without_boots = "Not yet. I must be sure what he took off, and what he put on."
+
+fn announcement(piece: Str, count: Str) -> Text {
+  "\nThat's a piece of his morning: {piece}. I have {count} of five."
+}
+
+// ## Small helpers
+
+pub fn between(text: Str, before: Str, after: Str) -> Text? {
+  rest = try text.cut_text(before).1
+  (middle, some(_)) = rest.cut_text(after) else return none
+  "{middle}"
+}
+
+pub fn own_thing(place: Place) -> Thing {
+  people.fixture_at(place) else panic("only a hollow has no fixture")
+}
+
+fn Game.has_him_aboard(self, track: Track) -> Bool {
+  track.who == @world.day.tale.lift.person
+    and @world.day.stance(:guard, track.minute + 1).footing == :riding
+}
+
+// ## Mornings, and ways into them
+
+fn every_tale() -> Tale {
+  Tale {
+    walk: each(Walk.all),
+    borrowed_on: each(Call.all),
+    lift: each(Carter.all),
+    errand: each(Errand.all),
+  }
+}
+
+const pears_by_dray = Tale { walk: :west_side, borrowed_on: :first, lift: :coalman, errand: :pears }
+
+// The longest way back to the start of a ride and then along it takes 35 minutes.
+const last_start = dusk - 35
+
+// Follows the guard from his gate until his prints stop, and returns what she says there.
+fn Game.follow_to_break(edit self) -> Text {
+  _ = @say("north")
+  for _ in 0..5 { _ = @say("follow") }
+  @say("follow")
+}
+
+fn Game.at_the_pasture_knowing_bram() -> Game {
+  lines =
+    "go dairy, greet, sniff float, go forge, greet iron, go school, sniff, go dairy, north, sniff"
+  Game.after(3, lines.split_text(", "))
+}
+
+// Random play seldom earns its way out of the village, so this lets her out knowing nobody.
+fn Game.open_the_country(edit self) {
+  @familiar.extend(Place.all.filter(place => place.zone == :country))
+}
+
+// As if she had found the thing and sniffed it, in no time.
+fn Game.grant_sniff(edit self, thing: Thing) { @clues.notice_rubbing(@world, :thing(thing)) }
+
+// As if she had worked out the lift and the boots, and sniffed the vehicle and the shoes. Each
+// piece still takes a person's scent.
+fn Game.grant_clues(edit self) {
+  tale = @world.day.tale
+  for place in [tale.carters_stop(), tale.errand.country] {
+    found = trail.break_in(nose.passings(@world, place)) else panic("his prints stop there")
+    @clues.notice_break(place, found)
+  }
+
+  for thing in [tale.lift.vehicle, :shoes] { @grant_sniff(thing) }
+}
+
+// She is one move from him at that minute, and knows only the carter and the boots' owner.
+fn Game.in_the_wood(minute: clock.Minute) -> Game {
+  var game = Game.telling(pears_by_dray, 1)
+  game.open_the_country()
+  game.grant_clues()
+  game.known.learn(:coalman)
+  game.known.learn(:baker)
+  _ = game.say("go wood")
+  game.world.run_until(minute)
+  game
+}
+
+// ## What a player might type
+
 type Verb = sniff | follow | greet
 
 type Hint = boots | rubbery | him | his
+
+table Idling | line: Str {
+  look       | "look"
+  sniff_wind | "sniff wind"
+  think      | "think"
+  hint       | "hint"
+  wait       | "wait"
+  bark       | "bark"
+  help       | "help"
+  blank      | ""
+  nonsense   | "chase squirrel"
+}
 
 type Whim =
   | by_name(Verb, Person)
@@ -27,18 +168,6 @@ type Whim =
   | nose_at(Thing)
   | idle(Idling)
   | babble(Text)
-
-table Idling | line: Str {
-  look       | "look"
-  sniff_wind | "sniff wind"
-  think      | "think"
-  hint       | "hint"
-  wait       | "wait"
-  bark       | "bark"
-  help       | "help"
-  blank      | ""
-  nonsense   | "chase squirrel"
-}
 
 fn line_for(whim: Whim) -> Text {
   match whim {
@@ -79,63 +208,19 @@ fn Game.random_line(self, edit rng: random.Rng) -> Text {
   line_for(whims[rng.below(whims.size)])
 }
 
-// Random play seldom earns its way out of the village, so this lets her out knowing nobody.
-fn Game.open_the_country(edit self) {
-  @familiar.extend(Place.all.filter(place => place.zone == :country))
+// Every name, job, note and hint, a word for a stranger, and one that means nothing.
+fn words_for_scents() -> List<(Text, Subject)> {
+  words = names.flat_map(((who, name)) => [name, "{who.name}"])
+    + people.Note.all.map(note => "{note.name}")
+    + Hint.all.map(hint => "{hint.name}")
+    + ["stranger", "teapot"]
+  words.map(word => {
+    :sniff(subject) = command.parse("sniff {word}") else panic("{word} is no subject")
+    (word, subject)
+  })
 }
 
-const pears_by_dray = Tale { walk: :west_side, borrowed_on: :first, lift: :coalman, errand: :pears }
-
-// Follows the guard from his gate until his prints stop, and returns what she says there.
-fn Game.follow_to_break(edit self) -> Text {
-  _ = @say("north")
-  for _ in 0..5 { _ = @say("follow") }
-  @say("follow")
-}
-
-// As if she had found the thing and sniffed it, in no time.
-fn Game.grant_sniff(edit self, thing: Thing) { @clues.notice_rubbing(@world, :thing(thing)) }
-
-// As if she had worked out the lift and the boots, and sniffed the vehicle and the shoes. Each
-// piece still takes a person's scent.
-fn Game.grant_clues(edit self) {
-  tale = @world.day.tale
-  for place in [tale.carters_stop(), tale.errand.country] {
-    found = trail.break_in(nose.passings(@world, place)) else panic("his prints stop there")
-    @clues.notice_break(place, found)
-  }
-
-  for thing in [tale.lift.vehicle, :shoes] { @grant_sniff(thing) }
-}
-
-fn every_tale() -> Tale {
-  Tale {
-    walk: each(Walk.all),
-    borrowed_on: each(Call.all),
-    lift: each(Carter.all),
-    errand: each(Errand.all),
-  }
-}
-
-// She is one move from him at that minute, and knows only the carter and the boots' owner.
-fn Game.in_the_wood(minute: clock.Minute) -> Game {
-  var game = Game.telling(pears_by_dray, 1)
-  game.open_the_country()
-  game.grant_clues()
-  game.known.learn(:coalman)
-  game.known.learn(:baker)
-  _ = game.say("go wood")
-  game.world.run_until(minute)
-  game
-}
-
-const no_trail = "I cast about, but I find no trail like that here."
-
-fn Game.after(seed: Int, lines: [Str]) -> Game {
-  var game = Game(seed)
-  for line in lines { _ = game.say(line) }
-  game
-}
+// ## Random games
 
 // The game at each stop of a ramble, on which she knows about half of the village.
 fn ramble(seed: Int) -> List<Game> {
@@ -152,24 +237,6 @@ fn ramble(seed: Int) -> List<Game> {
   }
 
   stops
-}
-
-// What she would say, without changing this game.
-fn Game.would_say(self, line: Str) -> Text {
-  var game = copy self
-  game.say(line)
-}
-
-// Every name, job, note and hint, a word for a stranger, and one that means nothing.
-fn words_for_scents() -> List<(Text, Subject)> {
-  words = names.flat_map(((who, name)) => [name, "{who.name}"])
-    + people.Note.all.map(note => "{note.name}")
-    + Hint.all.map(hint => "{hint.name}")
-    + ["stranger", "teapot"]
-  words.map(word => {
-    :sniff(subject) = command.parse("sniff {word}") else panic("{word} is no subject")
-    (word, subject)
-  })
 }
 
 // Plays at random to the end, all over the village and the country. At each stop, `check` gets the
@@ -189,45 +256,6 @@ fn tour(seed: Int, check: fn(Game, Witness)) {
     places = game.familiar.keys()
     _ = game.say("go {places[rng.below(places.size)].word}")
   }
-}
-
-// The lines of her answer, without what she notices while she's busy, a new piece or dusk.
-fn Game.would_tell(self, line: Str) -> List<Text> {
-  asides = ["Meanwhile, ", "That's a piece ", "The church clock ", "The train whistles "]
-  whole = @would_say(line)
-  reply = whole.cut_text("\n\nThe dew comes down").0
-  reply.lines()
-    .filter(told => not asides.any(aside => told.starts_with(aside)))
-    .map(told => "{told}")
-}
-
-fn Game.has_him_aboard(self, track: Track) -> Bool {
-  track.who == @world.day.tale.lift.person
-    and @world.day.stance(:guard, track.minute + 1).footing == :riding
-}
-
-fn Game.at_the_pasture_knowing_bram() -> Game {
-  lines =
-    "go dairy, greet, sniff float, go forge, greet iron, go school, sniff, go dairy, north, sniff"
-  Game.after(3, lines.split_text(", "))
-}
-
-// The two lines have to get the same reply, and leave the same game.
-fn Game.expect_same(self, line: Str, plain_line: Str) {
-  var game = copy self, plain = copy self
-  expect "{line}: {game.say(line)}" == "{line}: {plain.say(plain_line)}"
-  expect game == plain
-}
-
-// Says each of the lines, which have commas between them, and returns the last reply.
-fn Game.play(edit self, lines: Str) -> Text {
-  var reply = ""
-  for line in lines.split_text(", ") { reply = @say(line) }
-  reply
-}
-
-fn announcement(piece: Str, count: Str) -> Text {
-  "\nThat's a piece of his morning: {piece}. I have {count} of five."
 }
 
 // A place, and a line that may well be evidence there. Some are about the wrong carter or country.
@@ -256,10 +284,6 @@ fn Game.random_chore(self, edit rng: random.Rng) -> (Place, Text) {
   chores[rng.below(chores.size)]
 }
 
-pub fn own_thing(place: Place) -> Thing {
-  people.fixture_at(place) else panic("only a hollow has no fixture")
-}
-
 // Plays to the end with no help, coming on the evidence in any order, among random lines. `check`
 // gets each reply, and the game after it.
 fn hunt(seed: Int, check: fn(Str, Game)) {
@@ -281,18 +305,6 @@ fn hunt(seed: Int, check: fn(Str, Game)) {
     }
   }
 }
-
-const not_without_lift = "Not yet. I must be sure how he left, and on what."
-const not_without_boots = "Not yet. I must be sure what he took off, and what he put on."
-
-pub fn between(text: Str, before: Str, after: Str) -> Text? {
-  rest = try text.cut_text(before).1
-  (middle, some(_)) = rest.cut_text(after) else return none
-  "{middle}"
-}
-
-// The longest way back to the start of a ride and then along it takes 35 minutes.
-const last_start = dusk - 35
 
 // She works out the lift at one drawn minute. At a later one, `check` gets the game in each village
 // place, a witness, and the notes that she told of.
