@@ -20,9 +20,10 @@ fn Game.play(edit self, lines: Str) -> Text {
   reply
 }
 
-fn Game.after(seed: Int, lines: [Str]) -> Game {
+// A new game, once those lines have been played.
+fn Game.after(seed: Int, lines: Str) -> Game {
   var game = Game(seed)
-  for line in lines { _ = game.say(line) }
+  _ = game.play(lines)
   game
 }
 
@@ -92,17 +93,21 @@ const pears_by_dray = Tale { walk: :west_side, borrowed_on: :first, lift: :coalm
 // The longest way back to the start of a ride and then along it takes 35 minutes.
 const last_start = dusk - 35
 
-// Follows the guard from his gate until his prints stop, and returns what she says there.
-fn Game.follow_to_break(edit self) -> Text {
-  _ = @say("north")
-  for _ in 0..5 { _ = @say("follow") }
-  @say("follow")
-}
+// On any morning, these lines follow the guard from his gate to where his prints stop.
+const along_his_walk = "north, follow, follow, follow, follow, follow"
 
+// Works out the lift by following him as far as she can, and returns what she says of it.
+fn Game.follow_to_break(edit self) -> Text { @play("{along_his_walk}, follow") }
+
+// On seed 3, he borrowed Bram's boots, and rode Maud's float from the school to the high pasture.
+// She has the lift piece once she has greeted Maud, sniffed the float and sniffed at the school.
+const to_the_float = "go dairy, greet, sniff float"
+const to_the_lift_piece = "{to_the_float}, go school, sniff"
+const to_the_lift_piece_by_bram = "{to_the_float}, go forge, greet iron, go school, sniff"
+
+// She has worked out the boots, and only lacks a sniff of the shoes for that piece.
 fn Game.at_the_pasture_knowing_bram() -> Game {
-  lines =
-    "go dairy, greet, sniff float, go forge, greet iron, go school, sniff, go dairy, north, sniff"
-  Game.after(3, lines.split_text(", "))
+  Game.after(3, "{to_the_lift_piece_by_bram}, go dairy, north, sniff")
 }
 
 // Random play seldom earns its way out of the village, so this lets her out knowing nobody.

@@ -6,7 +6,7 @@ test "a bark is answered by whoever is here, or by the village's dogs, or by not
   _ = game.say("greet")
   expect game.say("bark")
     == "I explain everything, twice. \"Hush,\" says Wilf. It's up to me, then."
-  expect Game.after(0, ["go bakery", "go coal"]).would_say("bark")
+  expect Game.after(0, "go bakery, go coal").would_say("bark")
     == "I bark. Three dogs answer, and none of them knows anything."
   _ = game.say("go {each("meadow", "pasture", "wood")}")
   expect game.say("bark") == "I bark, and the country swallows it whole."
@@ -30,8 +30,7 @@ test "after a bark she hears people clockwise from the north, whatever the wind"
 }
 
 test "after a bark she hears two in one place, one of whom has only just left her" {
-  var game = Game(3)
-  _ = game.play("go mill, greet onions, greet cinnamon, go forge, greet iron, go green")
+  var game = Game.after(3, "go mill, greet onions, greet cinnamon, go forge, greet iron, go green")
   expect game.say("greet cream").ends_with("Meanwhile, Maud goes away.")
   expect game.say("bark")
     == "I bark, and listen. From the east I hear Bram, breathing like a bull. From the south I hear "

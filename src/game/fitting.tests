@@ -8,7 +8,7 @@ fn Game.notes_that_fit(self, who: Person, strength: Int) -> List<Text> {
 }
 
 test "a note that fades while she's sniffing still finds the trail that she told of" {
-  var game = Game.after(3, ["north", "wait", "wait", "wait", "wait", "wait", "wait", "sniff gate"])
+  var game = Game.after(3, "north, wait, wait, wait, wait, wait, wait, sniff gate")
   expect game.say(each("sniff", "sniff violets")).contains("somebody of violets, soap and wool")
   expect game.would_say("follow violets")
     .starts_with("Nose down, tail up, west after somebody of soap and wool, two naps old.")
@@ -18,8 +18,7 @@ test "a note that fades while she's sniffing still finds the trail that she told
 }
 
 test "the carter's prints still fit the notes that hint gives, once they have lost one" {
-  var game = Game(6)
-  _ = game.play("north, follow, follow, follow, follow, follow, sniff")
+  var game = Game.after(6, "{along_his_walk}, sniff")
   for _ in 0..34 { _ = game.say("wait") }
   for prints in ["a rumor of horse, sixteen naps", "somebody of flour and horse, eight naps"] {
     expect game.say("hint").contains("I must follow somebody of flour and horse until")
@@ -114,8 +113,7 @@ test "she can sniff and follow the boots that she has told of" {
 }
 
 test "her own words for the boots fit them, once she has learned their owner" {
-  var game = Game(3)
-  _ = game.play("go dairy, greet, sniff float, go forge, greet iron, go school, sniff")
+  var game = Game.after(3, to_the_lift_piece_by_bram)
   expect game.play("follow maud, follow, sniff shoes, sniff").contains("These are somebody's boots")
   expect game.say("sniff somebody's boots") == "Four naps old: Bram (but all rubbery) going north."
   expect game.say("sniff rubbery") == "Five naps old: Bram (but all rubbery) going north."
@@ -167,7 +165,7 @@ test "whatever she calls the rubbery prints picks them out, whoever she knows an
 // ## Who is here, then the ground, then things and coats, then the wind
 
 test "of several who fit, she greets a stranger first, and follows whoever is here or passed last" {
-  var game = Game.after(3, ["north"])
+  var game = Game.after(3, "north")
   expect game.would_say("follow wool").contains("west after somebody of violets, soap and wool")
 
   // The miller and the baker are both at the mill, and the teacher has just left it.
@@ -179,7 +177,7 @@ test "of several who fit, she greets a stranger first, and follows whoever is he
 }
 
 test "a stranger on the wind answers to the notes that reach her, and to nothing else" {
-  var game = Game.after(3, ["north", "east", "west"])
+  var game = Game.after(3, "north, east, west")
   for line in ["sniff soot horse", "follow horse soot"] {
     expect game.say(line) == "Only on the wind, from the east: somebody of soot and horse."
   }
@@ -192,14 +190,14 @@ test "a stranger on the wind answers to the notes that reach her, and to nothing
 }
 
 test "a friend on the wind answers to a name or a job, but the ground comes first" {
-  var game = Game.after(3, ["north", "east", "greet", "west"])
+  var game = Game.after(3, "north, east, greet, west")
   expect game.say("follow ned") == "Only on the wind, from the east: Ned."
   expect game.say("sniff coalman") == "Only on the wind, from the east: Ned."
   expect game.say("sniff horse") == "One nap old: somebody of onions, flour and horse going west."
 }
 
 test "the bakery's bread is no trail" {
-  var game = Game.after(3, ["go bakery"])
+  var game = Game.after(3, "go bakery")
   expect game.say("sniff bread") == no_trail
   expect game.say("follow soot smoke")
     == "Only on the wind, from the east: somebody of soot and smoke."
@@ -233,7 +231,7 @@ test "the latest thing that had a scent on it comes before the wind, and after t
 }
 
 test "a scent that was rubbed off is named as she told of it, even once she has learned it" {
-  var game = Game.after(104, ["go mill", "sniff sacks"])
+  var game = Game.after(104, "go mill, sniff sacks")
   game.known.learn(:baker)
   expect game.say("follow flour smoke")
     == only_rubbed_on("the sacks", "somebody of flour and smoke")
@@ -399,7 +397,7 @@ test "she never denies a scent that she has just found on a thing or a coat" (se
 // ## Which of several words counts
 
 test "a name needn't be the first word, or the only one" {
-  game = Game.after(3, ["north"])
+  game = Game.after(3, "north")
   expect game.would_say("sniff for albert") == "Six naps old: Albert going west."
   for words in ["old Albert", "Albert's wool", "Albert (bacon, soot, wool)"] {
     expect game.would_say("follow {words}").starts_with("Nose down, tail up, west after Albert")
@@ -407,7 +405,7 @@ test "a name needn't be the first word, or the only one" {
 }
 
 test "after sniff, a word for a thing, the wind or the ground wins over a name" {
-  game = Game.after(3, ["north"])
+  game = Game.after(3, "north")
   word = each("gate", "wind", "air", "breeze", "ground", "here", "around")
   game.expect_same(each("sniff albert {word}", "sniff {word} albert"), "sniff {word}")
 }
@@ -476,13 +474,13 @@ test "beside boots or rubbery, a word for a stranger counts for nothing" (seed: 
 // ## Punctuation
 
 test "punctuation doesn't hide a name or a note" {
-  game = Game.after(3, ["north"])
+  game = Game.after(3, "north")
   words = each("albert?", "Albert’s trail", "soot; wool", "(soot and wool)")
   expect game.would_say("follow {words}").starts_with("Nose down, tail up, west after Albert")
 }
 
 test "brackets, curly quotes, slashes and dashes don't hide a word" {
-  var game = Game.after(3, ["north"])
+  var game = Game.after(3, "north")
   expect game.say("sniff [albert]") == "Six naps old: Albert going west."
   expect game.say("sniff flour&horse")
     == "One nap old: somebody of onions, flour and horse going west."

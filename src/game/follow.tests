@@ -19,7 +19,7 @@ test "the guard's trail leads to the carters' stop, where only his lift leaves w
 }
 
 test "a bare follow means the guard again once she leaves a trail" {
-  var game = Game.after(3, ["north", "follow violets"])
+  var game = Game.after(3, "north, follow violets")
   expect game.would_say("follow").contains("north after somebody of violets")
   _ = game.say(each("east", "go cottages"))
   expect game.say("follow").contains("west after Albert")
@@ -36,7 +36,7 @@ test "a bare follow means the guard again once the ride has taken her into the c
 }
 
 test "a scent on the wind doesn't change which trail a bare follow means" {
-  var game = Game.after(3, ["north", "east", "follow violets"])
+  var game = Game.after(3, "north, east, follow violets")
   expect game.say("follow soot horse").starts_with("Only on the wind")
   expect game.say("follow").starts_with("Nose down, tail up, west after somebody of violets")
 }

@@ -65,22 +65,19 @@ test "help says that a bark listens" {
 }
 
 test "help doesn't promise the layers that a sniff leaves out" {
-  game = Game.after(3, ["north"])
+  game = Game.after(3, "north")
   expect game.would_say("sniff wool").contains("Eight naps old")
   expect not game.would_say("sniff").contains("eight naps old")
   expect not help_for("sniff").contains("every layer")
 }
 
 test "help says that sniffing a friend who is here is a greeting" {
-  expect Game.after(3, ["greet"]).would_say("sniff wilf").starts_with("I push my nose into")
+  expect Game.after(3, "greet").would_say("sniff wilf").starts_with("I push my nose into")
   expect help_for("sniff NAME").contains("greet")
 }
 
 test "help says that a bare follow drops the trail outside the village" {
-  game = Game.after(3, [
-    "go coal", "greet", "go dairy", "greet cream", "sniff float", "go school", "sniff", "f maud",
-    "f",
-  ])
+  game = Game.after(3, "{to_the_lift_piece}, f maud, f")
   expect game.would_say("follow").starts_with("Albert comes down out of nowhere")
   expect help_for("follow (f)").contains("village")
 }

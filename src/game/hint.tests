@@ -20,8 +20,7 @@ test "hint is about the furthest point that she has reached" {
 }
 
 test "hint sends her to the shoes before it sends her after the boots" {
-  var game = Game(3)
-  _ = game.play("go dairy, greet, sniff float, go forge, greet iron, go school, sniff")
+  var game = Game.after(3, to_the_lift_piece_by_bram)
   expect game.play("go dairy, north, hint")
     == "I should have a proper sniff at the high pasture, where he stops."
   expect game.play("sniff, hint") == "I should sniff the shoes at the high pasture."
@@ -33,7 +32,7 @@ test "hint sends her to the shoes before it sends her after the boots" {
 // ## Advice that can be carried out
 
 test "she follows his trail when she has advised it, and knows him by his bacon" {
-  var game = Game.after(3, ["north"])
+  var game = Game.after(3, "north")
   expect game.say("hint") == "I should follow his trail."
   expect game.say("follow his trail")
     .starts_with("Nose down, tail up, west after Albert, six naps old.\n\nTHE MILL")
@@ -45,7 +44,7 @@ test "she follows his trail when she has advised it, and knows him by his bacon"
 }
 
 test "she sniffs at the school when she has advised it, but not at the forge from there" {
-  var game = Game.after(3, ["go school"])
+  var game = Game.after(3, "go school")
   expect game.say("hint").contains("I should have a proper sniff at the school")
   expect game.say("sniff at the forge") == "I can only sniff where I am."
   expect game.would_say("sniff at the school") == game.would_say("sniff")
@@ -176,8 +175,7 @@ test "until she finds where he stops, hint keeps her on his walk or sends her ba
 // ## The carter
 
 test "off the carter's trail, hint sends her back to where the ride began" {
-  var game = Game(3)
-  _ = game.play("north, follow, follow, follow, follow, follow, sniff")
+  var game = Game.after(3, "{along_his_walk}, sniff")
   advice = "go to the school, and pick up the trail of somebody of soap and horse"
   expect game.play("south, hint") == "I should {advice}."
   expect game.say(advice).starts_with("THE SCHOOL")
@@ -216,8 +214,7 @@ test "hint advises following the carter just where there's a carter or a trail, 
 
 test "hint moves on along the ride, and sends her back to its start from anywhere else" {
   var game = Game(3)
-  expect game.play("go dairy, greet, sniff float, go school, sniff, hint")
-    == "I should follow Maud from the school."
+  expect game.play("{to_the_lift_piece}, hint") == "I should follow Maud from the school."
   expect game.play("follow maud, hint") == "I should follow Maud from the dairy."
   expect game.say("go green").contains("Maud is here")
   expect game.say("hint") == "I should follow Maud from the school."

@@ -16,7 +16,7 @@ test "in every tale, she can make out the lift and the boots from nine until dus
 const advice_to_sniff = "I should have a proper sniff at the school, where he stops."
 
 test "following nothing doesn't work out the lift" {
-  var game = Game.after(3, ["go school"])
+  var game = Game.after(3, "go school")
   expect game.say("follow teapot") == no_trail
   expect game.say("think").lines()[0] == "Four naps ago he vanished from the school."
   expect game.say("hint") == advice_to_sniff
@@ -27,7 +27,7 @@ test "following nothing doesn't work out the lift" {
 }
 
 test "without the lift piece, following the carter takes the freshest prints and works nothing out" {
-  var game = Game.after(3, ["go dairy", "greet", "go school"])
+  var game = Game.after(3, "go dairy, greet, go school")
   expect game.say("follow maud").lines()[0] == "Nose down, tail up, west after Maud, one nap old."
   expect game.say("think").lines()[0]
     == "Four naps ago he shook hands with Maud. Then he vanished from the school."
@@ -39,7 +39,7 @@ test "without the lift piece, following the carter takes the freshest prints and
 }
 
 test "a refusal to follow the boots doesn't work them out" {
-  var game = Game.after(3, ["go dairy", "greet", "sniff float", "east", "sniff", "west", "north"])
+  var game = Game.after(3, "{to_the_lift_piece}, west, north")
   expect game.say("follow boots") == needs_a_known_trail
   expect not game.say(each("think", "hint")).contains("boots")
   expect game.say("hint").contains("I should have a proper sniff at the high pasture")
@@ -107,14 +107,14 @@ test "she gets his calls and his walk backward, but not by running through the c
 
 test "following him can complete the lift, which she only announces once" {
   var game = Game(3)
-  expect game.play("go dairy, greet, sniff float, go school, follow albert")
+  expect game.play("{to_the_float}, go school, follow albert")
     .ends_with("Maud sets off west.{announcement("the lift", "one")}")
   expect game.say("follow albert").ends_with("Maud sets off west.")
 }
 
 test "one greeting completes a call and the boots, before the clock strikes" {
   var game = Game(3)
-  expect game.play("go dairy, greet, sniff float, go forge, sniff bellows, north, sniff")
+  expect game.play("{to_the_float}, go forge, sniff bellows, north, sniff")
     .ends_with(announcement("the lift", "one"))
   expect game.play("west, north, sniff shoes, sniff, hint").starts_with("He borrowed those boots")
   expect game.play("go forge, greet iron").ends_with(
@@ -130,14 +130,14 @@ test "a piece comes before the train, and before dusk" {
     (779, "\nThe church clock bangs six.\n\nThe dew comes down"),
   )
 
-  var game = Game.after(3, ["go forge", "greet iron"])
+  var game = Game.after(3, "go forge, greet iron")
   game.world.run_until(minute)
   expect game.say("sniff bellows").contains(announcement("the call at the forge", "one") + next)
 }
 
 test "a thorough dog gets all five pieces, and knows his morning already" {
-  var game = Game(10)
-  _ = game.play("north, sniff gate, follow albert, sniff scales, follow albert, sniff bellows")
+  var game =
+    Game.after(10, "north, sniff gate, follow albert, sniff scales, follow albert, sniff bellows")
   expect game.play(
     "greet iron, follow albert, sniff pump, follow albert, sniff counter, greet cinnamon"
   ).ends_with(announcement("the call at the bakery", "one"))

@@ -19,7 +19,7 @@ test "she can pick one person out of the layers" {
 }
 
 test "scents that she picks out have an age and no depth" {
-  var game = Game.after(3, ["north"])
+  var game = Game.after(3, "north")
   expect game.would_say("sniff wool").lines() == [
     "Still warm: somebody of violets, soap and wool going west.",
     "Six naps old: Albert going west.",
@@ -144,14 +144,14 @@ test "things and coats say who has touched them" {
 }
 
 test "a touch in the day's first minute rubs off" {
-  var game = Game.after(3, ["go coal"])
+  var game = Game.after(3, "go coal")
   expect game.world.day.stance(:coalman, 1).touching == :thing(:scales)
   expect game.say("sniff scales").lines()[1]
     == "Rubbed straight on: somebody of soot and horse, eight naps old."
 }
 
 test "an old touch is still first hand after somebody else brings the same scent" {
-  var game = Game.after(9, ["go green"])
+  var game = Game.after(9, "go green")
   game.known.learn(:coalman)
   expect game.world.day.stance(:coalman, 65).touching == :thing(:pump)
   game.world.run_until(each(729, 730))

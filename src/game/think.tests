@@ -15,14 +15,14 @@ test "think asks a question, and gives no step away" {
 test "she retells his morning in its own order, with its holes" {
   var game = Game.telling(pears_by_dray, 1)
   expect game.say("think").starts_with("I have nothing of his morning yet.")
-  for line in ["go dairy", "go cottages", "sniff gate"] { _ = game.say(line) }
+  _ = game.play("go dairy, go cottages, sniff gate")
   expect game.say("think").lines()[0]
     == "Seven naps ago he had his hand on the gate. Then he went west from the cottages. "
       + "Here there is a hole in the morning. Five naps ago he went south from the dairy."
 }
 
 test "a hole in the morning comes before all that he did on the far side of it" {
-  var game = Game.after(3, ["north", "go forge", "sniff bellows"])
+  var game = Game.after(3, "north, go forge, sniff bellows")
   expect game.say("think").lines()[0]
     == "Six naps ago he went west from the cottages. Here there is a hole in the morning. "
       + "Five naps ago he had his hand on the bellows. Then he went north from the forge."
@@ -43,7 +43,7 @@ test "a blend in the retelling becomes a name once she has learned it" {
 test "she remembers the boots by the notes that they had when she found them" {
   var game = Game.telling(pears_by_dray, 1)
   game.open_the_country()
-  for line in ["go wood", "sniff"] { _ = game.say(line) }
+  _ = game.play("go wood, sniff")
   game.world.run_until(740)
   expect game.say("sniff").contains("a rumor of smoke sets off east")
   expect game.say("think").contains("in the boots of somebody of flour and smoke")
@@ -62,7 +62,7 @@ test "a dog who has sniffed it all out retells the whole morning" {
   walkthrough =
     "north, sniff gate, f, f, f, f, f, sniff, follow soap horse, f, f, greet soap horse, "
       + "sniff float, go school, follow maud, f, sniff, sniff shoes, sniff trough, go forge, greet iron"
-  for line in walkthrough.split_text(", ") { _ = game.say(line) }
+  _ = game.play(walkthrough)
   expect game.say("think").lines() == [
     "Nine naps ago he had his hand on the gate. Then he went west from the cottages. Then he went "
       + "north from the mill. Eight naps ago he went east from the bakery. Then he went east from "
