@@ -1,6 +1,6 @@
 // The helpers that the game's tests share. The tests are in game/, beside the part that they try.
 import ./tale { Call, Carter, Errand, Walk }
-import ./witness { Track, Witness, names }
+import ./witness { Track, Witness, name_of, names }
 
 // ## Playing
 
@@ -61,6 +61,8 @@ fn announcement(piece: Str, count: Str) -> Text {
 }
 
 // ## Small helpers
+
+fn pick<T: Copy>(items: [T], edit rng: random.Rng) -> T { items[rng.below(items.size)] }
 
 pub fn between(text: Str, before: Str, after: Str) -> Text? {
   rest = try text.cut_text(before).1
@@ -176,7 +178,7 @@ type Whim =
 
 fn line_for(whim: Whim) -> Text {
   match whim {
-    :by_name(verb, who) => "{verb.name} {names[Int(who)].1}"
+    :by_name(verb, who) => "{verb.name} {name_of(who)}"
     :by_job(verb, who) => "{verb.name} {who.name}"
     :by_note(verb, note) => "{verb.name} {note.name}"
     :by_place(verb, place) => "{verb.name} at {place.title}"
@@ -193,24 +195,24 @@ fn line_for(whim: Whim) -> Text {
 
 // Anything that a player might type here, short of quitting.
 fn Game.random_line(self, edit rng: random.Rng) -> Text {
-  verb = Verb.all[rng.below(Verb.all.size)]
-  who = Person.all[rng.below(Person.all.size)]
+  verb = pick(Verb.all, edit rng)
+  who = pick(Person.all, edit rng)
   things = @world.things_at(@place)
   whims: List<Whim> = [
     :by_name(verb, who),
     :by_job(verb, who),
-    :by_note(verb, people.Note.all[rng.below(people.Note.all.size)]),
-    :by_place(verb, Place.all[rng.below(Place.all.size)]),
-    :by_hint(verb, Hint.all[rng.below(Hint.all.size)]),
+    :by_note(verb, pick(people.Note.all, edit rng)),
+    :by_place(verb, pick(Place.all, edit rng)),
+    :by_hint(verb, pick(Hint.all, edit rng)),
     :any_stranger(verb),
     :plain(verb),
-    :trot(Direction.all[rng.below(Direction.all.size)]),
-    :run(Place.all[rng.below(Place.all.size)]),
-    :nose_at(things[rng.below(things.size)]),
-    :nose_at(Thing.all[rng.below(Thing.all.size)]),
-    :idle(Idling.all[rng.below(Idling.all.size)]),
+    :trot(pick(Direction.all, edit rng)),
+    :run(pick(Place.all, edit rng)),
+    :nose_at(pick(things, edit rng)),
+    :nose_at(pick(Thing.all, edit rng)),
+    :idle(pick(Idling.all, edit rng)),
   ]
-  line_for(whims[rng.below(whims.size)])
+  line_for(pick(whims, edit rng))
 }
 
 // Every name, job, note and hint, a word for a stranger, and one that means nothing.
@@ -227,6 +229,11 @@ fn words_for_scents() -> List<(Text, Subject)> {
 
 // ## Random games
 
+// Runs to one of the places that she knows, and returns her reply.
+fn Game.run_somewhere(edit self, edit rng: random.Rng) -> Text {
+  @say("go {pick(@familiar.keys(), edit rng).word}")
+}
+
 // The game at each stop of a ramble, on which she knows about half of the village.
 fn ramble(seed: Int) -> List<Game> {
   var game = Game(seed), rng = random.new(seed), stops = List<Game>()
@@ -236,8 +243,7 @@ fn ramble(seed: Int) -> List<Game> {
 
   for _ in 0..6 {
     game.spend(rng.below(40))
-    places = game.familiar.keys()
-    _ = game.say("go {places[rng.below(places.size)].word}")
+    _ = game.run_somewhere(edit rng)
     stops.push(game)
   }
 
@@ -258,21 +264,20 @@ fn tour(seed: Int, check: fn(Game, Witness)) {
       if game.is_over { return }
     }
 
-    places = game.familiar.keys()
-    _ = game.say("go {places[rng.below(places.size)].word}")
+    _ = game.run_somewhere(edit rng)
   }
 }
 
 // A place, and a line that may well be evidence there. Some are about the wrong carter or country.
 fn Game.random_chore(self, edit rng: random.Rng) -> (Place, Text) {
   (day, tale) = (@world.day, @world.day.tale)
-  other = Carter.all[rng.below(Carter.all.size)]
+  other = pick(Carter.all, edit rng)
   var chores: List<(Place, Text)> = [
     (tale.carters_stop(), "follow albert"),
     (tale.errand.country, "sniff"),
     (tale.errand.country, "sniff shoes"),
     (tale.errand.country, "follow boots"),
-    (Place.all[rng.below(Place.all.size)], "sniff"),
+    (pick(Place.all, edit rng), "sniff"),
   ]
 
   for carter in [tale.lift, other] {
@@ -286,7 +291,7 @@ fn Game.random_chore(self, edit rng: random.Rng) -> (Place, Text) {
     chores.push((friend.home, "sniff {own_thing(friend.home).name}"))
   }
 
-  chores[rng.below(chores.size)]
+  pick(chores, edit rng)
 }
 
 // Plays to the end with no help, coming on the evidence in any order, among random lines. `check`

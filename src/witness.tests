@@ -21,6 +21,8 @@ pub const names: List<(Person, Text)> = [
   (:sexton, "Silas"),
 ]
 
+pub fn name_of(who: Person) -> Text { names[Int(who)].1 }
+
 pub fn expect_no_stranger_named(learned: Set<Person>, reply: Str) {
   lowered = reply.lower_ascii()
   words = lowered.split_in(ascii_set(" \n.,:;!?'\"()-"))
@@ -38,7 +40,7 @@ pub fn notes(who: Person, strength: Int) -> List<Text> {
 }
 
 pub fn call(learned: Set<Person>, who: Person, strength: Int = in_person) -> Text {
-  if learned.has(who) { return names[Int(who)].1 }
+  if learned.has(who) { return name_of(who) }
   match notes(who, strength) {
     [top, heart, base] => "somebody of {top}, {heart} and {base}"
     [heart, base] => "somebody of {heart} and {base}"

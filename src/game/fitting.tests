@@ -1,5 +1,5 @@
 import ../listener
-import ../witness { Track, names }
+import ../witness { Track, name_of, names }
 
 // ## Notes
 
@@ -270,7 +270,7 @@ fn Game.potter(edit self, edit rng: random.Rng) -> Text {
   lines = @world.things_at(@place).map(thing => "sniff {thing.name}")
     + @world.people_at(@place).map(who => "greet {who.top.name}")
     + ["wait"]
-  @say(lines[rng.below(lines.size)])
+  @say(pick(lines, edit rng))
 }
 
 test "if she has sniffed nothing, a word that fits nothing here gets the wind or a refusal" (
@@ -301,9 +301,8 @@ test "a word that fits nothing here gets the latest thing or coat that had it, b
   game.spend(rng.below(400))
   for _ in 0..20 {
     was_at = game.place
-    places = game.familiar.keys()
     reply = match rng.below(6) {
-      0 => game.say("go {places[rng.below(places.size)].word}")
+      0 => game.run_somewhere(edit rng)
       1 => game.say(game.random_line(edit rng))
       else => game.potter(edit rng)
     }
@@ -417,8 +416,8 @@ test "a friend's name means that friend, whatever comes after it" (seed: Int) {
   words = words_for_scents()
   for who in game.known.learned {
     for verb in Verb.all {
-      plain = "{verb.name} {names[Int(who)].1}"
-      line = "{plain} {words[rng.below(words.size)].0}"
+      plain = "{verb.name} {name_of(who)}"
+      line = "{plain} {pick(words, edit rng).0}"
       expect "{line}: {game.would_say(line)}" == "{line}: {game.would_say(plain)}"
     }
   }
@@ -428,16 +427,16 @@ test "a name, a note or a thing wins over boots, then him, then here, then elsew
   set_time_limit(120s)
   var rng = random.new(seed)
   tour(seed, (game, _) => {
-    verb = ["sniff", "follow"][rng.below(2)]
+    verb = pick(["sniff", "follow"], edit rng)
     var others = game.known.learned.map(who => "{who.name}") + ["horse", "violets"]
     if verb == "sniff" { others.append(["wind", "ground", "gate"]) }
     elsewhere = Place.all.filter(place => place != game.place)
     ranked: List<Text> = [
-      others[rng.below(others.size)],
-      ["boots", "rubbery"][rng.below(2)],
-      ["him", "his"][rng.below(2)],
+      pick(others, edit rng),
+      pick(["boots", "rubbery"], edit rng),
+      pick(["him", "his"], edit rng),
       game.place.word,
-      elsewhere[rng.below(elsewhere.size)].word,
+      pick(elsewhere, edit rng).word,
       "teapot",
     ]
 
@@ -459,10 +458,10 @@ test "beside boots or rubbery, a word for a stranger counts for nothing" (seed: 
   var rng = random.new(seed)
   others = words_for_scents().map(((word, _)) => word).filter(word => word != "stranger")
   tour(seed, (game, _) => {
-    verb = Verb.all[rng.below(Verb.all.size)].name
+    verb = pick(Verb.all, edit rng).name
     for stranger in ["somebody", "someone", "stranger", "them", "rumor"] {
-      var words: List<Text> = [["boots", "rubbery"][rng.below(2)]]
-      for _ in 0..rng.below(3) { words.push(others[rng.below(others.size)]) }
+      var words: List<Text> = [pick(["boots", "rubbery"], edit rng)]
+      for _ in 0..rng.below(3) { words.push(pick(others, edit rng)) }
       rng.shuffle(edit words)
       plain = words.join(" ").replace("rubbery", "boots")
       words.insert(rng.below(words.size + 1), stranger)
@@ -521,8 +520,8 @@ test "a word for a scent means the same among punctuation and words that mean no
   var rng = random.new(seed)
   game = copy ramble(seed)[0]
   for (word, _) in words_for_scents() {
-    verb = Verb.all[rng.below(Verb.all.size)].name
-    line = "{verb} {paddings[rng.below(paddings.size)].replace("X", word)}"
+    verb = pick(Verb.all, edit rng).name
+    line = "{verb} {pick(paddings, edit rng).replace("X", word)}"
     expect "{line}: {game.would_say(line)}" == "{line}: {game.would_say("{verb} {word}")}"
   }
 }

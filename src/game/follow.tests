@@ -1,4 +1,4 @@
-import ../witness { Witness, names }
+import ../witness { Witness, name_of }
 
 // ## A bare follow
 
@@ -91,7 +91,7 @@ test "the carter's way home from a short ride is no part of it" {
 
 // Follows somebody whom she knows, and expects her to take the track that NOTES.md says.
 fn Game.expect_to_follow(self, who: Person, onlooker: Witness) {
-  name = names[Int(who)].1
+  name = name_of(who)
   tracks = onlooker.tracks_at(@place).filter(track => track.who == who)
   ride = tracks.first_where(track => @has_piece(:lift) and @has_him_aboard(track))
   freshest = if onlooker.people_at(@place).has(who) { none } else { tracks.first() }

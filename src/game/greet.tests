@@ -1,4 +1,4 @@
-import ../witness { names }
+import ../witness { name_of, names }
 
 test "greeting the porter turns his blend into a name" {
   var game = Game(1)
@@ -13,7 +13,7 @@ test "a greeting teaches her that person's own blend, and what's really on their
   tour(seed, (game, onlooker) => {
     for who in game.world.people_at(game.place) {
       told = game.would_tell("greet {who.top.name}")
-      name = names[Int(who)].1
+      name = name_of(who)
       blend = witness.notes(who, scent.full_strength).join(" over ")
       expect told[0].contains(
         if game.known.knows(who) { "{name}'s coat" } else { "So that is {name}: {blend}." }

@@ -1,4 +1,4 @@
-import ../witness { names }
+import ../witness { name_of, names }
 
 test "help gives every line of help" {
   var game = Game(3)
@@ -96,7 +96,7 @@ test "she only leaves out a layer, or drops a trail, where help says that she ma
     }
 
     for who in game.known.learned {
-      name = names[Int(who)].1
+      name = name_of(who)
       theirs = onlooker.layers(tracks.filter(track => track.who == who))
       if theirs.is_empty() { continue }
       expect game.would_tell("sniff {name}") == theirs.map(layer => wording.capitalized(layer))

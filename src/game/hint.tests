@@ -1,5 +1,5 @@
 import ../player { Player }
-import ../witness { names }
+import ../witness { name_of }
 
 test "hint gives just her advice, and changes nothing" {
   var game = Game(3)
@@ -197,7 +197,7 @@ test "hint advises following the carter just where there's a carter or a trail, 
     var friendly = copy before
     friendly.known.learn(carter)
     blend = witness.call(Set(), carter, if notes.size == 2 { 100_000 } else { 20_000 })
-    for (game, name) in [(before, blend), (friendly, names[Int(carter)].1)] {
+    for (game, name) in [(before, blend), (friendly, name_of(carter))] {
       if can_follow {
         expect game.trail_advised() == name
       } else {
@@ -242,7 +242,7 @@ fn expect_hints_lead_along_ride(tale: Tale, seed: Int, minutes: [Int]) {
   before.known.learn(tale.lift.person)
   before.grant_sniff(tale.lift.vehicle)
   ride = ride_in(before.world.day)
-  name = names[Int(tale.lift.person)].1
+  name = name_of(tale.lift.person)
   for minute in minutes {
     before.world.run_until(minute)
     for start in Place.all.filter(place => place.zone != :hollow and place != tale.errand.country) {

@@ -1,4 +1,4 @@
-import ../witness { names }
+import ../witness { name_of }
 
 test "s goes south" {
   var game = Game(3), spelled_out = Game(3)
@@ -73,7 +73,7 @@ test "no word takes her anywhere new after a stranger" (
       var game = copy before
       reply = game.say("follow {word}")
       if before.familiar.has(game.place) { continue }
-      expect friends.any(who => reply.lines()[0].contains(" after {names[Int(who)].1}, "))
+      expect friends.any(who => reply.lines()[0].contains(" after {name_of(who)}, "))
     }
   }
 }
