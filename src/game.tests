@@ -148,7 +148,8 @@ fn Game.in_the_wood(minute: clock.Minute) -> Game {
 
 type Verb = sniff | follow | greet
 
-type Hint = boots | rubbery | him | his
+// These only count if she understands no name or note in the line.
+type FallbackWord = boots | rubbery | him | his
 
 table Idling | line: Str {
   look       | "look"
@@ -167,7 +168,7 @@ type Whim =
   | by_job(Verb, Person)
   | by_note(Verb, people.Note)
   | by_place(Verb, Place)
-  | by_hint(Verb, Hint)
+  | by_fallback(Verb, FallbackWord)
   | any_stranger(Verb)
   | plain(Verb)
   | trot(Direction)
@@ -182,7 +183,7 @@ fn line_for(whim: Whim) -> Text {
     :by_job(verb, who) => "{verb.name} {who.name}"
     :by_note(verb, note) => "{verb.name} {note.name}"
     :by_place(verb, place) => "{verb.name} at {place.title}"
-    :by_hint(verb, hint) => "{verb.name} {hint.name}"
+    :by_fallback(verb, word) => "{verb.name} {word.name}"
     :any_stranger(verb) => "{verb.name} stranger"
     :plain(verb) => "{verb.name}"
     :trot(way) => "{way.name}"
@@ -203,7 +204,7 @@ fn Game.random_line(self, edit rng: random.Rng) -> Text {
     :by_job(verb, who),
     :by_note(verb, pick(people.Note.all, edit rng)),
     :by_place(verb, pick(Place.all, edit rng)),
-    :by_hint(verb, pick(Hint.all, edit rng)),
+    :by_fallback(verb, pick(FallbackWord.all, edit rng)),
     :any_stranger(verb),
     :plain(verb),
     :trot(pick(Direction.all, edit rng)),
@@ -215,11 +216,11 @@ fn Game.random_line(self, edit rng: random.Rng) -> Text {
   line_for(pick(whims, edit rng))
 }
 
-// Every name, job, note and hint, a word for a stranger, and one that means nothing.
+// Every name, job, note and fallback word, a word for a stranger, and one that means nothing.
 fn words_for_scents() -> List<(Text, Subject)> {
   words = names.flat_map(((who, name)) => [name, "{who.name}"])
     + people.Note.all.map(note => "{note.name}")
-    + Hint.all.map(hint => "{hint.name}")
+    + FallbackWord.all.map(word => "{word.name}")
     + ["stranger", "teapot"]
   words.map(word => {
     :sniff(subject) = command.parse("sniff {word}") else panic("{word} is no subject")
@@ -234,8 +235,9 @@ fn Game.run_somewhere(edit self, edit rng: random.Rng) -> Text {
   @say("go {pick(@familiar.keys(), edit rng).word}")
 }
 
-// The game at each stop of a ramble, on which she knows about half of the village.
-fn ramble(seed: Int) -> List<Game> {
+// The game as she arrives at each of six places in the village, at drawn times. She knows about
+// half of its people, and has sniffed nothing.
+fn stops_in_the_village(seed: Int) -> List<Game> {
   var game = Game(seed), rng = random.new(seed), stops = List<Game>()
   for who in Person.all {
     if rng.below(2) == 0 { game.known.learn(who) }
@@ -252,7 +254,7 @@ fn ramble(seed: Int) -> List<Game> {
 
 // Plays at random to the end, all over the village and the country. At each stop, `check` gets the
 // game and a witness who has kept up with it.
-fn tour(seed: Int, check: fn(Game, Witness)) {
+fn roam_with_witness(seed: Int, check: fn(Game, Witness)) {
   var game = Game(seed), rng = random.new(seed)
   var onlooker = Witness(game.world.day)
   game.open_the_country()
@@ -296,7 +298,7 @@ fn Game.random_chore(self, edit rng: random.Rng) -> (Place, Text) {
 
 // Plays to the end with no help, coming on the evidence in any order, among random lines. `check`
 // gets each reply, and the game after it.
-fn hunt(seed: Int, check: fn(Str, Game)) {
+fn gather_evidence(seed: Int, check: fn(Str, Game)) {
   var game = Game(seed), rng = random.new(seed)
   while not game.is_over {
     (goal, chore) = game.random_chore(edit rng)

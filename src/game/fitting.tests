@@ -47,7 +47,7 @@ test "a friend fits all of their notes, and a stranger those that are left or we
   seed: Int,
 ) {
   set_time_limit(120s)
-  tour(seed, (game, onlooker) => {
+  roam_with_witness(seed, (game, onlooker) => {
     for note in people.Note.all {
       is_in_person = onlooker.people_at(game.place)
         .any(who => { game.notes_that_fit(who, scent.full_strength).has(note.name) })
@@ -125,7 +125,7 @@ test "boots fits the rubbery prints, and not their owner, their own prints or th
   seed: Int,
 ) {
   set_time_limit(120s)
-  tour(seed, (game, onlooker) => {
+  roam_with_witness(seed, (game, onlooker) => {
     rubbery = onlooker.tracks_at(game.place).filter(track => track.is_rubbery)
     if rubbery.first() is some(track) {
       expect game.would_tell("sniff boots")
@@ -277,7 +277,7 @@ test "if she has sniffed nothing, a word that fits nothing here gets the wind or
   seed: Int,
 ) {
   set_time_limit(120s)
-  for before in ramble(seed) {
+  for before in stops_in_the_village(seed) {
     var game = copy before
     wind = game.wind_as_told()
     for (word, subject) in words_for_scents() {
@@ -361,13 +361,13 @@ fn Game.expect_none_denied(self, reply: Str) {
 
 test "she never denies a scent that she has just told of in describing a place" (seed: Int) {
   set_time_limit(120s)
-  for game in ramble(seed) { game.expect_none_denied(game.would_say("look")) }
+  for game in stops_in_the_village(seed) { game.expect_none_denied(game.would_say("look")) }
 }
 
 // Eighty minutes is long enough for every fresh trail to lose its top note.
 test "she never denies a scent that she has just sniffed out, however it's fading" (seed: Int) {
   set_time_limit(120s)
-  var game = copy ramble(seed)[0]
+  var game = copy stops_in_the_village(seed)[0]
   for _ in 0..40 {
     if game.present(:words(["stranger"])).is_empty() {
       var picking = copy game
@@ -383,7 +383,7 @@ test "she never denies a scent that she has just sniffed out, however it's fadin
 test "she never denies a scent that she has just found on a thing or a coat" (seed: Int) {
   set_time_limit(120s)
   var rng = random.new(seed)
-  for stop in ramble(seed) {
+  for stop in stops_in_the_village(seed) {
     var game = copy stop
     reply = game.potter(edit rng)
     game.expect_none_denied(reply)
@@ -412,7 +412,7 @@ test "after sniff, a word for a thing, the wind or the ground wins over a name" 
 test "a friend's name means that friend, whatever comes after it" (seed: Int) {
   set_time_limit(120s)
   var rng = random.new(seed)
-  game = copy ramble(seed)[0]
+  game = copy stops_in_the_village(seed)[0]
   words = words_for_scents()
   for who in game.known.learned {
     for verb in Verb.all {
@@ -426,7 +426,7 @@ test "a friend's name means that friend, whatever comes after it" (seed: Int) {
 test "a name, a note or a thing wins over boots, then him, then here, then elsewhere" (seed: Int) {
   set_time_limit(120s)
   var rng = random.new(seed)
-  tour(seed, (game, _) => {
+  roam_with_witness(seed, (game, _) => {
     verb = pick(["sniff", "follow"], edit rng)
     var others = game.known.learned.map(who => "{who.name}") + ["horse", "violets"]
     if verb == "sniff" { others.append(["wind", "ground", "gate"]) }
@@ -457,7 +457,7 @@ test "beside boots or rubbery, a word for a stranger counts for nothing" (seed: 
   set_time_limit(120s)
   var rng = random.new(seed)
   others = words_for_scents().map(((word, _)) => word).filter(word => word != "stranger")
-  tour(seed, (game, _) => {
+  roam_with_witness(seed, (game, _) => {
     verb = pick(Verb.all, edit rng).name
     for stranger in ["somebody", "someone", "stranger", "them", "rumor"] {
       var words: List<Text> = [pick(["boots", "rubbery"], edit rng)]
@@ -518,7 +518,7 @@ const paddings: List<Text> = [
 test "a word for a scent means the same among punctuation and words that mean nothing" (seed: Int) {
   set_time_limit(120s)
   var rng = random.new(seed)
-  game = copy ramble(seed)[0]
+  game = copy stops_in_the_village(seed)[0]
   for (word, _) in words_for_scents() {
     verb = pick(Verb.all, edit rng).name
     line = "{verb} {pick(paddings, edit rng).replace("X", word)}"

@@ -116,7 +116,7 @@ fn Game.expect_to_follow(self, who: Person, onlooker: Witness) {
 
 test "she follows a friend's freshest prints, the way that they really went" (seed: Int) {
   set_time_limit(120s)
-  tour(seed, (game, onlooker) => {
+  roam_with_witness(seed, (game, onlooker) => {
     for who in game.known.learned { game.expect_to_follow(who, onlooker) }
   })
 }

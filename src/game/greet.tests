@@ -10,7 +10,7 @@ test "greeting the porter turns his blend into a name" {
 
 test "a greeting teaches her that person's own blend, and what's really on their coat" (seed: Int) {
   set_time_limit(120s)
-  tour(seed, (game, onlooker) => {
+  roam_with_witness(seed, (game, onlooker) => {
     for who in game.world.people_at(game.place) {
       told = game.would_tell("greet {who.top.name}")
       name = name_of(who)
@@ -80,7 +80,7 @@ test "a stranger's name or job is nonsense to her, wherever she is and whatever 
   seed: Int,
 ) {
   set_time_limit(120s)
-  for game in ramble(seed) {
+  for game in stops_in_the_village(seed) {
     for verb in ["sniff", "follow", "greet", "go"] {
       refusal = game.would_say("{verb} teapot")
       for (who, name) in names.filter(((who, _)) => not game.known.knows(who)) {

@@ -84,7 +84,7 @@ test "help says that a bare follow drops the trail outside the village" {
 
 test "she only leaves out a layer, or drops a trail, where help says that she may" (seed: Int) {
   set_time_limit(120s)
-  tour(seed, (game, onlooker) => {
+  roam_with_witness(seed, (game, onlooker) => {
     tracks = onlooker.tracks_at(game.place)
     studied = game.would_tell("sniff")
     for track in tracks {

@@ -77,8 +77,8 @@ fn Game.expect_advice_understood(self) {
 
 test "whatever she says that she should do, typing it back does it" (seed: Int) {
   set_time_limit(120s)
-  tour(seed, (game, _) => game.expect_advice_understood())
-  hunt(seed, (_, game) => game.expect_advice_understood())
+  roam_with_witness(seed, (game, _) => game.expect_advice_understood())
+  gather_evidence(seed, (_, game) => game.expect_advice_understood())
 }
 
 // The words for whoever the hint says that she should follow from where she is.
@@ -110,13 +110,13 @@ fn Game.expect_hint_leads_on(self) {
 
 test "she never denies a trail that hint has just advised, from nine until dusk" (seed: Int) {
   set_time_limit(120s)
-  hunt(seed, (_, game) => game.expect_hint_leads_on())
+  gather_evidence(seed, (_, game) => game.expect_hint_leads_on())
 }
 
 test "hint leads to him from wherever a morning's wandering has left her" (seed: Int) {
   set_time_limit(120s)
   var tried = Set<Text>()
-  hunt(seed, (_, game) => {
+  gather_evidence(seed, (_, game) => {
     hint = game.would_say("hint")
     if game.world.now < clock.afternoon_train and not tried.has(hint) {
       tried.add(hint)

@@ -19,7 +19,7 @@ test "the smoke in the churchyard doesn't seem to grow while she waits" {
 
 test "a place is told as it is: its ground, its wind and who is there" (seed: Int) {
   set_time_limit(120s)
-  tour(seed, (game, onlooker) => {
+  roam_with_witness(seed, (game, onlooker) => {
     var expected: List<Text> = [onlooker.glance(game.place), onlooker.wind(game.place)]
     expected.retain(line => line != "")
     for who in onlooker.people_at(game.place) {
@@ -35,7 +35,7 @@ test "a place is told as it is: its ground, its wind and who is there" (seed: In
 
 test "a place is described as it is when she gets there, or has finished waiting" (seed: Int) {
   set_time_limit(120s)
-  for before in ramble(seed) {
+  for before in stops_in_the_village(seed) {
     for line in ["north", "east", "south", "west", "go green", "follow", "wait"] {
       var game = copy before
       reply = game.say(line)

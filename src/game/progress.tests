@@ -173,7 +173,7 @@ test "she has a piece just when her replies have shown its evidence, and announc
 ) {
   set_time_limit(120s)
   var player = Listener(Game(seed).world.day.tale)
-  hunt(seed, (reply, game) => {
+  gather_evidence(seed, (reply, game) => {
     player.expect_announcements(reply)
     if game.place.zone != :village { expect player.pieces().has("the lift") }
     if game.has_found_him() { expect player.pieces().has("the boots") }

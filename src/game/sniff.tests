@@ -68,7 +68,7 @@ test "only the latest layer is ever on top, and what she picks out begins with i
   seed: Int,
 ) {
   set_time_limit(120s)
-  for game in ramble(seed) {
+  for game in stops_in_the_village(seed) {
     latest =
       nose.passings(game.world, game.place).max_by(passing => passing.trace.laid) else continue
     on_top = "{game.age_of(latest)}: {game.known.call(latest.who, latest.trace.strength)}"
@@ -90,7 +90,7 @@ test "only the latest layer is ever on top, and what she picks out begins with i
 
 test "a sniff reads who really passed, when and which way" (seed: Int) {
   set_time_limit(120s)
-  tour(seed, (game, onlooker) => {
+  roam_with_witness(seed, (game, onlooker) => {
     tracks = onlooker.tracks_at(game.place)
     var told = game.would_tell("sniff")
     if tracks.any(track => track.way is none) {
@@ -160,7 +160,7 @@ test "an old touch is still first hand after somebody else brings the same scent
 
 test "a thing smells of who really touched it and when, and of what they carried" (seed: Int) {
   set_time_limit(120s)
-  tour(seed, (game, onlooker) => {
+  roam_with_witness(seed, (game, onlooker) => {
     for thing in game.world.things_at(game.place) {
       var expected = onlooker.rubbed_on(:thing(thing))
       if expected.is_empty() { expected.push("Nobody has touched it today.") }
@@ -184,7 +184,7 @@ test "she notices the porter leave and come back while she's sniffing" {
 
 test "whoever hushes her, comes along or goes away really does" (seed: Int) {
   set_time_limit(120s)
-  tour(seed, (before, onlooker) => {
+  roam_with_witness(seed, (before, onlooker) => {
     var game = copy before
     present = onlooker.people_at(game.place)
     if present.first() is some(who) {

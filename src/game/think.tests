@@ -79,5 +79,8 @@ test "a dog who has sniffed it all out retells the whole morning" {
 
 test "she only retells what he really did, in order, with holes where they are" (seed: Int) {
   set_time_limit(120s)
-  tour(seed, (game, onlooker) => onlooker.expect_true_retelling(game.would_tell("think")[0]))
+  roam_with_witness(
+    seed,
+    (game, onlooker) => onlooker.expect_true_retelling(game.would_tell("think")[0]),
+  )
 }
