@@ -3,7 +3,7 @@
 import ./people { Person, Thing }
 import ./tale { Tale }
 import ./village { Place }
-import ./witness { names }
+import ./witness { name_of }
 
 type Evidence =
   | arrived(Place)
@@ -22,16 +22,20 @@ pub fn has_him_straight_on(line: Str) -> Bool {
   line.cut_text("Rubbed straight on: ").1 is some(rest) and rest.cut('.').0.contains("Albert")
 }
 
+fn person_greeted_in(told: Str) -> Person? {
+  Person.all.first_where(who => {
+    told.contains("So that is {name_of(who)}:") or told.contains("into {name_of(who)}'s coat")
+  })
+}
+
+fn thing_sniffed_in(told: Str) -> Thing? {
+  Thing.all.first_where(thing => told.lower_ascii().starts_with("{thing.title}. "))
+}
+
 // The thing or the coat that a reply is about, if any.
 fn holder_in(reply: Str) -> Text? {
-  for (_, name) in names {
-    if reply.contains("So that is {name}:") or reply.contains("into {name}'s coat") {
-      return "{name}'s coat"
-    }
-  }
-
-  thing = try Thing.all.first_where(thing => reply.lower_ascii().starts_with("{thing.title}. "))
-  "{thing.title}"
+  if person_greeted_in(reply) is some(who) { return "{name_of(who)}'s coat" }
+  thing_sniffed_in(reply).map(thing => "{thing.title}")
 }
 
 // What a reply says that each rubbed-off scent is on, and what it calls it, in its own order.
@@ -52,18 +56,14 @@ fn Listener.hear(edit self, lines: [Str]) {
       if line == place.title.upper_ascii() { @heard.add(:arrived(place)) }
     }
 
-    for (who, name) in names {
-      if line.contains("So that is {name}:") or line.contains("into {name}'s coat") {
-        @heard.add(:learned(who))
-        if has_him_straight_on(lines[at + 1]) { @heard.add(:him_on_coat(who)) }
-      }
+    if person_greeted_in(line) is some(who) {
+      @heard.add(:learned(who))
+      if has_him_straight_on(lines[at + 1]) { @heard.add(:him_on_coat(who)) }
     }
 
-    for thing in Thing.all {
-      if line.lower_ascii().starts_with("{thing.title}. ") {
-        @heard.add(:sniffed(thing))
-        if has_him_straight_on(lines[at + 1]) { @heard.add(:him_on_thing(thing)) }
-      }
+    if thing_sniffed_in(line) is some(thing) {
+      @heard.add(:sniffed(thing))
+      if has_him_straight_on(lines[at + 1]) { @heard.add(:him_on_thing(thing)) }
     }
 
     if line.contains("in the very same breath") { @heard.add(:lift_told) }

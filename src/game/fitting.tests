@@ -265,6 +265,27 @@ fn fits_as_told(word: Str, called: Str) -> Bool {
     or (who == :guard and word is "him" | "his")
 }
 
+// Tries every word that fits nobody who is here and nothing on the ground, which mustn't change the
+// game. `told` is what she should recall of things and coats, in the order that she should try it.
+fn Game.expect_answers_with_no_trail(self, told: [(Text, Text)]) {
+  var game = copy self
+  blown = @wind_as_told()
+  for (word, subject) in words_for_scents() {
+    if not (@present(subject).is_empty() and @underfoot(subject).is_empty()) { continue }
+    expected = if told.first_where(((_, scent)) => fits_as_told(word, scent)) is some(found) {
+      only_rubbed_on(found.0, found.1)
+    } else if blown.first_where(((_, fits)) => fits.has(word)) is some((scent, _)) {
+      "Only on the wind, {scent}."
+    } else {
+      no_trail
+    }
+
+    expect game.say("sniff {word}") == expected and game.say("follow {word}") == expected
+  }
+
+  expect game == self
+}
+
 // Sniffs a thing, greets somebody or waits, and returns her reply.
 fn Game.potter(edit self, edit rng: random.Rng) -> Text {
   lines = @world.things_at(@place).map(thing => "sniff {thing.name}")
@@ -277,19 +298,7 @@ test "if she has sniffed nothing, a word that fits nothing here gets the wind or
   seed: Int,
 ) {
   set_time_limit(120s)
-  for before in stops_in_the_village(seed) {
-    var game = copy before
-    wind = game.wind_as_told()
-    for (word, subject) in words_for_scents() {
-      if not (game.present(subject).is_empty() and game.underfoot(subject).is_empty()) { continue }
-      fitting = wind.first_where(((_, fits)) => fits.has(word))
-      expected = if fitting is some((told, _)) { "Only on the wind, {told}." } else { no_trail }
-      expect game.say("sniff {word}") == expected and game.say("follow {word}") == expected
-    }
-
-    expect game.world.now == before.world.now and game.place == before.place
-    expect game.quarry == before.quarry
-  }
+  for game in stops_in_the_village(seed) { game.expect_answers_with_no_trail([]) }
 }
 
 test "a word that fits nothing here gets the latest thing or coat that had it, before the wind" (
@@ -309,22 +318,7 @@ test "a word that fits nothing here gets the latest thing or coat that had it, b
 
     if game.is_over { return }
     told = if game.place == was_at { listener.rubbings_in(reply) + told } else { [] }
-    before = copy game
-    wind = game.wind_as_told()
-    for (word, subject) in words_for_scents() {
-      if not (game.present(subject).is_empty() and game.underfoot(subject).is_empty()) { continue }
-      expected = if told.first_where(((_, scent)) => fits_as_told(word, scent)) is some(found) {
-        only_rubbed_on(found.0, found.1)
-      } else if wind.first_where(((_, fits)) => fits.has(word)) is some((scent, _)) {
-        "Only on the wind, {scent}."
-      } else {
-        no_trail
-      }
-
-      expect game.say("sniff {word}") == expected and game.say("follow {word}") == expected
-    }
-
-    expect game == before
+    game.expect_answers_with_no_trail(told)
   }
 }
 
