@@ -28,6 +28,13 @@ test "the seed that it prints plays the same morning again" with scenarios {
   })
 }
 
+test "a seed that isn't a number is refused" with scenarios {
+  scenarios.run(main, autostart: false, () => {
+    played = run_command("--seed dog", input: "")
+    expect played.exit_code == 2 and played.stdout == "" and played.stderr.contains("seed")
+  })
+}
+
 test "it prints every word of the game's replies, and no prompt into a pipe" with scenarios {
   scenarios.run(main, autostart: false, () => {
     lines = ["greet", "", "north", "sniff", "help", "think", "quit"]

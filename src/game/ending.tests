@@ -27,6 +27,24 @@ test "finding him on the stroke of one misses the train" {
   expect ending.contains("The train has gone without us") and not ending.contains("They hold")
 }
 
+test "a dog who dawdles one step from him hears the train go as she finds him" {
+  for_maud = "greet soap horse, follow soap horse, "
+  for_silas = "greet paraffin smoke, follow paraffin smoke, "
+  var game = Game.after(2, "{along_his_walk}, sniff, {for_maud.repeat(3)}sniff float, follow maud")
+  _ = game.play("go wood, sniff, {for_silas}go forge, {for_silas}go coal, {for_silas}go cottages")
+  _ = game.play("{for_silas.repeat(3)}greet paraffin smoke, go wood, sniff shoes")
+  expect game.play("{"wait, ".repeat(13)}{"sniff stump, ".repeat(4)}think").lines()[2..] == [
+    "Pieces: the walk, the lift and the boots.",
+    "Who did he stop for, and what did he touch? The train is almost here!",
+  ]
+
+  ending = game.say("follow Silas")
+  expect ending.contains("The air lies still in here.\nThe church clock bangs one.\nThe train")
+  expect ending.contains("The train has gone without us")
+  expect ending.ends_with("I had 3 of the 5 pieces, and learned 2 of the 8 people in the village.")
+  expect game.say("look") == ""
+}
+
 test "a last move that dusk cuts short still finds him" {
   var game = Game.in_the_wood(779)
   ending = game.say("east")

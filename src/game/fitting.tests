@@ -17,6 +17,12 @@ test "a note that fades while she's sniffing still finds the trail that she told
   expect game.say("follow violets") == no_trail
 }
 
+test "a trail that a just-faded note picks out is told by the notes that are left" {
+  var game = Game.after(3, "north, wait, wait, wait, wait, wait, wait, sniff gate, sniff")
+  expect game.say("sniff violets") == "Two naps old: somebody of soap and wool going west."
+  expect game.play("sniff gate, follow violets") == no_trail
+}
+
 test "the carter's prints still fit the notes that hint gives, once they have lost one" {
   var game = Game.after(6, "{along_his_walk}, sniff")
   for _ in 0..34 { _ = game.say("wait") }
@@ -119,6 +125,12 @@ test "her own words for the boots fit them, once she has learned their owner" {
   expect game.say("sniff rubbery") == "Five naps old: Bram (but all rubbery) going north."
   expect game.say("follow somebody's boots")
     .starts_with("Nose down, tail up, north after Bram, five naps old.\n\nTHE OLD FOLD")
+}
+
+test "greeting somebody's boots greets nobody, be they a stranger or a friend" {
+  var game = Game.after(20, each("go coal", "go coal, greet"))
+  expect game.say("greet somebody's boots") == "Nobody like that is here to be greeted."
+  expect game.say("greet").contains("Ned")
 }
 
 test "boots fits the rubbery prints, and not their owner, their own prints or the wind" (
@@ -401,6 +413,16 @@ test "after sniff, a word for a thing, the wind or the ground wins over a name" 
   game = Game.after(3, "north")
   word = each("gate", "wind", "air", "breeze", "ground", "here", "around")
   game.expect_same(each("sniff albert {word}", "sniff {word} albert"), "sniff {word}")
+}
+
+test "a name beside here, the gate or the wind doesn't narrow what she sniffs" {
+  var game = Game.after(3, "north")
+  expect game.say("sniff albert here").starts_with("I put my nose down and read.\nOn top, still")
+  expect game.say("sniff albert gate")
+    == "The gate. Tar, rust and sweet peas.\nRubbed straight on: Albert, six naps old."
+  expect game.say("sniff wind albert")
+    == "The wind is from the east, and brings me somebody of soot and horse."
+  expect game.say("sniff albert") == "Six naps old: Albert going west."
 }
 
 test "a friend's name means that friend, whatever comes after it" (seed: Int) {

@@ -8,6 +8,12 @@ test "at the station there's no trail to follow, and barking doesn't help" {
   expect game.say("bark").contains("\"Hush,\" says somebody of peppermint")
 }
 
+test "a bare follow finds no trail of the guard when he's only on a coat" {
+  var game = Game.after(20, "go coal, greet")
+  expect game.say("follow") == "There is no trail of Albert here."
+  expect game.say("follow him") == "No trail here, but it was on Ned's coat: Albert."
+}
+
 test "the guard's trail leads to the carters' stop, where only his lift leaves with him" (
   tale: Tale,
   seed: Int,

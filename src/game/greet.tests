@@ -8,6 +8,15 @@ test "greeting the porter turns his blend into a name" {
   expect game.say("greet wilf").contains("Wilf's coat")
 }
 
+test "sniffing a friend by name, or greeting them by their job, reads their coat again" {
+  var game = Game.after(3, "greet")
+  reunion = "I push my nose into Wilf's coat, and am patted.\nThere is more on the coat. Only at "
+    + "second hand, off something else: somebody of soap and wool."
+  expect game.say("sniff wilf") == reunion and game.say("greet porter") == reunion
+  expect game.say("think").lines()[1]
+    == "I have by heart: Albert (bacon, soot, wool) and Wilf (peppermint, paraffin, wool)."
+}
+
 test "a greeting teaches her that person's own blend, and what's really on their coat" (seed: Int) {
   set_time_limit(120s)
   roam_with_witness(seed, (game, onlooker) => {

@@ -8,6 +8,12 @@ test "s goes south" {
   expect game.say("S") == "Nothing that way but hedge."
 }
 
+test "she doesn't run to where she is, or to where she has never been" {
+  var game = Game(3)
+  expect game.say("go station") == "I am there already. Good dog."
+  expect game.say("go fold") == "I have never been there. I need a trail."
+}
+
 test "exit north goes north, and only exit by itself quits" {
   var game = Game(3)
   expect game.say("exit north").starts_with("THE COTTAGES")

@@ -48,3 +48,11 @@ test "a dog who only waits hears the train go, and is beaten by lanterns" {
   expect heard.contains("lanterns") and game.world.now == dusk
   expect game.say("north") == ""
 }
+
+test "dusk cuts her last wait short, and ends the game" {
+  var game = Game.after(1, "{"wait, ".repeat(52)}wait")
+  expect game.say("think").ends_with("Which way did he walk? Dusk is almost here!")
+  expect game.play("sniff bench, wait")
+    .contains("north to the cottages.\nThe church clock bangs six.\n\nThe dew comes down")
+  expect game.say("look") == ""
+}
