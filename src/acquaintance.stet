@@ -100,20 +100,6 @@ pub fn Acquaintances.understand(self, subject: Subject) -> Meaning {
   if places.is_empty() { :nobody } else { :places(places) }
 }
 
-// Whether the player could mean this person, given how much of their scent she can smell.
-pub fn Acquaintances.could_mean(self, meaning: Meaning, who: Person, strength: Strength) -> Bool {
-  match meaning {
-    :anybody => true
-    :friend(friend) => friend == who
-    :stranger => not @knows(who)
-    :notes(notes) => {
-      blend = nose.notes(who, if @knows(who) { scent.full_strength } else { strength })
-      notes.all(note => blend.has(note))
-    }
-    :boots | :places(_) | :nobody => false
-  }
-}
-
 // Whether the player's word is this person's name or job. A stranger answers to neither, so
 // guessing a name gives nothing away.
 fn Acquaintances.answers_to(self, who: Person, word: Str) -> Bool {

@@ -6,7 +6,7 @@ import ./nose { Passing }
 import ./people { Person, Thing }
 import ./pieces { Piece }
 import ./rubbings
-import ./scent { Spot, Strength }
+import ./scent { Spot }
 import ./tale { Tale }
 import ./trail { Break }
 import ./village { Direction, Place }
@@ -63,16 +63,6 @@ pub fn Clues.notice_break(edit self, place: Place, found: Break) {
     :lift(prints) => if @lift is none { @lift = Lead { place, prints } }
     :boots(prints) => if @boots is none { @boots = Lead { place, prints } }
   }
-}
-
-// How much of their owner's scent she can recognize these prints by. She remembers the carter's as
-// they were when she worked out the lift, since that's how her hints tell of them.
-pub fn Clues.recognizable_strength(self, passing: Passing) -> Strength {
-  if @lift?.prints is some(lift) and lift.who == passing.who {
-    return max(passing.trace.strength, lift.trace.strength)
-  }
-
-  passing.trace.strength
 }
 
 // The pieces that she has all the evidence for.

@@ -1,6 +1,6 @@
 // The dog, and what each command does. Nothing here reads or prints.
 import random
-import ./acquaintance { Acquaintances }
+import ./acquaintance { Acquaintances, Meaning }
 import ./clock { dusk, morning_train }
 import ./clues { Clues }
 import ./command { Command, Subject }
@@ -8,11 +8,11 @@ import ./company
 import ./day { Day }
 import ./layers
 import ./nose { Passing }
-import ./people { Person, Thing }
+import ./people { Note, Person, Thing }
 import ./pieces { Piece }
-import ./rubbings { Recollection }
+import ./rubbings
 import ./scenery
-import ./scent { Spot }
+import ./scent { Spot, Strength }
 import ./story
 import ./tale { Tale }
 import ./trail
@@ -119,7 +119,7 @@ pub fn Game.act(edit self, command: Command) -> Reply {
 
   // A greeting teaches her the first stranger here that the player could mean.
   claim if not old @is_over and command is :greet(subject) {
-    meant = (old self).present(subject)
+    meant = (old self).present((old @known).understand(subject))
     if meant.first_where(who => not (old @known).knows(who)) is some(who) { @known.knows(who) }
   }
 
@@ -182,9 +182,13 @@ pub fn Game.act(edit self, command: Command) -> Reply {
 spec fn Game.stranger_met_by(self, command: Command) -> Person? {
   match command {
     :sniff(:unsaid) => none
-    :greet(subject) | :sniff(subject) => @present(subject).first_where(who => not @known.knows(who))
+    :greet(subject) | :sniff(subject) => @first_stranger_here(@known.understand(subject))
     else => none
   }
+}
+
+spec fn Game.first_stranger_here(self, meaning: Meaning) -> Person? {
+  @present(meaning).first_where(who => not @known.knows(who))
 }
 
 spec fn Game.has_only_learned(self, met: Person?, before: Game) -> Bool {
@@ -203,17 +207,24 @@ spec fn Game.minutes_for(self, command: Command, goal: Place) -> Int {
   match command {
     :go(_) | :run_to(_) | :follow(_) => journey(@place, goal)
     :sniff(:unsaid) => 2
-    :sniff(subject) if @known.understand(subject) is :places(places) and places.has(@place) => 2
-    :sniff(subject) => if @present(subject).is_empty() and @underfoot(subject).is_empty() {
-      0
-    } else {
-      2
-    }
+    :sniff(subject) => @minutes_to_sniff_for(@known.understand(subject))
     :sniff_thing(thing) => if @world.things_at(@place).has(thing) { 2 } else { 0 }
-    :greet(subject) => if @present(subject).is_empty() { 0 } else { 2 }
+    :greet(subject) => @minutes_to_greet(@known.understand(subject))
     :wait => 10
     :look | :sniff_wind | :think | :hint | :bark | :help | :quit | :blank | :puzzling => 0
   }
+}
+
+spec fn Game.minutes_to_sniff_for(self, meaning: Meaning) -> Int {
+  is_this_place = meaning is :places(places) and places.has(@place)
+  fits_nothing_here = @present(meaning).is_empty()
+    and @underfoot(meaning).is_empty()
+    and @just_faded(meaning).is_empty()
+  if is_this_place or not fits_nothing_here { 2 } else { 0 }
+}
+
+spec fn Game.minutes_to_greet(self, meaning: Meaning) -> Int {
+  if @present(meaning).is_empty() { 0 } else { 2 }
 }
 
 // Each step of a shortest way takes 3 minutes within the village, and otherwise 10.
@@ -254,11 +265,12 @@ fn Game.obey(edit self, command: Command) -> Reply {
     :run_to(place) => @run_to(place)
     :look => @describe_place()
     :sniff(:unsaid) => @sniff_ground()
-    :sniff(subject) => @sniff_for(subject)
+    :sniff(subject) => @sniff_for(@known.understand(subject))
     :sniff_thing(thing) => @sniff_thing(thing)
     :sniff_wind => [layers.wind(@world, @known, @place)]
-    :follow(subject) => @follow(subject)
-    :greet(subject) => @greet(subject)
+    :follow(:unsaid) => @follow_person(@quarry)
+    :follow(subject) => @follow(@known.understand(subject))
+    :greet(subject) => @greet(@known.understand(subject))
     :think => @think()
     :hint => @hint()
     :wait => @wait()

@@ -166,7 +166,7 @@ table Idling | line: Str {
 type Whim =
   | by_name(Verb, Person)
   | by_job(Verb, Person)
-  | by_note(Verb, people.Note)
+  | by_note(Verb, Note)
   | by_place(Verb, Place)
   | by_fallback(Verb, FallbackWord)
   | any_stranger(Verb)
@@ -202,7 +202,7 @@ fn Game.random_line(self, edit rng: random.Rng) -> Text {
   whims: List<Whim> = [
     :by_name(verb, who),
     :by_job(verb, who),
-    :by_note(verb, pick(people.Note.all, edit rng)),
+    :by_note(verb, pick(Note.all, edit rng)),
     :by_place(verb, pick(Place.all, edit rng)),
     :by_fallback(verb, pick(FallbackWord.all, edit rng)),
     :any_stranger(verb),
@@ -217,15 +217,16 @@ fn Game.random_line(self, edit rng: random.Rng) -> Text {
 }
 
 // Every name, job, note and fallback word, a word for a stranger, and one that means nothing.
-fn words_for_scents() -> List<(Text, Subject)> {
-  words = names.flat_map(((who, name)) => [name, "{who.name}"])
-    + people.Note.all.map(note => "{note.name}")
+fn words_for_scents() -> List<Text> {
+  names.flat_map(((who, name)) => [name, "{who.name}"])
+    + Note.all.map(note => "{note.name}")
     + FallbackWord.all.map(word => "{word.name}")
     + ["stranger", "teapot"]
-  words.map(word => {
-    :sniff(subject) = command.parse("sniff {word}") else panic("{word} is no subject")
-    (word, subject)
-  })
+}
+
+fn Game.meaning_of(self, words: Str) -> Meaning {
+  :sniff(subject) = command.parse("sniff {words}") else panic("{words} is no subject")
+  @known.understand(subject)
 }
 
 // ## Random games
@@ -326,7 +327,7 @@ fn after_the_lift(tale: Tale, seed: Int, check: fn(Game, Witness, List<Text>)) {
   game.world.run_until(minutes[0])
   told = between(game.play("go {tale.carters_stop().word}, sniff"), "same breath ", " sets off")
     else panic("a sniff there works out the lift")
-  notes = people.Note.all.map(note => "{note.name}").filter(note => told.contains(note))
+  notes = Note.all.map(note => "{note.name}").filter(note => told.contains(note))
   game.world.run_until(minutes[1])
   onlooker.catch_up(game.world.now, game.known.learned)
   for place in game.familiar.keys() {

@@ -1,5 +1,5 @@
 // Describes what has rubbed off on a thing or a coat.
-import ./acquaintance { Acquaintances, Meaning }
+import ./acquaintance { Acquaintances }
 import ./nose
 import ./people { Person, Thing }
 import ./scent { Spot, Trace }
@@ -47,6 +47,10 @@ pub fn on_coat(world: World, known: Acquaintances, who: Person) -> List<Text> {
   ["There is more on the coat."] + found
 }
 
+pub fn only_rubbed_on(holder: Str, called: Str) -> Text {
+  "No trail here, but it was on {holder}: {called}."
+}
+
 pub fn guards_touch(world: World, spot: Spot) -> Trace? {
   trace = try nose.smell(world, spot, :guard)
   if trace.cause.is_touch_of(:guard) { trace } else { none }
@@ -54,7 +58,7 @@ pub fn guards_touch(world: World, spot: Spot) -> Trace? {
 
 // The scents on a spot that she tells of, in the order that she does: all that were rubbed straight
 // on, and then the strongest at second hand that she can tell apart.
-fn clear_on(world: World, known: Acquaintances, spot: Spot) -> List<(Person, Trace)> {
+pub fn clear_on(world: World, known: Acquaintances, spot: Spot) -> List<(Person, Trace)> {
   var direct = List<(Person, Trace)>(), carried = Map<Text, (Person, Trace)>()
   for (who, trace) in nose.scents_on(world, spot) {
     if spot == :coat(who) { continue }
@@ -86,24 +90,4 @@ fn describe(world: World, known: Acquaintances, spot: Spot) -> List<Text> {
   }
 
   sentences
-}
-
-// What one reply told of a thing or a coat. It keeps whom she knew at the time, so that each scent
-// is fitted and named as she told of it.
-pub type Recollection { holder: Text, scents: List<(Person, Trace)>, known: Acquaintances }
-
-pub fn Recollection.new(
-  world: World,
-  known: Acquaintances,
-  spot: Spot,
-  holder: Str,
-) -> Recollection {
-  Recollection { holder, scents: clear_on(world, known, spot), known }
-}
-
-// Her answer, if the player could mean one of these scents.
-pub fn Recollection.answer(self, meaning: Meaning) -> Text? {
-  (who, trace) =
-    try @scents.first_where(((who, trace)) => @known.could_mean(meaning, who, trace.strength))
-  "No trail here, but it was on {@holder}: {@known.call(who, trace.strength)}."
 }

@@ -1,46 +1,104 @@
-// What the player's words fit.
+// What the player's words fit, once she has understood them.
 part of game
 
 // This is also the answer to a stranger's name, so it mustn't say whether the word meant anything.
 const no_such_scent = "I cast about, but I find no trail like that here."
 
-fn Game.present(self, subject: Subject) -> List<Person> {
-  meaning = @known.understand(subject)
-  @world.people_at(@place).filter(who => @known.could_mean(meaning, who, scent.full_strength))
+type Fit =
+  | in_person(Person)
+  | on_the_ground(List<Passing>)  // There's at least one, and the latest comes first.
+  | no_trail(Text)                // There's nothing to sniff or follow, and this is her answer.
+
+// She tries who is here, then the ground, then things and coats, then the wind.
+fn Game.fit(self, meaning: Meaning) -> Fit {
+  if @present(meaning).first() is some(who) { return :in_person(who) }
+
+  underfoot = @underfoot(meaning)
+  if not underfoot.is_empty() { return :on_the_ground(underfoot) }
+  just_faded = @just_faded(meaning)
+  if not just_faded.is_empty() { return :on_the_ground(just_faded) }
+
+  for recollection in reverse @rubbed_off {
+    for (called, impression) in recollection.scents {
+      if impression.fits(meaning) {
+        return :no_trail(rubbings.only_rubbed_on(recollection.holder, called))
+      }
+    }
+  }
+
+  for (who, trace) in layers.clear_on_the_wind(@world, @place) {
+    if @impression_of(who, trace.strength).fits(meaning) {
+      return :no_trail(layers.only_on_the_wind(@world, @known, who, trace))
+    }
+  }
+
+  :no_trail(no_such_scent)
 }
 
-fn Game.underfoot(self, subject: Subject) -> List<Passing> {
-  passings = nose.passings(@world, @place)
-  found = @fitting(subject, passings)
-  if not found.is_empty() { return found }
+fn Game.present(self, meaning: Meaning) -> List<Person> {
+  @world.people_at(@place).filter(who => @impression_of(who, scent.full_strength).fits(meaning))
+}
 
-  // A note that she has just told of may have faded in the time that the sniff took.
-  told = @fitting(subject, @just_read)
-  passings.filter(passing => {
+fn Game.underfoot(self, meaning: Meaning) -> List<Passing> {
+  nose.passings(@world, @place).filter(passing => @impression_of_prints(passing).fits(meaning))
+}
+
+// A note that she has just told of may have faded in the time that the sniff took. These are the
+// passings that fit as that sniff found them.
+fn Game.just_faded(self, meaning: Meaning) -> List<Passing> {
+  told = @just_read.filter(passing => @impression_of_prints(passing).fits(meaning))
+  if told.is_empty() { return [] }
+  nose.passings(@world, @place).filter(passing => {
     told.any(earlier => earlier.who == passing.who and earlier.trace.laid == passing.trace.laid)
   })
 }
 
-fn Game.fitting(self, subject: Subject, passings: [Passing]) -> List<Passing> {
-  meaning = @known.understand(subject)
-  if meaning is :boots { return passings.filter(passing => passing.is_rubbery()) }
-  passings.filter(
-    passing => @known.could_mean(meaning, passing.who, @clues.recognizable_strength(passing))
-  )
+// All that the player's words can pick a scent out by.
+data Impression { who: Person, is_stranger: Bool, notes: List<Note>, is_rubbery: Bool = false }
+
+fn Impression.fits(self, meaning: Meaning) -> Bool {
+  match meaning {
+    :anybody => true
+    :friend(friend) => friend == @who
+    :stranger => @is_stranger
+    :notes(notes) => notes.all(note => @notes.has(note))
+    :boots => @is_rubbery
+    :places(_) | :nobody => false
+  }
 }
 
-// Her answer to words that fit nobody who is here and nothing on the ground.
-fn Game.cast_about(self, subject: Subject) -> Text {
-  meaning = @known.understand(subject)
-  for recollection in reverse @rubbed_off {
-    if recollection.answer(meaning) is some(answer) { return answer }
+// A friend has all three notes, however faded. A stranger has only those that are left.
+fn Game.impression_of(self, who: Person, strength: Strength) -> Impression {
+  is_stranger = not @known.knows(who)
+  notes: List<Note> = if is_stranger {
+    nose.notes(who, strength)
+  } else {
+    [who.top, who.heart, who.base]
   }
 
-  for (who, trace) in layers.clear_on_the_wind(@world, @place) {
-    if @known.could_mean(meaning, who, trace.strength) {
-      return layers.only_on_the_wind(@world, @known, who, trace)
-    }
+  Impression { who, is_stranger, notes }
+}
+
+// Only prints can be rubbery. The carter's also keep the notes that they had when she worked out
+// the lift, since that's how her hints tell of them.
+fn Game.impression_of_prints(self, passing: Passing) -> Impression {
+  var impression = @impression_of(passing.who, passing.trace.strength)
+  impression.is_rubbery = passing.is_rubbery()
+  if @clues.lift?.prints is some(lift) and lift.who == passing.who {
+    for note in nose.notes(lift.who, lift.trace.strength) { impression.notes.push_unique(note) }
   }
 
-  no_such_scent
+  impression
+}
+
+// What one reply told of a thing or a coat: what she called each scent, and what she made of it.
+// Neither changes if the scent fades, or if she learns it later.
+data Recollection { holder: Text, scents: List<(Text, Impression)> }
+
+fn Game.recollection_of(self, spot: Spot, holder: Str) -> Recollection {
+  scents = rubbings.clear_on(@world, @known, spot).map(((who, trace)) => {
+    (@known.call(who, trace.strength), @impression_of(who, trace.strength))
+  })
+
+  Recollection { holder, scents }
 }

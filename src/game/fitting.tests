@@ -37,12 +37,12 @@ test "a lead of one note fits all three people who have it" {
   var game = Game(3)
   game.world.run_until(620)
   expect game.play("go school, sniff, hint").contains("I must follow a rumor of horse until")
-  meaning = game.known.understand(:words(["rumor", "horse"]))
-  expect Person.all.filter(who => game.known.could_mean(meaning, who, scent.full_strength))
+  meaning = game.meaning_of("a rumor of horse")
+  expect Person.all.filter(who => game.impression_of(who, scent.full_strength).fits(meaning))
     == [:milkwoman, :coalman, :miller]
 }
 
-fn Game.has_just_read(self, note: people.Note, track: Track) -> Bool {
+fn Game.has_just_read(self, note: Note, track: Track) -> Bool {
   @just_read.any(passing => {
     (passing.who, passing.trace.laid) == (track.who, track.minute)
       and witness.notes(passing.who, passing.trace.strength).has(note.name)
@@ -54,7 +54,7 @@ test "a friend fits all of their notes, and a stranger those that are left or we
 ) {
   set_time_limit(120s)
   roam_with_witness(seed, (game, onlooker) => {
-    for note in people.Note.all {
+    for note in Note.all {
       is_in_person = onlooker.people_at(game.place)
         .any(who => { game.notes_that_fit(who, scent.full_strength).has(note.name) })
       if is_in_person { continue }
@@ -282,8 +282,10 @@ fn fits_as_told(word: Str, called: Str) -> Bool {
 fn Game.expect_answers_with_no_trail(self, told: [(Text, Text)]) {
   var game = copy self
   blown = @wind_as_told()
-  for (word, subject) in words_for_scents() {
-    if not (@present(subject).is_empty() and @underfoot(subject).is_empty()) { continue }
+  for word in words_for_scents() {
+    meaning = @meaning_of(word)
+    on_the_ground = @underfoot(meaning) + @just_faded(meaning)
+    if not (@present(meaning).is_empty() and on_the_ground.is_empty()) { continue }
     expected = if told.first_where(((_, scent)) => fits_as_told(word, scent)) is some(found) {
       only_rubbed_on(found.0, found.1)
     } else if blown.first_where(((_, fits)) => fits.has(word)) is some((scent, _)) {
@@ -348,7 +350,7 @@ fn Game.scents_told(self, reply: Str) -> List<Text> {
 
   if reply.cut_text("run together: ").1 is some(rest) {
     mixture = rest.cut('.').0
-    for note in people.Note.all {
+    for note in Note.all {
       if mixture.contains(note.name) { scents.push(note.name) }
     }
   }
@@ -375,7 +377,7 @@ test "she never denies a scent that she has just sniffed out, however it's fadin
   set_time_limit(120s)
   var game = copy stops_in_the_village(seed)[0]
   for _ in 0..40 {
-    if game.present(:words(["stranger"])).is_empty() {
+    if game.present(:stranger).is_empty() {
       var picking = copy game
       picked = picking.say("sniff stranger")
       picking.expect_none_denied(picked)
@@ -433,7 +435,7 @@ test "a friend's name means that friend, whatever comes after it" (seed: Int) {
   for who in game.known.learned {
     for verb in Verb.all {
       plain = "{verb.name} {name_of(who)}"
-      line = "{plain} {pick(words, edit rng).0}"
+      line = "{plain} {pick(words, edit rng)}"
       expect "{line}: {game.would_say(line)}" == "{line}: {game.would_say(plain)}"
     }
   }
@@ -472,7 +474,7 @@ test "a name, a note or a thing wins over boots, then him, then here, then elsew
 test "beside boots or rubbery, a word for a stranger counts for nothing" (seed: Int) {
   set_time_limit(120s)
   var rng = random.new(seed)
-  others = words_for_scents().map(((word, _)) => word).filter(word => word != "stranger")
+  others = words_for_scents().filter(word => word != "stranger")
   roam_with_witness(seed, (game, _) => {
     verb = pick(Verb.all, edit rng).name
     for stranger in ["somebody", "someone", "stranger", "them", "rumor"] {
@@ -535,7 +537,7 @@ test "a word for a scent means the same among punctuation and words that mean no
   set_time_limit(120s)
   var rng = random.new(seed)
   game = copy stops_in_the_village(seed)[0]
-  for (word, _) in words_for_scents() {
+  for word in words_for_scents() {
     verb = pick(Verb.all, edit rng).name
     line = "{verb} {pick(paddings, edit rng).replace("X", word)}"
     expect "{line}: {game.would_say(line)}" == "{line}: {game.would_say("{verb} {word}")}"

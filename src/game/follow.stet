@@ -1,10 +1,20 @@
 // `follow`: she takes a trail one place on.
 part of game
 
-fn Game.follow(edit self, subject: Subject) -> Reply {
+// If several trails fit the player's words, she goes after the freshest.
+fn Game.follow(edit self, meaning: Meaning) -> Reply {
   claim @has_spent(journey(old @place, @place), old self)
 
-  who = @whose_trail(subject) else return [@cast_about(subject)]
+  match @fit(meaning) {
+    :in_person(who) => @follow_person(who)
+    :on_the_ground(passings) => @follow_person(passings[0].who)
+    :no_trail(answer) => [answer]
+  }
+}
+
+fn Game.follow_person(edit self, who: Person) -> Reply {
+  claim @has_spent(journey(old @place, @place), old self)
+
   passing = @prints_to_follow(who) else {
     if @world.people_at(@place).has(who) { return ["No need. {@title_for(who)} is right here."] }
     return ["There is no trail of {@known.call(who)} here."]
@@ -23,12 +33,6 @@ fn Game.follow(edit self, subject: Subject) -> Reply {
 }
 
 fn Game.title_for(self, who: Person) -> Text { wording.capitalized(@known.call(who)) }
-
-// If several people fit the player's words, she goes after the freshest.
-fn Game.whose_trail(self, subject: Subject) -> Person? {
-  if subject == :unsaid { return @quarry }
-  @present(subject).first() else @underfoot(subject).first()?.who
-}
 
 // She takes the freshest prints, which lead to their owner. But once she has the lift piece, she
 // keeps to the carter's older ones, which were made with the guard on board.

@@ -1,12 +1,12 @@
 // `greet`: she learns the scent of somebody who is here, and only then their name.
 part of game
 
-fn Game.greet(edit self, subject: Subject) -> Reply {
-  claim @has_spent((old self).minutes_for(:greet(subject), @place), old self)
-  claim @has_only_learned((old self).stranger_met_by(:greet(subject)), old self)
-  claim if (old self).stranger_met_by(:greet(subject)) is some(who) { @known.knows(who) }
+fn Game.greet(edit self, meaning: Meaning) -> Reply {
+  claim @has_spent((old self).minutes_to_greet(meaning), old self)
+  claim @has_only_learned((old self).first_stranger_here(meaning), old self)
+  claim if (old self).first_stranger_here(meaning) is some(who) { @known.knows(who) }
 
-  meant = @present(subject)
+  meant = @present(meaning)
   anybody = meant.first() else return ["Nobody like that is here to be greeted."]
   who = meant.first_where(who => not @known.knows(who)) else anybody
   is_new = not @known.knows(who)

@@ -18,7 +18,7 @@ fn meanings(offer: Str) -> List<(Text, Command)> {
   }
 
   called = names.map(((_, name)) => (name, Subject.words([name.lower_ascii()])))
-  smells = people.Note.all.map(note => (note.name, Subject.words([note.name])))
+  smells = Note.all.map(note => (note.name, Subject.words([note.name])))
   match offer {
     "go PLACE" => Place.all.map(place => ("go {place.title}", Command.run_to(place)))
     "look" => [(offer, :look)]

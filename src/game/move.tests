@@ -75,7 +75,7 @@ test "no word takes her anywhere new after a stranger" (
   for edge in [Place.mill, :dairy, :forge, tale.errand.country] {
     before.familiar.add(edge)
     _ = before.say("go {edge.word}")
-    for (word, _) in words_for_scents() {
+    for word in words_for_scents() {
       var game = copy before
       reply = game.say("follow {word}")
       if before.familiar.has(game.place) { continue }

@@ -55,7 +55,7 @@ test "where his prints stop, she knows how he left just if her reply has told of
   before.open_the_country()
   for who in friends { before.known.learn(who) }
   others = Idling.all.map(idling => "{idling.line}")
-    + words_for_scents().flat_map(((word, _)) => Verb.all.map(verb => "{verb.name} {word}"))
+    + words_for_scents().flat_map(word => Verb.all.map(verb => "{verb.name} {word}"))
 
   for (place, told, retold) in [
     (tale.carters_stop(), "in the very same breath", ", just as "),

@@ -8,25 +8,26 @@ fn Game.sniff_ground(edit self) -> Reply {
   var reply: Reply = ["I put my nose down and read."]
   reply.append(if found.is_empty() { ["Nobody has been through here."] } else { found })
   if @puzzle_over_break() is some(thought) { reply.push(thought) }
-  reply + @spend_sniffing(nose.passings(@world, @place))
+  reply + @spend_reading(nose.passings(@world, @place))
 }
 
 // Sniffing somebody who is here is how a dog greets them. Otherwise she looks for them underfoot.
-fn Game.sniff_for(edit self, subject: Subject) -> Reply {
-  claim if subject != :unsaid {
-    @has_spent((old self).minutes_for(:sniff(subject), @place), old self)
-      and @has_only_learned((old self).stranger_met_by(:sniff(subject)), old self)
-  }
+fn Game.sniff_for(edit self, meaning: Meaning) -> Reply {
+  claim @has_spent((old self).minutes_to_sniff_for(meaning), old self)
+  claim @has_only_learned((old self).first_stranger_here(meaning), old self)
 
-  if @known.understand(subject) is :places(places) {
+  if meaning is :places(places) {
     return if places.has(@place) { @sniff_ground() } else { ["I can only sniff where I am."] }
   }
 
-  if not @present(subject).is_empty() { return @greet(subject) }
-  found = @underfoot(subject)
-  if found.is_empty() { return [@cast_about(subject)] }
-  reply = layers.pick_out(found, @known, @world.now)
-  reply + @spend_sniffing(found)
+  match @fit(meaning) {
+    :in_person(_) => @greet(meaning)
+    :on_the_ground(passings) => {
+      reply = layers.pick_out(passings, @known, @world.now)
+      reply + @spend_reading(passings)
+    }
+    :no_trail(answer) => [answer]
+  }
 }
 
 fn Game.sniff_thing(edit self, thing: Thing) -> Reply {
@@ -40,13 +41,19 @@ fn Game.sniff_thing(edit self, thing: Thing) -> Reply {
 
 fn Game.notice_rubbings(edit self, spot: Spot, holder: Str) {
   @clues.notice_rubbing(@world, spot)
-  @rubbed_off.push(Recollection(@world, @known, spot, holder))
+  @rubbed_off.push(@recollection_of(spot, holder))
 }
 
 // Returns who came and went while her nose was busy.
-fn Game.spend_sniffing(edit self, take passings_read: List<Passing> = []) -> Reply {
+fn Game.spend_sniffing(edit self) -> Reply {
   before = @world.people_at(@place)
   @spend(minutes_to_sniff)
-  @just_read = passings_read
   company.comings_and_goings(@known, before, @world.people_at(@place))
+}
+
+// After a sniff at the ground, she also remembers the passings as she found them.
+fn Game.spend_reading(edit self, take passings: List<Passing>) -> Reply {
+  meanwhile = @spend_sniffing()
+  @just_read = passings
+  meanwhile
 }

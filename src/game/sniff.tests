@@ -77,9 +77,10 @@ test "only the latest layer is ever on top, and what she picks out begins with i
       expect reply.count("On top") == 1 and reply.contains("On top, {on_top}")
     }
 
-    for (word, subject) in words_for_scents() {
-      if not game.present(subject).is_empty() { continue }
-      var ages = game.underfoot(subject).map(passing => wording.capitalized(game.age_of(passing)))
+    for word in words_for_scents() {
+      meaning = game.meaning_of(word)
+      if not game.present(meaning).is_empty() { continue }
+      var ages = game.underfoot(meaning).map(passing => wording.capitalized(game.age_of(passing)))
       ages.dedup()
       reply = game.would_say("sniff {word}")
       expect reply.lines().first_items(ages.size).map(line => "{line.cut(':').0}") == ages
@@ -113,7 +114,7 @@ test "a sniff reads who really passed, when and which way" (seed: Int) {
     expect told[1..] == onlooker.study(game.place)
 
     // Every blend has one of these bases, so between them they pick out every track.
-    for base in [people.Note.wool, :horse, :smoke] {
+    for base in [Note.wool, :horse, :smoke] {
       picked = tracks.filter(track => track.who.base == base)
       if picked.is_empty() or onlooker.people_at(game.place).any(who => who.base == base) {
         continue
@@ -236,7 +237,7 @@ test "no note comes back or gets fresher unless somebody who has it came by" (
       }
     }
 
-    for word in people.Note.all.map(note => "{note.name}") + ["Albert"] {
+    for word in Note.all.map(note => "{note.name}") + ["Albert"] {
       if not brought.has(word) { expect fewest_naps(after, word) >= fewest_naps(before, word) }
     }
   }
