@@ -32,9 +32,14 @@ data Occasion { minute: Minute, place: Place }
 // Prints that carry on from where the guard's stop, as they were when she first found them.
 pub data Lead { place: Place, prints: Passing }
 
+// What she calls whoever made the prints.
+pub fn Lead.owner(self, known: Acquaintances) -> Text {
+  known.call(@prints.who, @prints.trace.strength)
+}
+
 pub type Clues {
   deeds: Map<Deed, Occasion>,
-  arrived_at: Set<Place> = Set(),
+  pub readonly arrived_at: Set<Place> = Set(),
   pub readonly lift: Lead? = none,
   pub readonly boots: Lead? = none,
 }
@@ -63,6 +68,12 @@ pub fn Clues.notice_break(edit self, place: Place, found: Break) {
     :lift(prints) => if @lift is none { @lift = Lead { place, prints } }
     :boots(prints) => if @boots is none { @boots = Lead { place, prints } }
   }
+}
+
+// Of the places where she has found that his prints stop, the latest in his morning.
+pub fn Clues.last_stop(self) -> Place? {
+  stop = try @deeds.keys().filter(deed => deed is :stopped(_)).max_by(deed => @deeds[deed].minute)
+  @deeds[stop].place
 }
 
 // The pieces that she has all the evidence for.
@@ -123,57 +134,4 @@ fn Clues.describe(self, deed: Deed, known: Acquaintances) -> Text {
       "vanished from {place.title}"
     }
   }
-}
-
-fn Lead.owner(self, known: Acquaintances) -> Text {
-  known.call(@prints.who, @prints.trace.strength)
-}
-
-// What's worth doing next, going by the furthest point of his morning that she has reached.
-pub fn Clues.hunch(self, world: World, known: Acquaintances, here: Place) -> Text {
-  tale = world.day.tale
-  if @boots is some(lead) {
-    if @has_piece(:boots, tale, known) { return lead.advice_to_follow(known, lead.place) }
-    if known.knows(lead.prints.who) { return "I should sniff the shoes at {lead.place.title}." }
-    return "He borrowed those boots in the village, from {lead.owner(known)}. If I greet their "
-      + "owner, I can follow them."
-  }
-
-  last_stop = @deeds.keys().filter(deed => deed is :stopped(_)).max_by(deed => @deeds[deed].minute)
-  if last_stop is some(:stopped(place)) and @lift?.place != place {
-    return "I should have a proper sniff at {place.title}, where he stops."
-  }
-
-  if @lift is some(lead) {
-    if @has_piece(:lift, tale, known) {
-      is_on_ride = here.zone == :village
-        and trail.part_of_ride(nose.passings(world, here), lead.prints) is not none
-      return lead.advice_to_follow(known, if is_on_ride { here } else { lead.place })
-    }
-
-    carter = lead.prints.who
-    if not (world.people_at(here).has(carter) or has_passed(world, here, carter)) {
-      return "I should go to {lead.place.title}, and pick up the trail of {lead.owner(known)}."
-    }
-
-    if known.knows(carter) {
-      return "I should find {lead.owner(known)}, and sniff {tale.lift.vehicle.title}."
-    }
-
-    return "He never walks if he can ride. I must follow {lead.owner(known)} until I catch up, and "
-      + "greet them."
-  }
-
-  if has_passed(world, here, :guard) { return "I should follow his trail." }
-  furthest = tale.walk.route().last_where(place => @arrived_at.has(place))
-    else return "He sleeps at the cottages."
-  "I should go to {furthest.title}, and pick up his trail."
-}
-
-fn has_passed(world: World, place: Place, who: Person) -> Bool {
-  nose.passings(world, place).any(passing => passing.who == who)
-}
-
-fn Lead.advice_to_follow(self, known: Acquaintances, from: Place) -> Text {
-  "I should follow {@owner(known)} from {from.title}."
 }

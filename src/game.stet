@@ -6,6 +6,7 @@ import ./clues { Clues }
 import ./command { Command, Subject }
 import ./company
 import ./day { Day }
+import ./hints
 import ./layers
 import ./nose { Passing }
 import ./people { Note, Person, Thing }

@@ -1,4 +1,4 @@
 // `hint`: she says what to do next.
 part of game
 
-fn Game.hint(self) -> Reply { [@clues.hunch(@world, @known, @place)] }
+fn Game.hint(self) -> Reply { [hints.advice(@clues, @world, @known, @place)] }

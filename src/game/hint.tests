@@ -51,8 +51,8 @@ test "she sniffs at the school when she has advised it, but not at the forge fro
 }
 
 fn Game.expect_advice_understood(self) {
-  hunch = @would_say("hint")
-  if hunch.cut_text("I should ").1 is some(rest) {
+  hint = @would_say("hint")
+  if hint.cut_text("I should ").1 is some(rest) {
     advice = rest.cut('.').0.trim_prefix("have a proper ")
     if advice == "follow his trail" {
       @expect_same(advice, "follow albert")
