@@ -11,6 +11,7 @@ import ./layers
 import ./nose { Passing }
 import ./people { Note, Person, Thing }
 import ./pieces { Piece }
+import ./retelling
 import ./rubbings
 import ./scenery
 import ./scent { Spot, Strength }
@@ -83,8 +84,8 @@ pub type Game {
   // She's never outside the village without the lift piece, or in a hollow without the boots too.
   claim @familiar.has(@place)
   claim every place in @familiar {
-    (place.zone == :village or @clues.has_piece(:lift, @world.day.tale, @known))
-      and (place.zone != :hollow or @clues.has_piece(:boots, @world.day.tale, @known))
+    (place.zone == :village or Piece.lift.is_held(@clues, @world.day.tale, @known))
+      and (place.zone != :hollow or Piece.boots.is_held(@clues, @world.day.tale, @known))
   }
 
 pub fn Game.new(seed: Int) -> Game {

@@ -3,6 +3,7 @@ import ./acquaintance { Acquaintances }
 import ./clues { Clues, Lead }
 import ./nose
 import ./people { Person }
+import ./pieces { Piece }
 import ./tale { Tale }
 import ./trail
 import ./village { Place }
@@ -34,12 +35,16 @@ pub fn advice(clues: Clues, world: World, known: Acquaintances, here: Place) -> 
 // She can come on the clues in any order, so this works back from the end of his morning.
 fn furthest_stage(clues: Clues, tale: Tale, known: Acquaintances) -> Stage {
   if clues.boots is some(boots) {
-    if clues.has_piece(:boots, tale, known) { return :following_boots(boots) }
+    if Piece.boots.is_held(clues, tale, known) { return :following_boots(boots) }
     if known.knows(boots.prints.who) { :seeking_shoes(boots) } else { :seeking_boots_owner(boots) }
   } else if clues.last_stop() is some(place) and clues.lift?.place != place {
     :where_he_stops(place)
   } else if clues.lift is some(lift) {
-    if clues.has_piece(:lift, tale, known) { :following_ride(lift) } else { :seeking_carter(lift) }
+    if Piece.lift.is_held(clues, tale, known) {
+      :following_ride(lift)
+    } else {
+      :seeking_carter(lift)
+    }
   } else {
     :tracing_walk
   }

@@ -1,4 +1,7 @@
-// The five pieces of the guard's morning, and what she says of them. Clues decides which she has.
+// The five pieces of the guard's morning: what each one takes, and what she says of them.
+import ./acquaintance { Acquaintances }
+import ./clues { Clues }
+import ./people { Person }
 import ./tale { Tale }
 import ./wording
 
@@ -9,6 +12,30 @@ pub table Piece | question: Str {
   second_call   | "Who did he stop for, and what did he touch?"
   lift          | "How did he leave, and what would still smell of him?"
   boots         | "Where did he go next, and what did he leave behind?"
+}
+
+// The pieces that she has all the evidence for.
+pub fn all_held(clues: Clues, tale: Tale, known: Acquaintances) -> List<Piece> {
+  Piece.all.filter(piece => piece.is_held(clues, tale, known))
+}
+
+pub fn Piece.is_held(self, clues: Clues, tale: Tale, known: Acquaintances) -> Bool {
+  match self {
+    :walk => tale.walk.route().all(place => clues.arrived_at.has(place))
+    :first_call => has_call_on(clues, tale.walk.calls_on[0])
+    :second_call => has_call_on(clues, tale.walk.calls_on[1])
+    :lift => clues.lift is not none
+      and known.knows(tale.lift.person)
+      and clues.deeds.has(:handled(tale.lift.vehicle))
+    :boots =>
+      clues.boots is not none and known.knows(tale.lender()) and clues.deeds.has(:handled(:shoes))
+  }
+}
+
+fn has_call_on(clues: Clues, friend: Person) -> Bool {
+  clues.deeds.has(:met(friend))
+    and people.fixture_at(friend.home) is some(thing)
+    and clues.deeds.has(:handled(thing))
 }
 
 fn Piece.title(self, tale: Tale) -> Text {

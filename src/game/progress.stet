@@ -8,6 +8,6 @@ fn Game.puzzle_over_break(edit self) -> Text? {
   trail.describe_break(found, @known)
 }
 
-fn Game.pieces(self) -> List<Piece> { @clues.pieces(@world.day.tale, @known) }
+fn Game.pieces(self) -> List<Piece> { pieces.all_held(@clues, @world.day.tale, @known) }
 
-fn Game.has_piece(self, piece: Piece) -> Bool { @clues.has_piece(piece, @world.day.tale, @known) }
+fn Game.has_piece(self, piece: Piece) -> Bool { piece.is_held(@clues, @world.day.tale, @known) }

@@ -3,7 +3,7 @@ part of game
 
 fn Game.think(self) -> Reply {
   [
-    @clues.retell(@known, @world.now),
+    retelling.retell(@clues, @known, @world.now),
     company.by_heart(@known),
     pieces.list(@world.day.tale, @pieces()),
     "{pieces.next_question(@pieces())} {story.time_left(@world.now)}",
