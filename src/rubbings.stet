@@ -56,33 +56,36 @@ pub fn guards_touch(world: World, spot: Spot) -> Trace? {
   if trace.cause.is_touch_of(:guard) { trace } else { none }
 }
 
-// The scents on a spot that she tells of, in the order that she does: all that were rubbed straight
-// on, and then the strongest at second hand that she can tell apart.
-pub fn clear_on(world: World, known: Acquaintances, spot: Spot) -> List<(Person, Trace)> {
-  var direct = List<(Person, Trace)>(), carried = Map<Text, (Person, Trace)>()
+// The scents on a spot that she tells of, strongest first: all that were rubbed straight on, and a
+// few at second hand that she can tell apart.
+data Rubbings { first_hand: List<(Person, Trace)>, second_hand: List<(Person, Trace)> }
+
+fn rubbings_on(world: World, known: Acquaintances, spot: Spot) -> Rubbings {
+  var first_hand = List<(Person, Trace)>(), carried = Map<Text, (Person, Trace)>()
   for (who, trace) in nose.scents_on(world, spot) {
     if spot == :coat(who) { continue }
     if trace.cause.is_touch_of(who) {
-      direct.push((who, trace))
+      first_hand.push((who, trace))
     } else {
       _ = carried.get_or_insert(known.call(who, trace.strength), (who, trace))
     }
   }
 
-  direct + carried.values().first_items(most_at_second_hand)
+  Rubbings { first_hand, second_hand: carried.values().first_items(most_at_second_hand) }
+}
+
+pub fn in_the_order_told(world: World, known: Acquaintances, spot: Spot) -> List<(Person, Trace)> {
+  found = rubbings_on(world, known, spot)
+  found.first_hand + found.second_hand
 }
 
 fn describe(world: World, known: Acquaintances, spot: Spot) -> List<Text> {
-  var direct = List<Text>(), carried = List<Text>()
-  for (who, trace) in clear_on(world, known, spot) {
-    name = known.call(who, trace.strength)
-    if trace.cause.is_touch_of(who) {
-      direct.push("{name}, {clock.staleness(world.now - trace.laid)}")
-    } else {
-      carried.push(name)
-    }
-  }
+  found = rubbings_on(world, known, spot)
+  direct = found.first_hand.map(((who, trace)) => {
+    "{known.call(who, trace.strength)}, {clock.staleness(world.now - trace.laid)}"
+  })
 
+  carried = found.second_hand.map(((who, trace)) => known.call(who, trace.strength))
   var sentences = List<Text>()
   if not direct.is_empty() { sentences.push("Rubbed straight on: {direct.join("; ")}.") }
   if not carried.is_empty() {

@@ -96,7 +96,7 @@ fn Game.impression_of_prints(self, passing: Passing) -> Impression {
 data Recollection { holder: Text, scents: List<(Text, Impression)> }
 
 fn Game.recollection_of(self, spot: Spot, holder: Str) -> Recollection {
-  scents = rubbings.clear_on(@world, @known, spot).map(((who, trace)) => {
+  scents = rubbings.in_the_order_told(@world, @known, spot).map(((who, trace)) => {
     (@known.call(who, trace.strength), @impression_of(who, trace.strength))
   })
 
