@@ -19,6 +19,7 @@ import ./story
 import ./tale { Tale }
 import ./trail
 import ./village { Direction, Place }
+import ./wind
 import ./wording
 import ./world { World }
 
@@ -269,7 +270,7 @@ fn Game.obey(edit self, command: Command) -> Reply {
     :sniff(:unsaid) => @sniff_ground()
     :sniff(subject) => @sniff_for(@known.understand(subject))
     :sniff_thing(thing) => @sniff_thing(thing)
-    :sniff_wind => [layers.wind(@world, @known, @place)]
+    :sniff_wind => [wind.describe(@world, @known, @place)]
     :follow(:unsaid) => @follow_person(@quarry)
     :follow(subject) => @follow(@known.understand(subject))
     :greet(subject) => @greet(@known.understand(subject))

@@ -1,9 +1,7 @@
-// Composes the description of a place from the scents that lie there, from the top layer down.
+// Describes the scents that lie on the ground of a place, from the top layer down.
 import ./acquaintance { Acquaintances }
 import ./clock { Minute }
 import ./nose { Passing }
-import ./people { Person }
-import ./scent { Trace }
 import ./village { Place }
 import ./wording
 import ./world { World }
@@ -82,24 +80,6 @@ fn describe_mixture(passings: [Passing]) -> Text {
   others = if notes.size > 1 { ", with {wording.joined(notes[1..])}" } else { "" }
   "The rest has run together: mostly {notes[0]}{others}."
 }
-
-// The scents on the wind that she tells of, strongest first.
-pub fn clear_on_the_wind(world: World, place: Place) -> List<(Person, Trace)> {
-  copy nose.on_the_wind(world, place).first_items(people_at_a_glance)
-}
-
-pub fn wind(world: World, known: Acquaintances, place: Place) -> Text {
-  from = wind_from(world)
-  carried = clear_on_the_wind(world, place).map(((who, trace)) => known.call(who, trace.strength))
-  if carried.is_empty() { return "The wind is from the {from}, with nobody on it." }
-  "The wind is from the {from}, and brings me {wording.joined(carried, ", and ")}."
-}
-
-pub fn only_on_the_wind(world: World, known: Acquaintances, who: Person, trace: Trace) -> Text {
-  "Only on the wind, from the {wind_from(world)}: {known.call(who, trace.strength)}."
-}
-
-fn wind_from(world: World) -> Text { world.day.wind_toward(world.now).opposite().name }
 
 fn latest_of_each(passings: [Passing]) -> List<Passing> {
   var latest = List<Passing>()

@@ -26,9 +26,9 @@ fn Game.fit(self, meaning: Meaning) -> Fit {
     }
   }
 
-  for (who, trace) in layers.clear_on_the_wind(@world, @place) {
+  for (who, trace) in wind.scents_told(@world, @place) {
     if @impression_of(who, trace.strength).fits(meaning) {
-      return :no_trail(layers.only_on_the_wind(@world, @known, who, trace))
+      return :no_trail(wind.only_blown_here(@world, @known.call(who, trace.strength)))
     }
   }
 

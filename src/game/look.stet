@@ -6,7 +6,7 @@ fn Game.describe_place(self) -> Reply {
   if @has_found_him() { return reply }
   ground = layers.glance(@world, @known, @place)
   if not ground.is_empty() { reply.push(ground.join(" ")) }
-  reply.push(layers.wind(@world, @known, @place))
+  reply.push(wind.describe(@world, @known, @place))
   for who in @world.people_at(@place) { reply.push(company.presence(@known, who)) }
   things = @world.things_at(@place).map(thing => "{thing.title}")
   if not things.is_empty() { reply.push("Worth a sniff: {wording.joined(things)}.") }
