@@ -1,4 +1,5 @@
-// The dog, and what each command does. Nothing here reads or prints.
+// The dog, and what holds of every command. The parts in game/ carry the commands out. Nothing here
+// or there reads or prints.
 import random
 import ./acquaintance { Acquaintances, Meaning }
 import ./clock { dusk, morning_train }
@@ -89,6 +90,11 @@ pub type Game {
       and (place.zone != :hollow or Piece.boots.is_held(@clues, @world.day.tale, @known))
   }
 
+// When the game begins and when dusk ends it, in minutes since five o'clock. Only the claims use
+// these. They aren't the clock's `morning_train` and `dusk`, so that a slip in those is caught.
+const nine_in_the_morning = 240
+const six_in_the_evening = 780
+
 pub fn Game.new(seed: Int) -> Game {
   // She starts out knowing nobody but her guard, and nowhere outside the village.
   claim every who: Person { result.known.knows(who) == (who == :guard) }
@@ -101,7 +107,7 @@ pub fn Game.new(seed: Int) -> Game {
   claim every piece: Piece { not result.has_piece(piece) }
 
   // It's nine o'clock, at the station.
-  claim result.world.now == 240 and result.place == :station
+  claim result.world.now == nine_in_the_morning and result.place == :station
 
   var rng = random.new(seed)
   Game.telling(Tale.draw(edit rng), rng.below(1 << 32))
@@ -121,22 +127,13 @@ pub fn Game.act(edit self, command: Command) -> Reply {
   claim if command is not :greet(_) | :sniff(_) { identical(@known, old @known) }
 
   // A greeting teaches her the first stranger here that the player could mean.
-  claim if not old @is_over and command is :greet(subject) {
-    meant = (old self).present((old @known).understand(subject))
-    if meant.first_where(who => not (old @known).knows(who)) is some(who) { @known.knows(who) }
-  }
+  claim if not old @is_over { @has_learned_whom_she_greeted(command, old self) }
 
   // She learns nobody else: no bystander, and nobody at all by reading the ground.
   claim @has_only_learned((old self).stranger_met_by(command), old self)
 
   // She only works out the lift or the boots in a reply that tells of them.
-  claim if @clues.lift != (old @clues).lift {
-    @clues.lift is some(lead) and result.has(trail.describe_break(:lift(lead.prints), @known))
-  }
-
-  claim if @clues.boots != (old @clues).boots {
-    @clues.boots is some(lead) and result.has(trail.describe_break(:boots(lead.prints), @known))
-  }
+  claim @has_told_new_leads(result, old self)
 
   // Whatever makes a piece, she can't blunder into a hollow without knowing how he got there.
   claim if @place.zone == :hollow {
@@ -165,7 +162,7 @@ pub fn Game.act(edit self, command: Command) -> Reply {
     identical(self, old self) and result.is_empty()
   } else {
     is_with_him = @world.day.stance(:guard, @world.now).place == @place
-    @is_over == (command is :quit or is_with_him or @world.now == 780)
+    @is_over == (command is :quit or is_with_him or @world.now == six_in_the_evening)
   }
 
   if @is_over { return [] }
@@ -194,18 +191,35 @@ spec fn Game.first_stranger_here(self, meaning: Meaning) -> Person? {
   @present(meaning).first_where(who => not @known.knows(who))
 }
 
+spec fn Game.has_learned_whom_she_greeted(self, command: Command, before: Game) -> Bool {
+  if command is :greet(_) and before.stranger_met_by(command) is some(who) { @known.knows(who) }
+}
+
 spec fn Game.has_only_learned(self, met: Person?, before: Game) -> Bool {
   every who: Person {
     if @known.knows(who) { before.known.knows(who) or met == who }
   }
 }
 
-spec fn Game.has_spent(self, minutes: Int, before: Game) -> Bool {
-  @world.now == min(before.world.now + minutes, 780)
+// Whether the reply tells of the lift, and of the boots, if she has worked it out since `before`.
+spec fn Game.has_told_new_leads(self, reply: Reply, before: Game) -> Bool {
+  has_told_lift = if @clues.lift != before.clues.lift {
+    @clues.lift is some(lead) and reply.has(trail.describe_break(:lift(lead.prints), @known))
+  }
+
+  has_told_boots = if @clues.boots != before.clues.boots {
+    @clues.boots is some(lead) and reply.has(trail.describe_break(:boots(lead.prints), @known))
+  }
+
+  has_told_lift and has_told_boots
 }
 
-// How long a command takes, if it leaves her at `goal`. The numbers are those of NOTES.md, and not
-// the constants above, so that a slip in one of those is caught.
+spec fn Game.has_spent(self, minutes: Int, before: Game) -> Bool {
+  @world.now == min(before.world.now + minutes, six_in_the_evening)
+}
+
+// How long a command takes, if it leaves her at `goal`. The numbers are those of README.md, and not
+// the constants in game/time.stet, so that a slip in one of those is caught.
 spec fn Game.minutes_for(self, command: Command, goal: Place) -> Int {
   match command {
     :go(_) | :run_to(_) | :follow(_) => journey(@place, goal)
@@ -251,17 +265,8 @@ spec fn steps_outside(place: Place) -> Int {
 fn Game.obey(edit self, command: Command) -> Reply {
   claim @has_spent((old self).minutes_for(command, @place), old self)
   claim @has_only_learned((old self).stranger_met_by(command), old self)
-  claim if command is :greet(_) and (old self).stranger_met_by(command) is some(who) {
-    @known.knows(who)
-  }
-
-  claim if @clues.lift != (old @clues).lift {
-    @clues.lift is some(lead) and result.has(trail.describe_break(:lift(lead.prints), @known))
-  }
-
-  claim if @clues.boots != (old @clues).boots {
-    @clues.boots is some(lead) and result.has(trail.describe_break(:boots(lead.prints), @known))
-  }
+  claim @has_learned_whom_she_greeted(command, old self)
+  claim @has_told_new_leads(result, old self)
 
   match command {
     :go(direction) => @go(direction)
