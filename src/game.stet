@@ -4,12 +4,12 @@ import random
 import ./acquaintance { Acquaintances, Meaning }
 import ./clock { dusk, morning_train }
 import ./clues { Clues }
-import ./command { Command, Subject }
+import ./command { Command }
 import ./company
 import ./day { Day }
 import ./hints
 import ./layers
-import ./nose { Passing }
+import ./nose { NoteCount, Passing }
 import ./people { Note, Person, Thing }
 import ./pieces { Piece }
 import ./retelling

@@ -7,11 +7,18 @@ import ./world { World }
 // Anything weaker is still there, but she can't smell it.
 pub const faintest = 20_000
 
+pub type NoteCount = u8 where it <= 3
+
+// How many of a blend's three notes she can smell at that strength. They fade from the top.
+pub fn notes_left(strength: Strength) -> NoteCount {
+  if strength >= 700_000 { return 3 }
+  if strength >= 100_000 { return 2 }
+  if strength >= faintest { 1 } else { 0 }
+}
+
 // The notes that are left of a person's blend, from the top down.
 pub fn notes(who: Person, strength: Strength) -> List<Note> {
-  if strength >= 700_000 { return [who.top, who.heart, who.base] }
-  if strength >= 100_000 { return [who.heart, who.base] }
-  if strength >= faintest { [who.base] } else { [] }
+  copy who.blend().last_items(notes_left(strength))
 }
 
 // Fading never brings out a note that she couldn't smell before.

@@ -33,6 +33,8 @@ pub table Person | home: Place | top: Note   | heart: Note | base: Note {
   sexton         | :churchyard | :beeswax    | :paraffin   | :smoke
 }
 
+pub fn Person.blend(self) -> [Note; 3] { [@top, @heart, @base] }
+
 // Two notes are always enough to tell people apart.
 claim every one: Person {
   every other: Person {

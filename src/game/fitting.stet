@@ -19,10 +19,8 @@ fn Game.fit(self, meaning: Meaning) -> Fit {
   if not just_faded.is_empty() { return :on_the_ground(just_faded) }
 
   for recollection in reverse @rubbed_off {
-    for (called, impression) in recollection.scents {
-      if impression.fits(meaning) {
-        return :no_trail(rubbings.only_rubbed_on(recollection.holder, called))
-      }
+    if recollection.first_fit(meaning) is some(called) {
+      return :no_trail(rubbings.only_rubbed_on(recollection.holder, called))
     }
   }
 
@@ -54,14 +52,19 @@ fn Game.just_faded(self, meaning: Meaning) -> List<Passing> {
 }
 
 // All that the player's words can pick a scent out by.
-data Impression { who: Person, is_stranger: Bool, notes: List<Note>, is_rubbery: Bool = false }
+data Impression {
+  who: Person,
+  is_stranger: Bool,
+  note_count: NoteCount,  // How many notes of their blend fit, from the base up.
+  is_rubbery: Bool = false,
+}
 
 fn Impression.fits(self, meaning: Meaning) -> Bool {
   match meaning {
     :anybody => true
     :friend(friend) => friend == @who
     :stranger => @is_stranger
-    :notes(notes) => notes.all(note => @notes.has(note))
+    :notes(notes) => notes.all(note => @who.blend().last_items(@note_count).has(note))
     :boots => @is_rubbery
     :places(_) | :nobody => false
   }
@@ -70,13 +73,8 @@ fn Impression.fits(self, meaning: Meaning) -> Bool {
 // A friend has all three notes, however faded. A stranger has only those that are left.
 fn Game.impression_of(self, who: Person, strength: Strength) -> Impression {
   is_stranger = not @known.knows(who)
-  notes: List<Note> = if is_stranger {
-    nose.notes(who, strength)
-  } else {
-    [who.top, who.heart, who.base]
-  }
-
-  Impression { who, is_stranger, notes }
+  note_count = if is_stranger { nose.notes_left(strength) } else { 3 }
+  Impression { who, is_stranger, note_count }
 }
 
 // Only prints can be rubbery. The carter's also keep the notes that they had when she worked out
@@ -85,7 +83,7 @@ fn Game.impression_of_prints(self, passing: Passing) -> Impression {
   var impression = @impression_of(passing.who, passing.trace.strength)
   impression.is_rubbery = passing.is_rubbery()
   if @clues.lift?.prints is some(lift) and lift.who == passing.who {
-    for note in nose.notes(lift.who, lift.trace.strength) { impression.notes.push_unique(note) }
+    impression.note_count = max(impression.note_count, nose.notes_left(lift.trace.strength))
   }
 
   impression
@@ -101,4 +99,10 @@ fn Game.recollection_of(self, spot: Spot, holder: Str) -> Recollection {
   })
 
   Recollection { holder, scents }
+}
+
+// What she called the first of its scents that fits.
+fn Recollection.first_fit(self, meaning: Meaning) -> Text? {
+  (called, _) = try @scents.first_where(((_, impression)) => impression.fits(meaning))
+  called
 }

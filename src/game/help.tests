@@ -1,3 +1,4 @@
+import ../command { Subject }
 import ../witness { name_of, names }
 
 test "help gives every line of help" {
