@@ -29,110 +29,101 @@ None.
 18. At any hour, she never denies a trail that `hint` has just advised following from where she is.
 
 ## Other rules
-- She knows her guard's scent from the start, and nobody else's.
-- A place's own smell, such as the bakery's bread, is scenery. It never changes or travels, and is no
-  trail. Only people's scents are simulated.
-- The day begins at five with no scent anywhere, but for each person's own on their coat.
-- Those who leave home on the stroke of five leave no prints there.
+These are the ones that neither SPEC.md nor README.md gives.
+
+### Scents
+- Only people's scents are simulated. A place's own smell, such as the bakery's bread, never changes or
+  travels, and is no trail. The dog leaves no scent, and changes nothing that the villagers do.
+- The day begins at five with no scent anywhere, but for each person's own on their coat. Those who
+  leave home on the stroke of five leave no prints there.
 - Somebody who has touched a thing stays "rubbed straight on" all day, whoever brings their scent to it
   afterwards.
-- The game runs from nine until dusk at six, when the villagers find the guard without her. Finding him
-  at one o'clock or later misses the train. A move that dusk cuts short still arrives, and can still
-  find him.
-- A move takes 3 minutes in the village and 10 in the country, a sniff or a greeting 2, and a wait 10.
-  Other commands, and any that she refuses, take none. Sniffing the wind takes none either.
-- She can follow a stranger's trail within the village, but not out of it. Once she has been to a
-  place in the country, she can go back without a trail.
-- She works out the lift or the boots only by a bare `sniff` where the guard's prints stop, or by trying
-  to follow him there. After any other `follow`, `hint` still advises a proper sniff.
+- The wind carries people's scent from the air of one place to the next. Somebody who has just walked
+  off upwind isn't on it until the air that they left behind has thinned.
+
+### What the player types
+- A line has to begin with its verb, even if it's her own advice. So `I should follow his trail` puzzles
+  her, and `have a proper sniff at the school` means `go school`.
+- Every punctuation mark counts as a space, but for apostrophes and a leading `?`, which means `help`.
+  That's all of ASCII's marks, such as `+`, and whatever Unicode calls punctuation. Other symbols, such
+  as emoji, are part of a word. The `s` that ends a word like "Albert's" is no direction.
+- `exit` quits if no word comes after it, as in `to the exit`. With any word after it, even "the", it
+  means `go`. `quit` and `q` quit whatever follows them.
+- The end of the input ends the game, and a prompt is only shown on a terminal.
+- After `sniff`, `follow` or `greet`, she skips words that mean nothing to her. A stranger's name or job
+  is one of those, even with that stranger on the wind. Of the rest, the first kind in this list wins.
+  1. After `sniff` only, a word for a thing, the wind or the ground.
+  2. A name or job that she has learned, a note, or a word for a stranger. If the first of these is a
+     name or job, it means that person. Otherwise all the notes that were typed have to fit.
+  3. `boots` or `rubbery`. In a line with either, a word for a stranger counts for nothing, so
+     `greet somebody's boots` greets nobody.
+  4. `him` or `his`, which mean the guard.
+  5. After `sniff` only, the word for the place where she is, which means a bare `sniff`.
+  6. After `sniff` only, any other place's word, which gets "I can only sniff where I am."
+
+### What the words fit
+- Somebody she has learned fits their name, their job and all three of their notes, however faded. A
+  stranger fits a word for a stranger, and only the notes that are left. But once she has worked out the
+  lift, the carter's prints everywhere also fit the notes that she then told of, though she still
+  describes them by those that are left. `boots` and `rubbery` fit prints that are all rubbery, and
+  nothing else, and following those out takes their owner's scent.
+- `greet` only tries who is here. `sniff` and `follow` try these in turn, and if nothing fits, she finds
+  no trail like that. An answer from the last two takes no time, and changes nothing.
+  1. Who is here. Of several who fit, she greets a stranger first.
+  2. The ground. Of several who fit, she follows whoever passed last. If no trail fits as it is now, a
+     note that faded during her last sniff still fits the trail that she told of, until more time passes.
+  3. What she has told of on things and coats since she last moved: "No trail here, but it was on the
+     sacks: Albert." The latest reply with a fit wins, and then its first fit. The scent is fitted and
+     named as she told of it, even if it has faded or she has learned it since.
+  4. The scents that `sniff wind` would tell of. She says that the first which fits is only on the wind,
+     and which way it comes from.
+
+### Sniffing, following and barking
+- Besides each person's latest passing, a bare `sniff` gives any older one that leaves the village or is
+  as old as the guard's. Only it and the description of a place give depths. Scents that `sniff` picks
+  out of the ground just have an age.
+- What has run together is told by up to three notes, loudest first: "mostly cinnamon, with flour and
+  smoke". Only the first gets an amount.
 - Following takes a person's freshest prints. But once she has the lift piece, following the carter
   keeps to that ride, in the places that it went through.
 - A bare `follow` means whoever she has just followed. It means the guard again after any other move,
-  or once she is out of the village.
-- His morning is in five pieces, in this order. She gets one once she has all its evidence, in any
-  order, and keeps it.
+  or once she is out of the village. It doesn't try things, coats or the wind, so it finds no trail of
+  Albert when he's only on a coat.
+- When she listens after a bark, the reply is one paragraph, with a sentence for each person whom she
+  hears: the direction, what she calls them and their noise. They come north, east, south, west, and
+  within a place in the order of its description, whatever the wind. If there's nobody, three dogs answer.
+- When she hears them after a bark, and in the ending, a person whom she hasn't learned is just
+  "somebody".
+
+### His morning
+- She works out the lift or the boots only by a bare `sniff` where the guard's prints stop, or by trying
+  to follow him there.
+- She gets a piece once she has all its evidence, in any order. The reply that completes it gains a
+  line, with her count so far. Several come in the order below, and only the clock, the train and an
+  ending come after them.
   - The walk: she has arrived at all six places of his walk, from the cottages to where his prints stop.
     Running through doesn't count.
   - His two calls, in his order: she has smelled him rubbed straight on that friend's coat, and on that
     place's own thing.
   - The lift: she has worked it out, learned the carter and sniffed their vehicle.
   - The boots: she has worked them out, learned their owner and sniffed the shoes.
-- The reply that completes a piece gains a line, with her count so far. Several come in the order
-  above, and only the clock, the train and an ending come after them.
-- Without the lift piece she goes nowhere new outside the village, and without the boots piece she
-  doesn't enter his hollow. She only says "Not yet." where a friend's trail would otherwise take her.
+- For want of a piece, she only says "Not yet." where a friend's trail would otherwise take her.
 - `think` gives the retelling, whom she has by heart, her pieces, and then the question of the first
-  missing piece, or "I have it all.", with the time left. It gives no advice.
-- `hint` gives just her advice, about the furthest point of his morning that she has reached. Once she
-  has learned the carter or the boots' owner, it sends her to the vehicle or the shoes until she has
-  that piece.
-- Until she has been where his prints stop, `hint` only says "I should follow his trail." where they are.
-  Elsewhere it sends her to the furthest place of his walk at which she has arrived. If there's none, it
-  says "He sleeps at the cottages."
-- Until she has the lift piece, `hint` only advises following or finding the carter where the carter is
-  or has prints. Elsewhere it sends her to where the ride began, to pick up the trail.
-- Where `hint` advises following the carter from a place, it names the one where she is if that's in the
-  village and the ride went through it. Anywhere else it names the place where the ride began.
-- A hint that names another place means going there first. From anywhere else, `follow Maud from the
-  school` only means `follow Maud`.
-- A lead that has faded to one note when she finds it may fit three people, and `hint` doesn't say which.
-- When she finds him, the ending counts her pieces, and she only knows his morning already with all five.
-- `think` puts a hole between two of his deeds just if he left a place between them that she can't tell
-  of. There's none before the first deed or after the last.
-- `think` tells of the lift and the boots by the notes that they had when she worked them out.
-- A line has to begin with its verb, even if it's her own advice. So `I should follow his trail` puzzles
-  her, and `have a proper sniff at the school` means `go school`.
-- In any line, every punctuation mark counts as a space, but for apostrophes and a leading `?`, which
-  means `help`. That's all of ASCII's marks, such as `+`, and whatever Unicode calls punctuation. Other
-  symbols, such as emoji, are part of a word.
-- After `sniff`, a word for a thing, the wind or the ground wins over a name, wherever it is in the line.
-- After `sniff`, `follow` or `greet`, she skips words that mean nothing to her. If the first that's left
-  is a name or job that she has learned, it means that person whatever follows. Otherwise all the notes
-  that were typed have to fit.
-- Somebody she has learned fits all three of their notes, however faded. A stranger fits only the notes
-  that are left. But once she has worked out the lift, the carter's prints also fit the notes that she
-  then told of, everywhere and however faded. She still describes them by the notes that are left.
-- After `sniff` or `follow`, the words below count only if she understands no other word after that
-  verb. If there are several, the first in this list wins.
-  - `boots` and `rubbery` fit prints that are all rubbery, and nothing else. Following them out takes
-    their owner's scent. In a line with either, a word for a stranger counts for nothing, even after
-    `greet`.
-  - `him` and `his` mean the guard.
-  - After `sniff` only, the word for the place where she is means a bare `sniff`.
-  - After `sniff` only, any other place's word gets "I can only sniff where I am.", and takes no time.
-- If several people fit the player's words, she greets a stranger first, and follows whoever is here
-  or else passed last.
-- She recognizes a learned scent however few of its notes are left.
-- `exit` by itself quits. With any word after it, even "the", it means `go`. `quit` and `q` quit whatever
-  follows them. `to the exit` quits too, since she skips "to" and "the", and no word comes after `exit`.
-- An `s` by itself is south, but the ending of a word like "Albert's" is no direction.
-- If the words after `sniff` or `follow` fit nobody who is here and nothing on the ground, she tries
-  these in turn. That takes no time, and doesn't move her or change which trail a bare `follow` means.
-  - What she has told of on things and coats since she last moved: "No trail here, but it was on the
-    sacks: Albert." The latest reply with a fit wins, and then its first fit. The scent is fitted and
-    named as she told of it, even if it has faded or she has learned it since.
-  - The scents that `sniff wind` would tell of. She says that the first which fits is only on the wind.
-- Words fit a scent on the wind as on the ground: by its notes, by a name or job that she has learned,
-  or by a word for a stranger. If nothing fits, she finds no trail like that.
-- A note that fades from the ground during a sniff still fits the trail that she told of, until more
-  time passes, unless the words fit another trail as it is now.
-- Besides each person's latest passing, a bare `sniff` gives any older one that leaves the village or is
-  as old as the guard's.
-- Scents that `sniff` picks out of the ground have an age and no depth. Only a bare `sniff` and the
-  description of a place give depths.
-- What has run together is told by up to three notes, loudest first: "mostly cinnamon, with flour and
-  smoke". Only the first gets an amount.
-- A stranger's name or job, if the player guesses it, gets the same answer as a meaningless word, even
-  with that stranger on the wind.
-- In the ending, and when she hears them after a bark, a person whom she hasn't learned is just
-  "somebody".
-- She only listens after a bark in the village, with nobody beside her. The reply is one paragraph, with
-  a sentence for each person one step away: the direction, what she calls them and their noise. They come
-  north, east, south, west, and within a place in the order of its description. The wind makes no
-  difference. With nobody one step away, three dogs answer.
-- The wind changes at most every hour and a half. It carries people's scent from the air of one place
-  to the next, and never into or out of the hollow where the guard is.
-- Somebody who has just walked off upwind isn't on the wind until the air that they left behind has
-  thinned. Their prints already say where they went.
-- The dog leaves no scent, and changes nothing that the villagers do.
-- Nothing is saved. The end of the input ends the game, and a prompt is only shown on a terminal.
+  missing piece, or "I have it all.", with the time left. It gives no advice. The retelling has a hole
+  between two of his deeds just if he left a place between them that she can't tell of, and none before
+  the first deed or after the last. It tells of the lift and the boots by the notes that they had when
+  she worked them out.
+- `hint` gives just her advice, about the furthest of these stages that she has reached. Typing the
+  advice back doesn't go to the place first: `follow Maud from the school` only means `follow Maud`.
+  - His walk. Where he has prints, it says "I should follow his trail." Elsewhere it sends her to the
+    furthest place of his walk at which she has arrived, or if there's none, says "He sleeps at the
+    cottages."
+  - A place where his prints stop. It advises a proper sniff there, until she works out how he left.
+  - The lift. Where the carter is or has prints, it advises following them, or once she has learned
+    them, finding them and sniffing their vehicle. Elsewhere it sends her to where the ride began, to
+    pick up the trail.
+  - The ride, once she has the lift piece. It advises following the carter from where she is, if that's
+    in the village and the ride went through it, and otherwise from where the ride began.
+  - The boots. It sends her to greet their owner, then to the shoes, and with that piece, after the boots.
+- A move that dusk cuts short still arrives, and can still find him.
+- In the ending, she only knows his morning already if she has all five pieces.
